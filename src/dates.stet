@@ -1,0 +1,104 @@
+// Dates as the diarist types them and as the knitter says them.
+import time { Date }
+
+// A date as a count of days, since rhythms are arithmetic on dates.
+pub type Day = time.DayNumber
+
+pub type DateProblem = not_on_calendar(Text) | in_future(Day)
+
+const weekday_names = ["Monday", "Tuesday", "Wednesday", "Thursday", "Friday", "Saturday", "Sunday"]
+
+// From 0 for Monday to 6 for Sunday.
+pub type Weekday = Int where 0 <= it <= 6
+
+// Day 0 was a Thursday.
+pub fn weekday(day: Day) -> Weekday { (day + 3).floor_mod(7) }
+
+pub fn weekday_name(which: Weekday) -> Str { weekday_names[which] }
+
+// "Jan 4", or "Jan 4 2026" if that isn't this year.
+pub fn short(day: Day, today: Day) -> Text {
+  date = Date.from_day_number(day)
+  text = "{time.month_names[date.month - 1][..3]} {date.day}"
+  if date.year == Date.from_day_number(today).year { text } else { "{text} {date.year}" }
+}
+
+// "Monday, Jan 4"
+pub fn long(day: Day, today: Day) -> Text { "{weekday_name(weekday(day))}, {short(day, today)}" }
+
+// Returns the day that the text names, or none if it isn't meant as a date. Text that looks like a
+// date and can't be used fails, so that its entry doesn't end up on today's row.
+pub fn parse(text: Str, today: Day) -> Day? {
+  claim if succeeds and result is some(day) { day <= today }
+
+  number = try day_number_of(text, today)
+  day = Day.of(number) else fail DateProblem.not_on_calendar(text)
+  if day > today { fail DateProblem.in_future(day) }
+  day
+}
+
+fn day_number_of(text: Str, today: Day) -> Int? {
+  lower = text.lower_ascii().replace(",", " ")
+  words = lower.words().list()
+  match words {
+    ["today"] => today
+    ["yesterday"] => today - 1
+    [count, "day" | "days", "ago"] => {
+      days = try count.parse_digits(10)
+      today - (u32.of(days) else fail DateProblem.not_on_calendar(text))
+    }
+    ["last", name] => latest(try weekday_named(name), today - 1)
+    [word] if is_numeric_date(word) => {
+      (Date.parse(word) else fail DateProblem.not_on_calendar(text)).day_number()
+    }
+    [name] => latest(try weekday_named(name), today)
+    [name, _, _, ..] if weekday_named(name) is some(named) => {
+      day = try spelled_date(words[1..], text, today)
+      if weekday(day) != named { fail DateProblem.not_on_calendar(text) }
+      day
+    }
+    else => try spelled_date(words, text, today)
+  }
+}
+
+// The last such weekday up to and including the limit.
+fn latest(wanted: Weekday, limit: Int) -> Int { limit - (limit + 3 - wanted).floor_mod(7) }
+
+// True for 2027-01-04, and also for 1/4 and 4.1.27, whose order we won't guess.
+fn is_numeric_date(word: Str) -> Bool {
+  "-/.".bytes.any(separator => {
+    parts = word.split(separator).list()
+    fewest = if separator == '.' { 3 } else { 2 }
+    fewest <= parts.size <= 3 and parts.all(part => part.parse_digits(10) is not none)
+  })
+}
+
+// Reads "jan 4" or "4th january", with or without a year.
+fn spelled_date(words: [Str], text: Str, today: Day) -> Day? {
+  if not (2 <= words.size <= 3) { return none }
+  (month, number) = try (month_and_day(words[0], words[1]) else month_and_day(words[1], words[0]))
+  year = if words.get(2) is some(word) { try word.to_int() } else { likely_year(month, today) }
+  if year < 100 { fail DateProblem.not_on_calendar(text) }
+  (Date.of(year, month, number) else fail DateProblem.not_on_calendar(text)).day_number()
+}
+
+// In January, "Dec 28" is last year's, but "Feb 2" is a date that hasn't come yet.
+fn likely_year(month: Int, today: Day) -> Int {
+  now = Date.from_day_number(today)
+  if month > now.month + 1 { now.year - 1 } else { now.year }
+}
+
+fn month_and_day(month: Str, day: Str) -> (Int, Int)? {
+  index = try time.month_names.find_where(name => abbreviates(month, name))
+  digits = day.trim_suffix("st").trim_suffix("nd").trim_suffix("rd").trim_suffix("th")
+  if digits.size > 2 { return none }
+  (index + 1, try digits.to_int())
+}
+
+fn weekday_named(word: Str) -> Weekday? {
+  try weekday_names.find_where(name => abbreviates(word, name))
+}
+
+fn abbreviates(word: Str, name: Str) -> Bool {
+  word.size >= 3 and name.lower_ascii().starts_with(word)
+}
