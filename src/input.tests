@@ -1,0 +1,17 @@
+import ./helpers { jan }
+
+test parse {
+  "  ", jan(7)                      => :blank
+  " Swam. ", jan(7)                 => :text("Swam.")
+  "Note to self: rest", jan(7)      => :text("Note to self: rest")
+  "10:30 and still in bed", jan(7)  => :text("10:30 and still in bed")
+  "yesterday: up at 6:15", jan(7)   => :dated(jan(6), "up at 6:15")
+  "Monday:", jan(7)                 => :dated(jan(4), "")
+  "2027-01-02: swam", jan(7)        => :dated(jan(2), "swam")
+  "2027-01-02 swam at 6:15", jan(7) => :dated(jan(2), "swam at 6:15")
+  "/Read  last monday", jan(7)      => :command("read", "last monday")
+}
+
+test "no line makes it panic" (line: Text, today: Day) {
+  _ = parse(line, today) catch _ { :blank }
+}
