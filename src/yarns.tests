@@ -1,0 +1,78 @@
+fn hears(name: Str, line: Str) -> Bool {
+  Listener([Yarn { name, color: :blue }]).yarns_in(line).has(0)
+}
+
+test "a yarn is found in its usual forms" {
+  for (name, line) in [
+    ("swimming", "Swam before work."),
+    ("Swimming", "a quick SWIM"),
+    ("baking", "I baked."),
+    ("dancing", "We danced"),
+    ("run", "ran 5k"),
+    ("nap", "napped all afternoon"),
+    ("headaches", "Another headache"),
+    ("party", "two parties"),
+    ("Mom", "Dinner at mom’s."),
+    ("Zoë", "saw ZOE\u{308} (finally)"),
+    ("book club", "Book-club night"),
+    ("Dr. Lee", "Saw Dr Lee"),
+    ("Will", "Lunch with Will"),
+  ] {
+    expect hears(name, line)
+  }
+}
+
+test "a yarn isn't found in a word that only resembles it" {
+  for (name, line) in [
+    ("Sam", "the same as ever"),
+    ("Rob", "we were robbed"),
+    ("Will", "it will rain"),
+    ("tea", "team meeting"),
+    ("car", "nobody cared"),
+    ("wine", "we win"),
+    ("news", "new shoes"),
+    ("book club", "read a book"),
+  ] {
+    expect not hears(name, line)
+  }
+}
+
+test "what didn't happen isn't knitted" {
+  for line in [
+    "No swimming.",
+    "I didn’t get to go swimming",
+    "skipped my swim",
+    "Swimming was canceled",
+    "swimming didn't happen",
+    "Swimming tomorrow!",
+  ] {
+    expect not hears("swimming", line)
+  }
+}
+
+test "a denial ends with its clause" {
+  expect hears("swimming", "No work, swam instead")
+  expect hears("swimming", "didn't sleep but swam")
+  expect hears("swimming", "No swim at dawn. Swam at dusk.")
+  expect hears("Mom", "Mom didn't like the cake")
+  expect hears("no sugar", "Another no sugar day")
+}
+
+test "other names count for the same yarn" {
+  listener = Listener([
+    Yarn { name: "tea", color: :blue },
+    Yarn { name: "Mom", other_names: ["my mother"], color: :red },
+  ])
+  expect listener.yarns_in("Rang my mother") == Set.of([1])
+}
+
+test "any name with a word in it is found in itself" (name: Text) {
+  expect hears(name, name) == not words.split(name).is_empty()
+}
+
+test "colors are only shared once they've all been used" {
+  var tracked = List<Yarn>()
+  for _ in Color.all { tracked.push(Yarn { name: "a", color: next_color(tracked) }) }
+  expect tracked.map(yarn => yarn.color) == Color.all.map(color => color)
+  expect next_color(tracked) == :blue
+}
