@@ -6,6 +6,14 @@ pub type Day = time.DayNumber
 
 pub type DateProblem = not_on_calendar(Text) | in_future(Day)
 
+pub fn DateProblem.explain(self, today: Day) -> Text {
+  match self {
+    :not_on_calendar(text) =>
+      "I can't find \"{text}\" on my calendar. Try yesterday, Monday, Jan 4 or 2027-01-04."
+    :in_future(day) => "{long(day, today)} hasn't come yet, and I don't knit ahead."
+  }
+}
+
 const weekday_names = ["Monday", "Tuesday", "Wednesday", "Thursday", "Friday", "Saturday", "Sunday"]
 
 // From 0 for Monday to 6 for Sunday.

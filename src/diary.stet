@@ -3,12 +3,18 @@
 import json { Json }
 import time { Date }
 import ./dates { Day }
+import ./yarns { Yarn }
 
 pub type Note = line(Text)
 
-// A date that was skipped has no page.
-pub type Diary { pub readonly pages: Map<Date, List<Note>> = Map() }
+pub type Diary {
+  pub readonly yarns: List<Yarn> = [],
+  pub readonly pages: Map<Date, List<Note>> = Map(),  // A date that was skipped has no page.
+}
   claim every _, notes in @pages { not notes.is_empty() }
+
+  // Nothing else that's done to a diary changes what's written in it.
+  claim every method except [write] { identical(@pages, old @pages) }
 
 pub Diary is Json { is_saved = true }
 
@@ -33,3 +39,15 @@ pub fn Diary.write(edit self, day: Day, take note: Note) {
 
   @pages.get_or_insert(Date.from_day_number(day), []).push(note)
 }
+
+pub fn Diary.find_yarn(self, name: Str) -> Size? { @yarns.find_where(yarn => yarn.is_named(name)) }
+
+// Returns the yarn's position. One that's tracked already keeps its color, and gains the new names.
+pub fn Diary.track(edit self, name: Str, other_names: [Text]) -> Size {
+  index = @find_yarn(name) else @yarns.size
+  if index == @yarns.size { @yarns.push(Yarn { name, color: yarns.next_color(@yarns) }) }
+  for other in other_names { _ = @yarns[index].other_names.push_unique(other) }
+  index
+}
+
+pub fn Diary.untrack(edit self, name: Str) -> Yarn? { @yarns.remove(try @find_yarn(name)) }

@@ -1,5 +1,7 @@
 import time { Date }
+import ./chart { Chart }
 import ./dates { Day }
+import ./diary { Diary }
 
 pub fn day(iso: Str) -> Day {
   (Date.parse(iso) else panic("a test's date is wrong")).day_number()
@@ -7,3 +9,29 @@ pub fn day(iso: Str) -> Day {
 
 // A day counted from Friday, January 1, 2027, which is jan(1).
 pub fn jan(number: Int) -> Day { day("2027-01-01") + number - 1 }
+
+// A diary from January 1, with a character for each day: `_` if it was skipped, `.` if it's written
+// with no yarn in it, `s` for swimming, `c` for cake and `b` for both.
+pub fn diary_of(days: Str) -> Diary {
+  var made = Diary.new()
+  for name in ["swimming", "cake"] { _ = made.track(name, []) }
+  for index, mark in days.bytes {
+    made.write(
+      jan(index + 1),
+      :line(match mark {
+        '_' => continue
+        's' => "Swam."
+        'c' => "Cake."
+        'b' => "Swam, then cake."
+        else => "A quiet day."
+      }),
+    )
+  }
+
+  made
+}
+
+pub fn chart_of(days: Str) -> Chart { Chart(diary_of(days)) }
+
+pub const swimming = 0
+pub const cake = 1

@@ -1,9 +1,11 @@
 import cli
 import io
+import settings
 import system
 import time
 import zone
 import ./dates { Day }
+import ./picture { Ink }
 import ./session { Session }
 import ./storage
 
@@ -21,8 +23,13 @@ fn current_day(options: Options) -> Day {
   date.day_number()
 }
 
+fn ink() -> Ink {
+  wants_plain = Env.get("NO_COLOR") is some(value) and not value.is_empty()
+  if Terminal.is_terminal(:output) and not wants_plain { :colored } else { :plain }
+}
+
 fn run(options: Options) {
-  var sitting = Session(options.file?.path() else storage.usual_path()), typed = io.stdin()
+  var sitting = Session(options.file?.path() else storage.usual_path(), ink()), typed = io.stdin()
   sitting.greet()
   while not sitting.is_over {
     line = typed.read_line() else break
@@ -41,7 +48,8 @@ fn main() -> u8 {
         "scarf: the file isn't a readable diary, so it's left as it is: {damage.reason}",
       )
       io.Error(e) => io.report(1, "scarf: stopped, and the last line may not be saved: {e}")
-      else => io.report(2, "scarf: {failure}")
+      settings.Invalid(e) => io.report(2, "scarf: {e}")
+      zone.UnknownZone(e) => io.report(2, "scarf: {e}")
     }
   }
 

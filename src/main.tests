@@ -87,3 +87,41 @@ test "two sessions at once keep both of their lines" with scenarios {
     check_concurrent(on_thursday, on_thursday, first_input: "Tea.\n", second_input: "Cake.\n")
   })
 }
+
+test "a yarn is knitted into rows that were written before it was tracked" with scenarios {
+  with_tool(() => {
+    expect chat("/scarf") == "There are no rows of yours yet."
+    _ = chat("Monday: Swam with Mom.\nyesterday: Went to the pool.\ntoday: No swimming.")
+    expect chat("/track Mom, swimming") == "I've wound blue for Mom. I've wound red for swimming."
+    expect chat("/track Swimming = pool") == "I'm using red for swimming (also pool)."
+    expect chat("/yarns") == "VVV blue Mom VVV red swimming (also pool)"
+    expect run_command(on_thursday, input: "/scarf").stdout.ends_with("""
+            Mon Jan 4  (VVVVVVVVVVVVVVVVVV)  Mom, swimming
+            Tue Jan 5  (░░░░░░░░░░░░░░░░░░)  (unknown)
+            Wed Jan 6  (·········VVVVVVVVV)  swimming
+            Thu Jan 7  (··················)
+
+
+      """)
+    expect chat("/untrack mom").starts_with("I've put away the blue for Mom.")
+    expect chat("/scarf 1").starts_with("(3 rows above") and chat("/scarf all").count("Jan") == 4
+  })
+}
+
+test "a command that's refused changes nothing" with scenarios {
+  with_tool(() => {
+    for line in ["/track", "/track tea, ?", "/track a, b = c", "/untrack tea", "/scarf 0"] {
+      expect not chat(line).is_empty()
+      expect read_file("diary") is none
+    }
+  })
+}
+
+test "yarns have their colors on a terminal, unless NO_COLOR is set" with scenarios {
+  with_tool(() => {
+    for (setting, is_colored) in [("", true), ("NO_COLOR=1 ", false)] {
+      ran = run_command("{setting}diary", input: "/track tea\nTea.\n/quit\n", has_terminal: true)
+      expect ran.stdout.contains("\u{1b}[38;5;33mVVV") == is_colored
+    }
+  })
+}

@@ -1,8 +1,10 @@
 // One sitting with the knitter. Each line is saved as it comes, and she replies when its entry
 // ends.
-import printf
-import ./dates { Day, DateProblem }
+import ./chart { Chart }
+import ./commands
+import ./dates { Day }
 import ./input
+import ./picture { Ink }
 import ./prose
 import ./storage
 
@@ -12,18 +14,14 @@ type Entry =
   | open(Day)
   | refused  // Its date was no good, so the rest of its lines have nowhere to go.
 
-pub type Session { path: Path, entry: Entry = :closed, pub readonly is_over: Bool = false }
-
-table Command | usage: Str     | purpose: Str {
-  read        | "/read [DATE]" | "read back what you wrote"
-  help        | "/help"        | "show this"
-  quit        | "/quit"        | "leave, as Ctrl-D does"
+pub type Session {
+  path: Path,
+  ink: Ink,
+  entry: Entry = :closed,
+  pub readonly is_over: Bool = false,
 }
 
-// Something that she can't do, in her words.
-data Refusal { message: Text }
-
-pub fn Session.new(take path: Path) -> Session { Session { path } }
+pub fn Session.new(take path: Path, ink: Ink) -> Session { Session { path, ink } }
 
 pub fn Session.greet(self) {
   if storage.load(@path).pages.is_empty() {
@@ -31,7 +29,10 @@ pub fn Session.greet(self) {
       "The knitter shifts along the bench. Her scarf runs off her knees, down the stairs and out "
         + "into the street, and she has room on it for you."
     )
-    say("Give me a few lines about your day, then an empty line. /help tells you the rest.")
+    say(
+      "Tell me whom and what to keep an eye on, as in \"/track Mom, swimming\". Then give me a few "
+        + "lines about your day, and an empty line. /help tells you the rest."
+    )
   } else {
     say("The knitter finds her place. Tell me about your day, then leave an empty line.")
   }
@@ -43,7 +44,7 @@ pub fn Session.hear(edit self, typed: [u8], today: Day) {
   heard = input.parse(line, today) catch problem {
     @end_entry(today)
     @entry = :refused
-    return say("{explain(problem, today)} That entry isn't kept.")
+    return say("{problem.explain(today)} That entry isn't kept.")
   }
 
   match heard {
@@ -63,14 +64,18 @@ pub fn Session.hear(edit self, typed: [u8], today: Day) {
     }
     :command(name, argument) => {
       @end_entry(today)
-      @obey(name, argument, today) catch Refusal(refusal) { say(refusal.message) }
+      if name == "quit" {
+        @is_over = true
+      } else {
+        show(commands.obey(name, argument, @path, today, @ink))
+      }
     }
   }
 }
 
 pub fn Session.end_entry(edit self, today: Day) {
   :open(day) = replace(edit @entry, :closed) else return
-  say("{dates.long(day, today)} is on the needles.")
+  show(picture.row(Chart(storage.load(@path)), day, today, @ink))
 }
 
 fn Session.write(edit self, day: Day, text: Str) {
@@ -78,58 +83,6 @@ fn Session.write(edit self, day: Day, text: Str) {
   @entry = :open(day)
 }
 
-fn Session.obey(edit self, name: Str, argument: Str, today: Day) {
-  command = Command.from_name(name) else fail Refusal {
-    message: "I don't know that command, and the line isn't kept. /help lists the ones I do.",
-  }
-
-  match command {
-    :read => @read_back(day_or_today(argument, today), today)
-    :help => show(help())
-    :quit => @is_over = true
-  }
-}
-
-fn Session.read_back(self, day: Day, today: Day) {
-  notes = storage.load(@path).notes_on(day)
-  if notes.is_empty() {
-    return say("Nothing is written for {dates.long(day, today)}.")
-  }
-
-  lines = notes.map(note => {
-    :line(text) = note
-    "  {printf.replace_control_chars(text)}"
-  })
-
-  show("{dates.long(day, today)}\n{lines.join("\n")}")
-}
-
-fn day_or_today(text: Str, today: Day) -> Day {
-  if text.is_empty() { return today }
-  found = dates.parse(text, today) catch problem {
-    fail Refusal { message: explain(problem, today) }
-  }
-
-  found else fail Refusal { message: explain(:not_on_calendar(text), today) }
-}
-
-fn explain(problem: DateProblem, today: Day) -> Text {
-  match problem {
-    :not_on_calendar(text) =>
-      "I can't find \"{text}\" on my calendar. Try yesterday, Monday, Jan 4 or 2027-01-04."
-    :in_future(day) => "{dates.long(day, today)} hasn't come yet, and I don't knit ahead."
-  }
-}
-
-fn help() -> Text {
-  about = prose.paragraph(
-    "Write a few lines about your day, then an empty line. For an earlier day, begin with its date "
-      + "and a colon, as in \"yesterday:\", \"Monday:\", \"Jan 4:\" or \"2027-01-04:\"."
-  )
-  commands = Command.all.map(command => "  {command.usage.pad_end(28)}{command.purpose}")
-  "{about}\n\n{commands.join("\n")}"
-}
-
-fn say(text: Str) { show(prose.paragraph(printf.replace_control_chars(text))) }
+fn say(text: Str) { show(prose.paragraph(text)) }
 
 fn show(block: Str) { Console.print("{block}\n") }

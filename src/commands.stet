@@ -1,0 +1,142 @@
+// The lines that begin with a slash. Each returns what to print.
+import unicode
+import ./chart { Chart }
+import ./dates { Day }
+import ./diary { Diary }
+import ./picture { Ink }
+import ./prose { paragraph }
+import ./storage
+import ./words
+import ./yarns { Yarn }
+
+table Command | usage: Str             | purpose: Str {
+  track       | "/track NAME, NAME"    | "give each person or activity a yarn"
+  untrack     | "/untrack NAME"        | "put a yarn away"
+  yarns       | "/yarns"               | "list the yarns"
+  scarf       | "/scarf [ROWS or all]" | "look at the last rows"
+  read        | "/read [DATE]"         | "read back what you wrote"
+  help        | "/help"                | "show this"
+}
+
+const usual_rows = 21
+
+// Something that she can't do, in her words.
+data Refusal { message: Text }
+
+pub fn obey(name: Str, argument: Str, path: Path, today: Day, ink: Ink) -> Text {
+  command = Command.from_name(name)
+    else return paragraph("I don't know that command, and the line isn't kept. Try /help.")
+
+  match command {
+    :track => storage.change(path, (edit diary) => track(edit diary, argument))
+    :untrack => storage.change(path, (edit diary) => untrack(edit diary, argument))
+    :yarns => list_yarns(storage.load(path), ink)
+    :scarf => show_scarf(Chart(storage.load(path)), argument, today, ink)
+    :read => read_back(storage.load(path), day_or_today(argument, today), today)
+    :help => help()
+  } catch Refusal(refusal) {
+    paragraph(refusal.message)
+  }
+}
+
+fn track(edit diary: Diary, argument: Str) -> Text {
+  (listed, aliases) = argument.cut('=')
+  names = names_in(listed)
+  other_names = if aliases is some(text) { names_in(text) } else { [] }
+  if names.size > 1 and not other_names.is_empty() {
+    fail Refusal { message: "Give other names to one yarn at a time: /track swimming = pool, lake" }
+  }
+
+  var said = List<Text>()
+  for name in names {
+    opening = if diary.find_yarn(name) is none { "I've wound" } else { "I'm using" }
+    index = diary.track(name, other_names)
+    said.push("{opening} {diary.yarns[index].color.name} for {all_names(diary.yarns[index])}.")
+  }
+
+  paragraph(said.join(" "))
+}
+
+// A name has no question mark, since she asks only one question at a time.
+fn names_in(list: Str) -> List<Text> {
+  names = list.split(',').map(name => unicode.words(name).join(" "))
+  for name in names {
+    if words.split(name).is_empty() or name.chars.any(c => c == '?' or c.is_unsafe_to_print()) {
+      fail Refusal { message: "A yarn's name is a word or a few, as in /track Mom, book club" }
+    }
+  }
+
+  names
+}
+
+fn all_names(yarn: Yarn) -> Text {
+  if yarn.other_names.is_empty() { return yarn.name }
+  "{yarn.name} (also {yarn.other_names.join(", ")})"
+}
+
+fn untrack(edit diary: Diary, name: Str) -> Text {
+  yarn = diary.untrack(name) else fail no_such_yarn(name)
+  paragraph("I've put away the {yarn.color.name} for {yarn.name}. What you wrote stays as it is.")
+}
+
+fn no_such_yarn(name: Str) -> Refusal {
+  Refusal { message: "I have no yarn called \"{name}\". /yarns lists the ones I do have." }
+}
+
+fn list_yarns(diary: Diary, ink: Ink) -> Text {
+  if diary.yarns.is_empty() { return "The basket is empty. Try /track Mom, swimming" }
+  diary.yarns
+    .map(
+      yarn => "  {picture.dyed("VVV", yarn.color, ink)} {yarn.color.name.pad_end(7)} {all_names(yarn)}"
+    )
+    .join("\n")
+}
+
+fn show_scarf(chart: Chart, argument: Str, today: Day, ink: Ink) -> Text {
+  rows = chart.rows()
+  wanted = match argument {
+    "" => usual_rows
+    "all" => rows.size
+    else => if argument.to_int() is some(count) and count > 0 {
+      count
+    } else {
+      fail Refusal { message: "Say how many rows to hold up, as in /scarf 30 or /scarf all" }
+    }
+  }
+
+  if rows.is_empty() { return "There are no rows of yours yet." }
+  drawn = rows.last_items(wanted).map(day => picture.row(chart, day, today, ink)).join("\n")
+  if wanted >= rows.size { return drawn }
+  "({(rows.size - wanted).with_noun("row", "rows")} above, on the way to the street)\n{drawn}"
+}
+
+fn read_back(diary: Diary, day: Day, today: Day) -> Text {
+  notes = diary.notes_on(day)
+  if notes.is_empty() { return "Nothing is written for {dates.long(day, today)}." }
+  lines = notes.map(note => match note {
+    :line(text) => paragraph(text, "  ")
+  })
+
+  "{dates.long(day, today)}\n{lines.join("\n")}"
+}
+
+fn day_or_today(text: Str, today: Day) -> Day {
+  if text.is_empty() { return today }
+  found = dates.parse(text, today) catch problem {
+    fail Refusal { message: problem.explain(today) }
+  }
+
+  found else fail Refusal { message: dates.DateProblem.not_on_calendar(text).explain(today) }
+}
+
+fn help() -> Text {
+  about = paragraph(
+    "Write a few lines about your day, then an empty line. For an earlier day, begin with its date "
+      + "and a colon, as in \"yesterday:\", \"Monday:\", \"Jan 4:\" or \"2027-01-04:\"."
+  )
+  tips = paragraph(
+    "To give a yarn other names, write \"/track swimming = pool, lake\". Leave with /quit or Ctrl-D."
+  )
+  commands = Command.all.map(command => "  {command.usage.pad_end(26)}{command.purpose}")
+  "{about}\n\n{commands.join("\n")}\n\n{tips}"
+}
