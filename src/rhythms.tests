@@ -1,0 +1,91 @@
+import random
+import ./helpers { chart_of, jan }
+
+// Each pattern as its rule, and its counts of kept, dropped and unknown dates.
+fn found_in(days: Str) -> Text {
+  find(chart_of(days), jan(days.size))
+    .map(pattern => {
+      rule = match pattern.rule {
+        :repeat(period, _) => "every {period}"
+        :weekly(weekdays) => weekdays.map(day => dates.weekday_name(day)[..3]).join("+")
+        :after(_, lag) => "{["swimming", "cake"][pattern.yarn]} {lag} after"
+      }
+
+      "{rule}: {pattern.kept.size}/{pattern.dropped.size}/{pattern.unknown.size}"
+    })
+    .join(", ")
+}
+
+test "a repeat takes three dates, or more if they're close" {
+  expect found_in("") == ""
+  expect found_in("s........s") == ""
+  expect found_in("s........s........s") == "every 9: 3/0/0"
+  expect found_in("s________s________s") == "every 9: 3/0/0"
+  expect found_in("s........s.......s") == ""
+  expect found_in("s.s.s") == "" and found_in("s.s.s.s") == "every 2: 4/0/0"
+  expect found_in("ssss") == "" and found_in("sssss") == "every 1: 5/0/0"
+  expect found_in("s".repeat(60)) == "every 1: 14/0/0"
+}
+
+test "a repeat carries on across a skipped day, but isn't made up from them" {
+  expect found_in("s....s...._....s") == "every 5: 3/0/1"
+  expect found_in("s....s....s" + "_".repeat(49) + "s") == "every 5: 4/0/9"
+  expect found_in("s..s" + "_".repeat(26) + "s") == ""
+}
+
+test "a repeat survives a slip, and ends after three in a row" {
+  steady = "s....".repeat(6)
+  expect found_in(steady + ".") == "every 5: 6/1/0"
+  expect found_in(steady + ".....s") == "every 5: 7/1/0"
+  expect found_in(steady + "s.s..s") == "every 5: 8/0/0"
+  expect found_in(steady + ".".repeat(11)) == "every 5: 6/3/0"
+  expect found_in(steady + ".".repeat(16)) == ""
+}
+
+test "days of the week" {
+  expect found_in("s..s...".repeat(3)) == "Mon+Fri: 6/0/0"
+  expect found_in("s..ssss".repeat(4) + ".") == "Mon+Tue+Wed+Thu+Fri: 20/1/0"
+}
+
+test "any period is found, at any distance into the diary" (gap: u8, lead_in: u8) {
+  period = Int(gap) + 1
+  days = ".".repeat(lead_in) + ("s" + ".".repeat(gap)).repeat(5)
+  expect found_in(days) == "every {period}: 5/0/0"
+}
+
+// A diary in which swimming mostly keeps to a period, with some days skipped or changed.
+fn unsteady_days(seed: u64) -> Text {
+  var rng = random.new(seed), days = ""
+  period = 1 + rng.below(9)
+  for index in 0..20 + rng.below(60) {
+    usual = if index % period == 0 { "s" } else if index % period == 1 { "c" } else { "." }
+    days += if rng.below(7) == 0 {
+      ["_", "_", "_", ".", "s", "c", "b"][rng.below(7)]
+    } else {
+      usual
+    }
+  }
+
+  days
+}
+
+test "skipping days never drops a stitch or ends a pattern" (seed: u64, skipped: u8) {
+  days = unsteady_days(seed)
+  before = find(chart_of(days), jan(days.size))
+  after = find(chart_of(days), jan(days.size + Int(skipped)))
+  expect after.map(pattern => (pattern.kept, pattern.dropped))
+    == before.map(pattern => (pattern.kept, pattern.dropped))
+}
+
+test "a pattern that holds is still there on the day that it breaks" (seed: u64) {
+  days = unsteady_days(seed)
+  for size in 1..=days.size {
+    next = chart_of(days[..size] + ".")
+    broken = find(next, jan(size + 1)).filter(pattern => pattern.dropped.has(jan(size + 1)))
+    for held in find(chart_of(days[..size]), jan(size)) {
+      if held.misses().is_empty() and held.rule.is_due(next, jan(size + 1)) {
+        expect broken.any(pattern => pattern.yarn == held.yarn and pattern.rule == held.rule)
+      }
+    }
+  }
+}
