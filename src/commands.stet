@@ -1,10 +1,12 @@
 // The lines that begin with a slash. Each returns what to print.
 import unicode
 import ./chart { Chart }
+import ./citing
 import ./dates { Day }
 import ./diary { Diary }
 import ./picture { Ink }
 import ./prose { paragraph }
+import ./rhythms
 import ./storage
 import ./words
 import ./yarns { Yarn }
@@ -14,6 +16,7 @@ table Command | usage: Str             | purpose: Str {
   untrack     | "/untrack NAME"        | "put a yarn away"
   yarns       | "/yarns"               | "list the yarns"
   scarf       | "/scarf [ROWS or all]" | "look at the last rows"
+  patterns    | "/patterns"            | "hear every rhythm, with its dates"
   read        | "/read [DATE]"         | "read back what you wrote"
   help        | "/help"                | "show this"
 }
@@ -32,6 +35,7 @@ pub fn obey(name: Str, argument: Str, path: Path, today: Day, ink: Ink) -> Text 
     :untrack => storage.change(path, (edit diary) => untrack(edit diary, argument))
     :yarns => list_yarns(storage.load(path), ink)
     :scarf => show_scarf(Chart(storage.load(path)), argument, today, ink)
+    :patterns => list_patterns(Chart(storage.load(path)), today)
     :read => read_back(storage.load(path), day_or_today(argument, today), today)
     :help => help()
   } catch Refusal(refusal) {
@@ -108,6 +112,15 @@ fn show_scarf(chart: Chart, argument: Str, today: Day, ink: Ink) -> Text {
   drawn = rows.last_items(wanted).map(day => picture.row(chart, day, today, ink)).join("\n")
   if wanted >= rows.size { return drawn }
   "({(rows.size - wanted).with_noun("row", "rows")} above, on the way to the street)\n{drawn}"
+}
+
+fn list_patterns(chart: Chart, today: Day) -> Text {
+  found = rhythms.find(chart, today)
+  if found.is_empty() {
+    return "No rhythm is showing just now. It takes at least three dates to make one."
+  }
+
+  found.map(pattern => citing.mention(pattern, "", chart, today)).join("\n\n")
 }
 
 fn read_back(diary: Diary, day: Day, today: Day) -> Text {

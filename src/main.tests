@@ -125,3 +125,13 @@ test "yarns have their colors on a terminal, unless NO_COLOR is set" with scenar
     }
   })
 }
+
+test "entries in any order make the same pattern" with scenarios {
+  with_tool(() => {
+    _ = chat("/track swimming\nJan 7: Swam.\nDec 20: Swam.\nDec 21: Stiff.")
+    expect chat("/patterns").starts_with("No rhythm is showing")
+    _ = chat("Dec 29: Swam.")
+    expect chat("/patterns")
+      == "I find swimming every ninth day. knitted: Dec 20 2026, Dec 29 2026, Jan 7"
+  })
+}
