@@ -46,3 +46,11 @@ test "how often" {
     expect mentioned(cycle.repeat(5)).starts_with("I find swimming {words}")
   }
 }
+
+test "a follower's dates come with its leader's" {
+  expect mentioned("s.c..s.c....s.c.s..") == """
+    I had been finding cake 2 days after swimming.
+      knitted: Jan 1 → Jan 3, Jan 6 → Jan 8, Jan 13 → Jan 15
+      dropped: Jan 17 → Jan 19
+    """
+}

@@ -4,10 +4,13 @@
 // weaken it, and it's still there to be noticed on the day that it breaks.
 import ./chart { Chart }
 import ./dates { Day, Weekday }
-import ./patterns { Pattern, Rule }
+import ./patterns { Gap, Pattern, Rule }
 
 // After this many dropped stitches in a row, a rhythm is cast off.
 pub const most_misses = 3
+
+// How many days one thing may come after another.
+const lags: List<Gap> = [1, 2, 3, 4, 5, 6]
 
 // What the written days say of a rule, over a stretch that begins and ends with its holding.
 data Tally {
@@ -19,26 +22,29 @@ data Tally {
 
 data Proposal { yarn: Size, rule: Rule, since: Day, tally: Tally }
 
-// How much evidence a rule needs. Any rule fits by luck now and then, so one with exceptions has to
-// beat long odds.
+// How much evidence a rule needs.
 data Standard {
-  fewest_kept: Int,
-  most_cited: Int,  // She looks back over this many written due dates.
-  odds_if_perfect: F64 = 1.0,
-  odds_otherwise: F64,
+  fewest_kept: Int = patterns.fewest_dates,
+  most_cited: Int = 8,  // She looks back over this many written due dates.
+  kept_per_drop: Int = 3,
+
+  // Any rule fits by luck now and then. These are the odds that it has to beat with no exception,
+  // with one, and with more.
+  odds: [F64; 3] = [1.0, 100.0, 5000.0],
 }
 
 fn standard_for(rule: Rule) -> Standard {
   match rule {
-    :repeat(1, _) => Standard { fewest_kept: 5, most_cited: 14, odds_otherwise: 1.0 }
-    :repeat(2, _) => Standard { fewest_kept: 4, most_cited: 8, odds_otherwise: 100.0 }
-    :repeat(_, _) => Standard { fewest_kept: 3, most_cited: 8, odds_otherwise: 100.0 }
+    :repeat(1, _) => Standard { fewest_kept: 5, most_cited: 14, kept_per_drop: 6, odds: [1.0; 3] }
+    :repeat(2, _) => Standard { fewest_kept: 4, most_cited: 10 }
+    :repeat(_, _) => Standard {}
     :weekly(days) => Standard {
       fewest_kept: 3 * days.size,
       most_cited: 4 * days.size,
-      odds_otherwise: 2000.0,
+      odds: [1.0, 2000.0, 50_000.0],
     }
-    :after(_, _) => panic("followers aren't proposed yet")
+    :after(_, 1) => Standard { odds: [10.0, 300.0, 10_000.0] }
+    :after(_, _) => Standard { odds: [100.0, 3000.0, 50_000.0] }
   }
 }
 
@@ -63,10 +69,23 @@ pub fn find(chart: Chart, today: Day) -> List<Pattern> {
 fn proposals(chart: Chart) -> List<Proposal> {
   var chosen = List<Proposal>()
   for yarn in 0..chart.yarns.size {
-    if best(chart, yarn, calendar_rules(chart, yarn)) is some(own) { chosen.push(own) }
+    own_rhythm = best(chart, yarn, calendar_rules(chart, yarn))
+    if own_rhythm is some(proposal) { chosen.push(proposal) }
+
+    for leader in 0..chart.yarns.size {
+      if leader == yarn { continue }
+      follows = best(chart, yarn, lags.map(lag => Rule.after(leader, lag))) else continue
+      if own_rhythm is none or is_close_follower(follows) { chosen.push(follows) }
+    }
   }
 
   chosen
+}
+
+// Any two weekly things follow each other, so a yarn with a rhythm of its own is only called a
+// follower if it comes soon after its leader and at no other time.
+fn is_close_follower(proposal: Proposal) -> Bool {
+  proposal.rule is :after(_, lag) and lag <= 3 and proposal.tally.strays == 0
 }
 
 fn best(chart: Chart, yarn: Size, rules: [Rule]) -> Proposal? {
@@ -117,12 +136,17 @@ fn longest_stretch(chart: Chart, yarn: Size, rule: Rule) -> Proposal? {
     came = chart.stitch(yarn, day) == :present
     if not rule.is_due(chart, day) {
       if tally.kept == 0 { continue }
-      if came { tally.strays += 1 } else { tally.clear += 1 }
+      if not came {
+        tally.clear += 1
+      } else if not may_have_been_due(rule, chart, day) {
+        tally.strays += 1
+      }
     } else if came {
       tally.kept += 1
       kept.insert(0, day)
+      earlier_dates = chart.sightings[yarn].partition_point(seen => seen < day)
       if misses <= misses_allowed(tally.kept)
-          and is_convincing(rule, tally)
+          and is_convincing(rule, tally, earlier_dates)
           and shows_its_period(rule, kept) {
         found = Proposal { yarn, rule, since: day, tally }
       }
@@ -136,18 +160,23 @@ fn longest_stretch(chart: Chart, yarn: Size, rule: Rule) -> Proposal? {
   found
 }
 
+// The leader may have come on a day that was skipped.
+fn may_have_been_due(rule: Rule, chart: Chart, day: Day) -> Bool {
+  rule is :after(_, lag) and not (Day.of(day - lag) is some(before) and chart.is_written(before))
+}
+
 // A young rhythm is forgotten sooner than an old one.
 fn misses_allowed(kept: Int) -> Int { min(kept - 2, most_misses) }
 
-fn is_convincing(rule: Rule, tally: Tally) -> Bool {
+fn is_convincing(rule: Rule, tally: Tally, earlier_dates: Int) -> Bool {
   standard = standard_for(rule)
-  is_perfect = tally.dropped == 0 and tally.strays == 0
-  kept_per_drop = if rule is :repeat(1, _) { 5 } else { 3 }
-  tally.kept >= standard.fewest_kept
-    and tally.dropped * kept_per_drop <= tally.kept
+  exceptions = tally.dropped + tally.strays
+
+  // Among many dates, some few will line up, so a yarn with a past needs one more.
+  tally.kept >= standard.fewest_kept + Int(earlier_dates >= 3)
+    and tally.dropped * standard.kept_per_drop <= tally.kept
     and tally.strays * 2 <= tally.clear
-    and odds(rule, tally)
-      >= if is_perfect { standard.odds_if_perfect } else { standard.odds_otherwise }
+    and odds(rule, tally) >= standard.odds[min(exceptions, 2)]
 }
 
 // Skipped days fit any period, so a repeat has to have been seen at its own spacing.

@@ -27,6 +27,11 @@ test "a repeat takes three dates, or more if they're close" {
   expect found_in("s".repeat(60)) == "every 1: 14/0/0"
 }
 
+test "a yarn with an irregular past needs a fourth date" {
+  expect found_in("ss...s..s........s........s") == ""
+  expect found_in("ss...s..s........s........s........s") == "every 9: 4/0/0"
+}
+
 test "a repeat carries on across a skipped day, but isn't made up from them" {
   expect found_in("s....s...._....s") == "every 5: 3/0/1"
   expect found_in("s....s....s" + "_".repeat(49) + "s") == "every 5: 4/0/9"
@@ -88,4 +93,45 @@ test "a pattern that holds is still there on the day that it breaks" (seed: u64)
       }
     }
   }
+}
+
+test "one thing following another" {
+  expect found_in("sc..sc") == ""
+  expect found_in("sc..sc....sc") == "cake 1 after: 3/0/0"
+  expect found_in("sc__sc____sc") == "cake 1 after: 3/0/0"
+  expect found_in("s.c..s.c....s.c") == "cake 2 after: 3/0/0"
+  expect found_in("sc..sc....sc.s.") == "cake 1 after: 3/1/0"
+  expect found_in("sc..sc....sc.s_") == "cake 1 after: 3/0/1"
+}
+
+test "a follower after a skipped day doesn't count against its pattern" {
+  expect found_in("sc..sc._c..sc") == "cake 1 after: 3/0/0"
+  expect found_in("sc..sc..c..sc") == ""
+}
+
+test "something that happens every day doesn't follow anything" {
+  expect found_in("bccbccccbcbcccccbc") == "every 1: 14/0/0"
+}
+
+test "of two weekly things, only the one that's close behind follows" {
+  expect found_in("sc.....".repeat(4)) == "every 7: 4/0/0, every 7: 4/0/0, cake 1 after: 4/0/0"
+}
+
+test "at most one in ten diaries that are filled in by dice has a pattern" {
+  var rng = random.new(1), found = 0
+  for _ in 0..200 {
+    var days = ""
+    for _ in 0..60 {
+      marks = [".", "s", "c", "b"]
+      days += if rng.below(8) == 0 {
+        "_"
+      } else {
+        marks[Int(rng.below(4) == 0) + 2 * Int(rng.below(4) == 0)]
+      }
+    }
+
+    if not find(chart_of(days), jan(60)).is_empty() { found += 1 }
+  }
+
+  expect found <= 20
 }
