@@ -54,6 +54,25 @@ fn sightings_of(written: Map<Day, Set<Int>>, days: [Day], yarn_count: Size) -> L
   sightings
 }
 
+// The chart as it would be if this day had been skipped.
+pub fn Chart.without(self, day: Day) -> Chart {
+  var written = @written
+  _ = written.swap_remove(day)
+  Chart {
+    yarns: @yarns,
+    written,
+    written_days: @written_days.filter(other => other != day),
+    sightings: @sightings.map(days => days.filter(other => other != day)),
+  }
+}
+
+// The last date that has come. That's today, unless the clock has gone back.
+pub fn Chart.horizon(self, today: Day) -> Day { max(today, @written_days.last() else today) }
+
+pub fn Chart.written_before(self, day: Day) -> Day? {
+  try @written_days.last_where(other => other < day)
+}
+
 pub fn Chart.is_written(self, day: Day) -> Bool { @written.has(day) }
 
 pub fn Chart.stitch(self, yarn: Int, day: Day) -> Stitch {

@@ -1,3 +1,4 @@
+import random
 import time { Date }
 import ./chart { Chart }
 import ./dates { Day }
@@ -35,3 +36,19 @@ pub fn chart_of(days: Str) -> Chart { Chart(diary_of(days)) }
 
 pub const swimming = 0
 pub const cake = 1
+
+// A diary in which swimming mostly keeps to a period, with some days skipped or changed.
+pub fn unsteady_days(seed: u64) -> Text {
+  var rng = random.new(seed), days = ""
+  period = 1 + rng.below(9)
+  for index in 0..20 + rng.below(60) {
+    usual = if index % period == 0 { "s" } else if index % period == 1 { "c" } else { "." }
+    days += if rng.below(7) == 0 {
+      ["_", "_", "_", ".", "s", "c", "b"][rng.below(7)]
+    } else {
+      usual
+    }
+  }
+
+  days
+}

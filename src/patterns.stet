@@ -90,3 +90,12 @@ pub fn Pattern.last_kept(self) -> Day { @kept[@kept.size - 1] }
 
 // The stitches that were dropped since the rhythm last held.
 pub fn Pattern.misses(self) -> List<Day> { @dropped.filter(day => day > @last_kept()) }
+
+// True if it's due on most days.
+pub fn Pattern.is_everyday(self) -> Bool {
+  match @rule {
+    :repeat(period, _) => period == 1
+    :weekly(weekdays) => weekdays.size >= 4
+    :after(_, _) => false
+  }
+}

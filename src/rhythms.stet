@@ -6,8 +6,8 @@ import ./chart { Chart }
 import ./dates { Day, Weekday }
 import ./patterns { Gap, Pattern, Rule }
 
-// After this many dropped stitches in a row, a rhythm is cast off.
-pub const most_misses = 3
+// A rhythm still stands after this many dropped stitches in a row.
+const most_misses = 2
 
 // How many days one thing may come after another.
 const lags: List<Gap> = [1, 2, 3, 4, 5, 6]
@@ -53,12 +53,10 @@ pub fn find(chart: Chart, today: Day) -> List<Pattern> {
     pattern.is_borne_out(chart) and pattern.hides_nothing(chart, today)
   }
 
-  // The clock may have gone back since the last row was written.
-  until = max(today, chart.written_days.last() else today)
   var found = List<Pattern>()
   for proposal in proposals(chart) {
     found.push(
-      patterns.gather(chart, proposal.yarn, proposal.rule, proposal.since, until)
+      patterns.gather(chart, proposal.yarn, proposal.rule, proposal.since, chart.horizon(today))
         else panic("a proposal has enough dates")
     )
   }

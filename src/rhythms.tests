@@ -1,5 +1,5 @@
 import random
-import ./helpers { chart_of, jan }
+import ./helpers { chart_of, jan, unsteady_days }
 
 // Each pattern as its rule, and its counts of kept, dropped and unknown dates.
 fn found_in(days: Str) -> Text {
@@ -43,8 +43,8 @@ test "a repeat survives a slip, and ends after three in a row" {
   expect found_in(steady + ".") == "every 5: 6/1/0"
   expect found_in(steady + ".....s") == "every 5: 7/1/0"
   expect found_in(steady + "s.s..s") == "every 5: 8/0/0"
-  expect found_in(steady + ".".repeat(11)) == "every 5: 6/3/0"
-  expect found_in(steady + ".".repeat(16)) == ""
+  expect found_in(steady + ".".repeat(6)) == "every 5: 6/2/0"
+  expect found_in(steady + ".".repeat(11)) == ""
 }
 
 test "days of the week" {
@@ -56,22 +56,6 @@ test "any period is found, at any distance into the diary" (gap: u8, lead_in: u8
   period = Int(gap) + 1
   days = ".".repeat(lead_in) + ("s" + ".".repeat(gap)).repeat(5)
   expect found_in(days) == "every {period}: 5/0/0"
-}
-
-// A diary in which swimming mostly keeps to a period, with some days skipped or changed.
-fn unsteady_days(seed: u64) -> Text {
-  var rng = random.new(seed), days = ""
-  period = 1 + rng.below(9)
-  for index in 0..20 + rng.below(60) {
-    usual = if index % period == 0 { "s" } else if index % period == 1 { "c" } else { "." }
-    days += if rng.below(7) == 0 {
-      ["_", "_", "_", ".", "s", "c", "b"][rng.below(7)]
-    } else {
-      usual
-    }
-  }
-
-  days
 }
 
 test "skipping days never drops a stitch or ends a pattern" (seed: u64, skipped: u8) {

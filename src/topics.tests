@@ -1,0 +1,52 @@
+import ./helpers { chart_of, jan, unsteady_days }
+
+// What she brings up about this day of January, when the diary's last day is today.
+fn occasions(days: Str, number: Int) -> List<Occasion> {
+  choose(chart_of(days), jan(number), jan(days.size), 0).map(topic => topic.occasion)
+}
+
+fn on_last_day(days: Str) -> List<Occasion> { occasions(days, days.size) }
+
+test on_last_day {
+  "s....s"                     => []
+  "s....s....s"                => [:kept]
+  "s....s....s."               => [:standing]
+  "s....s....s.s"              => [:off_beat]
+  "s....s....s....."           => [:dropped]
+  "s....s....s.........."      => [:cast_off]
+  "s....s....s..............." => []
+  "s....s....s...__."          => [:unwitnessed]
+  "s....s....s....s.........s" => [:picked_up]
+  "sc..sc....sc.s"             => [:leading]
+  "sc..sc....sc.s."            => [:dropped]
+  "ssssss"                     => [:standing]
+  "bbbbbb."                    => [:dropped, :dropped]
+}
+
+test "an old rhythm is cast off at its third dropped stitch, and skipped days don't count" {
+  steady = "s....".repeat(6)
+  expect on_last_day(steady + "_...._...._.....") == [:dropped]
+  expect on_last_day(steady + "......") == [:dropped]
+  expect on_last_day(steady + "...........") == [:cast_off]
+}
+
+test "a late entry can break a rhythm in its middle" {
+  expect on_last_day("s...s..._...s") == [:kept]
+  expect occasions("s...s.......s", 9) == [:cast_off]
+}
+
+test "writing a due date without its yarn is always noticed, however late" (seed: u64) {
+  days = unsteady_days(seed) + "______"
+  for pattern in rhythms.find(chart_of(days), jan(days.size)) {
+    for due in pattern.unknown {
+      index = due - jan(1)
+      filled = chart_of("{days[..index]}.{days[index + 1..]}")
+      expect choose(filled, due, jan(days.size), 0).any(
+        topic => topic.occasion is :dropped | :cast_off
+          and topic.pattern.rule == pattern.rule
+          and topic.pattern.yarn == pattern.yarn
+          and topic.pattern.dropped.has(due)
+      )
+    }
+  }
+}
