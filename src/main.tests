@@ -96,10 +96,10 @@ test "a yarn is knitted into rows that were written before it was tracked" with 
     expect chat("/track Swimming = pool") == "I'm using red for swimming (also pool)."
     expect chat("/yarns") == "VVV blue Mom VVV red swimming (also pool)"
     expect run_command(on_thursday, input: "/scarf").stdout.ends_with("""
-            Mon Jan 4  (VVVVVVVVVVVVVVVVVV)  Mom, swimming
-            Tue Jan 5  (░░░░░░░░░░░░░░░░░░)  (unknown)
-            Wed Jan 6  (·········VVVVVVVVV)  swimming
-            Thu Jan 7  (··················)
+        Mon Jan 4        (VVVVVVVVVVVVVVVVVV)  Mom, swimming
+        Tue Jan 5        (░░░░░░░░░░░░░░░░░░)  (unknown)
+        Wed Jan 6        (·········VVVVVVVVV)  swimming
+        Thu Jan 7        (··················)
 
 
       """)
@@ -133,5 +133,15 @@ test "entries in any order make the same pattern" with scenarios {
     _ = chat("Dec 29: Swam.")
     expect chat("/patterns")
       == "I find swimming every ninth day. knitted: Dec 20 2026, Dec 29 2026, Jan 7"
+  })
+}
+
+test "she replies once to an entry, however it ends" with scenarios {
+  with_tool(() => {
+    for ending in ["", "\n", "\n\n\n", "\n/yarns", "\n/quit", "\n2099-01-01: Later."] {
+      expect chat("Why me?\ntoday: Why today?{ending}").count("?") == 1
+    }
+
+    expect chat("Monday: Rain.\nTuesday: Sun.").count("?") == 2
   })
 }

@@ -12,7 +12,7 @@ pub fn row(chart: Chart, day: Day, today: Day, ink: Ink) -> Text {
   label = "{dates.weekday_name(dates.weekday(day))[..3]} {dates.short(day, today)}"
   names = chart.yarns_on(day).map(yarn => chart.yarns[yarn].name).join(", ")
   caption = if chart.is_written(day) { names } else { "(unknown)" }
-  "{label.pad_start(15)}  ({stitches(chart, day, ink)})  {caption}".trim_end()
+  "  {label.pad_end(15)}  ({stitches(chart, day, ink)})  {caption}".trim_end()
 }
 
 fn stitches(chart: Chart, day: Day, ink: Ink) -> Text {

@@ -3,7 +3,9 @@
 import ./chart { Chart }
 import ./commands
 import ./dates { Day }
+import ./diary { Diary }
 import ./input
+import ./knitter
 import ./picture { Ink }
 import ./prose
 import ./storage
@@ -11,7 +13,7 @@ import ./storage
 type Entry =
   | closed
   | headed(Day)  // It has a date, and no lines yet.
-  | open(Day)
+  | open(day: Day, earlier_notes: Size)
   | refused  // Its date was no good, so the rest of its lines have nowhere to go.
 
 pub type Session {
@@ -24,7 +26,7 @@ pub type Session {
 pub fn Session.new(take path: Path, ink: Ink) -> Session { Session { path, ink } }
 
 pub fn Session.greet(self) {
-  if storage.load(@path).pages.is_empty() {
+  if storage.load(@path) == Diary.new() {
     say(
       "The knitter shifts along the bench. Her scarf runs off her knees, down the stairs and out "
         + "into the street, and she has room on it for you."
@@ -51,11 +53,11 @@ pub fn Session.hear(edit self, typed: [u8], today: Day) {
     :blank => if @entry is not :headed(_) { @end_entry(today) }
     :text(text) => match @entry {
       :closed => @write(today, text)
-      :headed(day) | :open(day) => @write(day, text)
+      :headed(day) | :open(day, _) => @write(day, text)
       :refused => say("That line isn't kept either. Give a date, or an empty line to start afresh.")
     }
     :dated(day, text) => {
-      if @entry != :open(day) {
+      if not (@entry is :open(open_day, _) and open_day == day) {
         @end_entry(today)
         @entry = :headed(day)
       }
@@ -74,13 +76,22 @@ pub fn Session.hear(edit self, typed: [u8], today: Day) {
 }
 
 pub fn Session.end_entry(edit self, today: Day) {
-  :open(day) = replace(edit @entry, :closed) else return
-  show(picture.row(Chart(storage.load(@path)), day, today, @ink))
+  :open(day, earlier_notes) = replace(edit @entry, :closed) else return
+  chart = Chart(storage.load(@path))
+  if not chart.is_written(day) {
+    return say("That row was taken out while you were writing it.")
+  }
+
+  show(knitter.reply(chart, day, today, earlier_notes, @ink).text())
 }
 
 fn Session.write(edit self, day: Day, text: Str) {
-  storage.change(@path, (edit diary) => diary.write(day, :line(text)))
-  @entry = :open(day)
+  earlier_notes = storage.change(@path, (edit diary) => {
+    diary.write(day, :line(text))
+    diary.notes_on(day).size - 1
+  })
+
+  if @entry is not :open(_, _) { @entry = :open(day, earlier_notes) }
 }
 
 fn say(text: Str) { show(prose.paragraph(text)) }

@@ -1,0 +1,49 @@
+import ./helpers { chart_of, jan, unsteady_days }
+
+fn reply_to(days: Str, number: Int, earlier_notes: Size = 0) -> Text {
+  reply(chart_of(days), jan(number), jan(days.size), earlier_notes, :plain)
+    .text()
+    .words()
+    .list()
+    .join(" ")
+}
+
+test "a broken rhythm comes with its dates and a question" {
+  said = reply_to("s........s........s.........", 28)
+  expect said.contains(
+    "I had been finding swimming every ninth day. It was due in this row and isn't there: a "
+      + "dropped stitch. knitted: Jan 1, Jan 10, Jan 19 dropped: Jan 28 "
+  )
+  expect said.ends_with("?")
+}
+
+test "a skipped due date is asked about, and not called dropped" {
+  said = reply_to("s........s........s........_.", 29)
+  expect said.contains("The row before it is gray") and said.contains("unknown: Jan 28")
+  expect said.ends_with("Do you remember whether Thursday, Jan 28 had swimming in it?")
+  expect not said.contains("dropped") and not said.contains("had been")
+}
+
+test "the row is described by its number, its colors and its place" {
+  expect reply_to("s.b", 3).contains("Row 3, Sunday, Jan 3.")
+  expect reply_to("s.b", 3).contains("red for cake (its first row)")
+  expect reply_to("s.b", 2).contains("I went back 1 row")
+  expect reply_to("s.b", 2, earlier_notes: 1).contains("the same row as before")
+  expect reply_to(".".repeat(30), 30).contains("The far end has reached the curb.")
+}
+
+test "she says when a repeat is next due" {
+  expect reply_to("s....s....s..", 13).contains("next due on Saturday, Jan 16.")
+}
+
+test "every entry, on time or late, gets its row and one question" (seed: u64, earlier_notes: u8) {
+  days = unsteady_days(seed)
+  for index, mark in days.bytes {
+    if mark == '_' { continue }
+    for so_far in [days[..index + 1], days[..]] {
+      said = reply_to(so_far, index + 1, earlier_notes)
+      expect said.count("Row ") == 1 and said.count("?") == 1 and said.ends_with("?")
+      expect said.count("I find ") + said.count("I had been finding ") == said.count("knitted: ")
+    }
+  }
+}
