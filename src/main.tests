@@ -30,9 +30,17 @@ test "no line of an entry with a bad date lands on today" with scenarios {
   with_tool(() => {
     for heading in ["2027-02-30", "2027-01-08", "1/4"] {
       said = chat("{heading}: Swam.\nThen cake.\n")
-      expect said.contains("That entry isn't kept. That line isn't kept either.")
+      expect said.contains("That line isn't kept. That line isn't kept either.")
       expect read_file("diary") is none
     }
+  })
+}
+
+test "an unreadable line may have had a date, so the lines after it don't land on today"
+    with scenarios {
+  with_tool(() => {
+    _ = run_command(on_thursday, input: concat(["yesterday: caf", [0xe9], "\nThen cake."]))
+    expect read_file("diary") is none
   })
 }
 

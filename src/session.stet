@@ -14,7 +14,7 @@ type Entry =
   | closed
   | headed(Day)  // It has a date, and no lines yet.
   | open(day: Day, earlier_notes: Size)
-  | refused  // Its date was no good, so the rest of its lines have nowhere to go.
+  | refused  // Its date was no good or unreadable, so the rest of its lines have nowhere to go.
 
 pub type Session {
   path: Path,
@@ -41,12 +41,9 @@ pub fn Session.greet(self) {
 }
 
 pub fn Session.hear(edit self, typed: [u8], today: Day) {
-  line =
-    typed.utf8() else return say("I can't read that line, since it isn't UTF-8. It's not kept.")
+  line = typed.utf8() else return @refuse_entry("I can't read that, since it isn't UTF-8.", today)
   heard = input.parse(line, today) catch problem {
-    @end_entry(today)
-    @entry = :refused
-    return say("{problem.explain(today)} That entry isn't kept.")
+    return @refuse_entry(problem.explain(today), today)
   }
 
   match heard {
@@ -83,6 +80,12 @@ pub fn Session.end_entry(edit self, today: Day) {
   }
 
   show(knitter.reply(chart, day, today, earlier_notes, @ink).text())
+}
+
+fn Session.refuse_entry(edit self, reason: Str, today: Day) {
+  @end_entry(today)
+  @entry = :refused
+  say("{reason} That line isn't kept.")
 }
 
 fn Session.write(edit self, day: Day, text: Str) {
