@@ -26,7 +26,7 @@ pub fn Chart.new(diary: Diary) -> Chart {
       written.has(day) == (diary.is_written(day) and not _rest.has(Date.from_day_number(day)))
     }
 
-    written[date.day_number()] = yarns_of_page(notes, listener)
+    written[date.day_number()] = yarns_of_page(notes, diary, listener)
   }
 
   written_days = written.keys().sorted()
@@ -34,11 +34,16 @@ pub fn Chart.new(diary: Diary) -> Chart {
   Chart { yarns: diary.yarns, written, written_days, sightings }
 }
 
-fn yarns_of_page(notes: [Note], listener: Listener) -> Set<Int> {
+// Where notes disagree, the later one wins.
+fn yarns_of_page(notes: [Note], diary: Diary, listener: Listener) -> Set<Int> {
   var found = Set<Int>()
   for note in notes {
     match note {
       :line(text) => found.add_all(listener.yarns_in(text))
+      :mend(name, is_present) => {
+        yarn = diary.find_yarn(name) else continue  // It's no longer tracked.
+        if is_present { _ = found.add(yarn) } else { _ = found.swap_remove(yarn) }
+      }
     }
   }
 

@@ -1,9 +1,9 @@
-// The lines that begin with a slash. Each returns what to print.
+// The lines that begin with a slash.
 import unicode
 import ./chart { Chart }
 import ./citing
 import ./dates { Day }
-import ./diary { Diary }
+import ./diary { Diary, Note }
 import ./picture { Ink }
 import ./prose { paragraph }
 import ./rhythms
@@ -11,14 +11,16 @@ import ./storage
 import ./words
 import ./yarns { Yarn }
 
-table Command | usage: Str             | purpose: Str {
-  track       | "/track NAME, NAME"    | "give each person or activity a yarn"
-  untrack     | "/untrack NAME"        | "put a yarn away"
-  yarns       | "/yarns"               | "list the yarns"
-  scarf       | "/scarf [ROWS or all]" | "look at the last rows"
-  patterns    | "/patterns"            | "hear every rhythm, with its dates"
-  read        | "/read [DATE]"         | "read back what you wrote"
-  help        | "/help"                | "show this"
+table Command | usage: Str                | purpose: Str {
+  track       | "/track NAME, NAME"       | "give each person or activity a yarn"
+  untrack     | "/untrack NAME"           | "put a yarn away"
+  yarns       | "/yarns"                  | "list the yarns"
+  scarf       | "/scarf [ROWS or all]"    | "look at the last rows"
+  patterns    | "/patterns"               | "hear every rhythm, with its dates"
+  read        | "/read [DATE]"            | "read back what you wrote"
+  mend        | "/mend [DATE:] [no] NAME" | "put a yarn in a row or take it out, if I misread"
+  unpick      | "/unpick [DATE]"          | "take back the last thing you wrote for a date"
+  help        | "/help"                   | "show this"
 }
 
 const usual_rows = 21
@@ -26,21 +28,32 @@ const usual_rows = 21
 // Something that she can't do, in her words.
 data Refusal { message: Text }
 
-pub fn obey(name: Str, argument: Str, path: Path, today: Day, ink: Ink) -> Text {
-  command = Command.from_name(name)
-    else return paragraph("I don't know that command, and the line isn't kept. Try /help.")
+pub type Outcome =
+  | said(Text)
+  | reworked(day: Day, earlier_notes: Size)  // She owes this row a fresh reply.
 
-  match command {
-    :track => storage.change(path, (edit diary) => track(edit diary, argument))
-    :untrack => storage.change(path, (edit diary) => untrack(edit diary, argument))
-    :yarns => list_yarns(storage.load(path), ink)
-    :scarf => show_scarf(Chart(storage.load(path)), argument, today, ink)
-    :patterns => list_patterns(Chart(storage.load(path)), today)
-    :read => read_back(storage.load(path), day_or_today(argument, today), today)
-    :help => help()
-  } catch Refusal(refusal) {
-    paragraph(refusal.message)
-  }
+pub fn obey(name: Str, argument: Str, path: Path, today: Day, ink: Ink) -> Outcome {
+  command = Command.from_name(name)
+    else return :said(paragraph("I don't know that command, and the line isn't kept. Try /help."))
+
+  :said(
+    match command {
+      :track => storage.change(path, (edit diary) => track(edit diary, argument))
+      :untrack => storage.change(path, (edit diary) => untrack(edit diary, argument))
+      :yarns => list_yarns(storage.load(path), ink)
+      :scarf => show_scarf(Chart(storage.load(path)), argument, today, ink)
+      :patterns => list_patterns(Chart(storage.load(path)), today)
+      :read => read_back(storage.load(path), day_or_today(argument, today), today)
+      :mend => return storage.change(path, (edit diary) => mend(edit diary, argument, today))
+      :unpick => storage.change(
+        path,
+        (edit diary) => unpick(edit diary, day_or_today(argument, today), today),
+      )
+      :help => help()
+    } catch Refusal(refusal) {
+      paragraph(refusal.message)
+    }
+  )
 }
 
 fn track(edit diary: Diary, argument: Str) -> Text {
@@ -125,12 +138,45 @@ fn list_patterns(chart: Chart, today: Day) -> Text {
 
 fn read_back(diary: Diary, day: Day, today: Day) -> Text {
   notes = diary.notes_on(day)
-  if notes.is_empty() { return "Nothing is written for {dates.long(day, today)}." }
-  lines = notes.map(note => match note {
-    :line(text) => paragraph(text, "  ")
-  })
+  if notes.is_empty() { fail nothing_written(day, today) }
+  "{dates.long(day, today)}\n{notes.map(note => quote(note)).join("\n")}"
+}
 
-  "{dates.long(day, today)}\n{lines.join("\n")}"
+fn quote(note: Note) -> Text {
+  match note {
+    :line(text) => paragraph(text, "  ")
+    :mend(name, is_present) =>
+      paragraph("(mended: {if is_present { "" } else { "no " }}{name})", "  ")
+  }
+}
+
+fn mend(edit diary: Diary, argument: Str, today: Day) -> Outcome {
+  (day, named) = match argument.cut(':') {
+    (heading, some(rest)) if diary.find_yarn(argument) is none =>
+      (day_or_today(heading, today), rest.trim())
+    else => (today, argument)
+  }
+
+  // A yarn's own name may begin with "no".
+  is_present = diary.find_yarn(named) is not none or not named.lower_ascii().starts_with("no ")
+  name = if is_present { named } else { named["no ".size..] }
+  yarn = diary.find_yarn(name) else fail no_such_yarn(name)
+
+  // Mending a skipped day would make every other yarn look absent from it.
+  if not diary.is_written(day) { fail nothing_written(day, today) }
+  earlier_notes = diary.notes_on(day).size
+  diary.write(day, :mend(diary.yarns[yarn].name, is_present))
+  :reworked(day, earlier_notes)
+}
+
+fn unpick(edit diary: Diary, day: Day, today: Day) -> Text {
+  note = diary.unpick(day) else fail nothing_written(day, today)
+  rest = if diary.is_written(day) { "" } else { "\nThat day is unknown again." }
+  "I've unpicked this from {dates.long(day, today)}:\n{quote(note)}{rest}"
+}
+
+fn nothing_written(day: Day, today: Day) -> Refusal {
+  Refusal { message: "Nothing is written for {dates.long(day, today)}." }
 }
 
 fn day_or_today(text: Str, today: Day) -> Day {

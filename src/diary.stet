@@ -5,7 +5,9 @@ import time { Date }
 import ./dates { Day }
 import ./yarns { Yarn }
 
-pub type Note = line(Text)
+pub type Note =
+  | line(Text)
+  | mend(yarn: Text, is_present: Bool)  // The diarist's word on whether a yarn belongs in the row.
 
 pub type Diary {
   pub readonly yarns: List<Yarn> = [],
@@ -14,7 +16,7 @@ pub type Diary {
   claim every _, notes in @pages { not notes.is_empty() }
 
   // Nothing else that's done to a diary changes what's written in it.
-  claim every method except [write] { identical(@pages, old @pages) }
+  claim every method except [write, unpick] { identical(@pages, old @pages) }
 
 pub Diary is Json { is_saved = true }
 
@@ -38,6 +40,21 @@ pub fn Diary.write(edit self, day: Day, take note: Note) {
   }
 
   @pages.get_or_insert(Date.from_day_number(day), []).push(note)
+}
+
+// Takes out the date's latest note. A date with none left is unknown again.
+pub fn Diary.unpick(edit self, day: Day) -> Note? {
+  claim (result is none) == not (old self).is_written(day)
+  claim if result is some(note) { (old self).notes_on(day) == @notes_on(day) + [note] }
+  claim every other: Day {
+    other == day or @notes_on(other) == (old self).notes_on(other)
+  }
+
+  date = Date.from_day_number(day)
+  var notes = @notes_on(day)
+  note = try notes.pop()
+  if notes.is_empty() { _ = @pages.swap_remove(date) } else { @pages[date] = notes }
+  note
 }
 
 pub fn Diary.find_yarn(self, name: Str) -> Size? { @yarns.find_where(yarn => yarn.is_named(name)) }

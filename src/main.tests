@@ -118,7 +118,10 @@ test "a yarn is knitted into rows that were written before it was tracked" with 
 
 test "a command that's refused changes nothing" with scenarios {
   with_tool(() => {
-    for line in ["/track", "/track tea, ?", "/track a, b = c", "/untrack tea", "/scarf 0"] {
+    for line in [
+      "/track", "/track tea, ?", "/track a, b = c", "/untrack tea", "/scarf 0", "/mend",
+      "/mend tea", "/unpick", "/unpick soon",
+    ] {
       expect not chat(line).is_empty()
       expect read_file("diary") is none
     }
@@ -151,5 +154,35 @@ test "she replies once to an entry, however it ends" with scenarios {
     }
 
     expect chat("Monday: Rain.\nTuesday: Sun.").count("?") == 2
+  })
+}
+
+test "a misread row can be mended, and she notices what that breaks" with scenarios {
+  with_tool(() => {
+    _ = chat("/track Mom\nDec 11: Mom.\nDec 20: Mom.\nDec 29: Mom.\ntoday: Found Mom's scarf.")
+    expect chat("/mend no mom").contains("dropped: Jan 7")
+    expect chat("/read") == "Thursday, Jan 7 Found Mom's scarf. (mended: no Mom)"
+    expect chat("/mend Jan 7: Mom").contains("Dec 29 2026, Jan 7")
+    expect chat("/mend yesterday: Mom") == "Nothing is written for Wednesday, Jan 6."
+  })
+}
+
+test "unpicking a mistyped date shortens the scarf again" with scenarios {
+  with_tool(() => {
+    _ = chat("Sun.\n2017-01-06: Rain.\nHail.")
+    expect chat("/unpick 2017-01-06") == "I've unpicked this from Friday, Jan 6 2017: Hail."
+    expect chat("/unpick 2017-01-06").ends_with("Rain. That day is unknown again.")
+    expect chat("/scarf") == "Thu Jan 7 (··················)"
+  })
+}
+
+test "a row that another session unpicks mid-entry gets no reply" with scenarios {
+  with_tool(() => {
+    sitting = start_command(on_thursday)
+    sitting.type_text("Sun.\n")
+    expect becomes_true(1s, () => read_file("diary") is not none)
+    _ = run_command(on_thursday, input: "/unpick")
+    sitting.close_input()
+    expect sitting.wait_for_exit(1m) == 0 and sitting.stdout().contains("just unpicked that row")
   })
 }

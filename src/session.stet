@@ -63,21 +63,31 @@ pub fn Session.hear(edit self, typed: [u8], today: Day) {
     }
     :command(name, argument) => {
       @end_entry(today)
-      if name == "quit" {
-        @is_over = true
-      } else {
-        show(commands.obey(name, argument, @path, today, @ink))
-      }
+      @obey(name, argument, today)
     }
   }
 }
 
 pub fn Session.end_entry(edit self, today: Day) {
   :open(day, earlier_notes) = replace(edit @entry, :closed) else return
-  chart = Chart(storage.load(@path))
-  if not chart.is_written(day) {
-    return say("That row was taken out while you were writing it.")
+  @reply(day, earlier_notes, today)
+}
+
+fn Session.obey(edit self, name: Str, argument: Str, today: Day) {
+  if name == "quit" {
+    @is_over = true
+    return
   }
+
+  match commands.obey(name, argument, @path, today, @ink) {
+    :said(text) => show(text)
+    :reworked(day, earlier_notes) => @reply(day, earlier_notes, today)
+  }
+}
+
+fn Session.reply(self, day: Day, earlier_notes: Size, today: Day) {
+  chart = Chart(storage.load(@path))
+  if not chart.is_written(day) { return say("Another session has just unpicked that row.") }
 
   show(knitter.reply(chart, day, today, earlier_notes, @ink).text())
 }
