@@ -40,6 +40,7 @@ fn yarns_of_page(notes: [Note], diary: Diary, listener: Listener) -> Set<Int> {
   for note in notes {
     match note {
       :line(text) => found.add_all(listener.yarns_in(text))
+      :answer(_, _) => {}
       :mend(name, is_present) => {
         yarn = diary.find_yarn(name) else continue  // It's no longer tracked.
         if is_present { _ = found.add(yarn) } else { _ = found.swap_remove(yarn) }

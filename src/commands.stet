@@ -18,6 +18,7 @@ table Command | usage: Str                | purpose: Str {
   scarf       | "/scarf [ROWS or all]"    | "look at the last rows"
   patterns    | "/patterns"               | "hear every rhythm, with its dates"
   read        | "/read [DATE]"            | "read back what you wrote"
+  answer      | "/answer WORDS"           | "answer my question without changing any row"
   mend        | "/mend [DATE:] [no] NAME" | "put a yarn in a row or take it out, if I misread"
   unpick      | "/unpick [DATE]"          | "take back the last thing you wrote for a date"
   help        | "/help"                   | "show this"
@@ -28,11 +29,21 @@ const usual_rows = 21
 // Something that she can't do, in her words.
 data Refusal { message: Text }
 
+// The last thing that she asked, and the row that it was about.
+pub data Question { day: Day, text: Text }
+
 pub type Outcome =
   | said(Text)
   | reworked(day: Day, earlier_notes: Size)  // She owes this row a fresh reply.
 
-pub fn obey(name: Str, argument: Str, path: Path, today: Day, ink: Ink) -> Outcome {
+pub fn obey(
+  name: Str,
+  argument: Str,
+  path: Path,
+  asked: Question?,
+  today: Day,
+  ink: Ink,
+) -> Outcome {
   command = Command.from_name(name)
     else return :said(paragraph("I don't know that command, and the line isn't kept. Try /help."))
 
@@ -44,6 +55,7 @@ pub fn obey(name: Str, argument: Str, path: Path, today: Day, ink: Ink) -> Outco
       :scarf => show_scarf(Chart(storage.load(path)), argument, today, ink)
       :patterns => list_patterns(Chart(storage.load(path)), today)
       :read => read_back(storage.load(path), day_or_today(argument, today), today)
+      :answer => storage.change(path, (edit diary) => answer(edit diary, asked, argument, today))
       :mend => return storage.change(path, (edit diary) => mend(edit diary, argument, today))
       :unpick => storage.change(
         path,
@@ -145,9 +157,23 @@ fn read_back(diary: Diary, day: Day, today: Day) -> Text {
 fn quote(note: Note) -> Text {
   match note {
     :line(text) => paragraph(text, "  ")
+    :answer(question, reply) =>
+      "{paragraph("(I asked: {question})", "  ")}\n{paragraph(reply, "    ")}"
     :mend(name, is_present) =>
       paragraph("(mended: {if is_present { "" } else { "no " }}{name})", "  ")
   }
+}
+
+fn answer(edit diary: Diary, asked: Question?, reply: Str, today: Day) -> Text {
+  question = asked else fail Refusal { message: "I haven't asked you anything in this sitting." }
+  if reply.is_empty() {
+    fail Refusal { message: "Put your answer on the same line as /answer." }
+  }
+
+  // An answer alone mustn't turn an unknown day into a written one.
+  if not diary.is_written(question.day) { fail nothing_written(question.day, today) }
+  diary.write(question.day, :answer(question.text, reply))
+  "She nods, and tucks it behind the row for {dates.long(question.day, today)}."
 }
 
 fn mend(edit diary: Diary, argument: Str, today: Day) -> Outcome {

@@ -8,6 +8,8 @@ import ./yarns { Yarn }
 pub type Note =
   | line(Text)
   | mend(yarn: Text, is_present: Bool)  // The diarist's word on whether a yarn belongs in the row.
+  // This isn't read for yarns, since it may be about any day.
+  | answer(question: Text, reply: Text)
 
 pub type Diary {
   pub readonly yarns: List<Yarn> = [],

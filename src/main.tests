@@ -119,8 +119,8 @@ test "a yarn is knitted into rows that were written before it was tracked" with 
 test "a command that's refused changes nothing" with scenarios {
   with_tool(() => {
     for line in [
-      "/track", "/track tea, ?", "/track a, b = c", "/untrack tea", "/scarf 0", "/mend",
-      "/mend tea", "/unpick", "/unpick soon",
+      "/track", "/track tea, ?", "/track a, b = c", "/untrack tea", "/scarf 0", "/answer Yes.",
+      "/mend", "/mend tea", "/unpick", "/unpick soon",
     ] {
       expect not chat(line).is_empty()
       expect read_file("diary") is none
@@ -184,5 +184,17 @@ test "a row that another session unpicks mid-entry gets no reply" with scenarios
     _ = run_command(on_thursday, input: "/unpick")
     sitting.close_input()
     expect sitting.wait_for_exit(1m) == 0 and sitting.stdout().contains("just unpicked that row")
+  })
+}
+
+test "an answer is kept with its row, and knits nothing" with scenarios {
+  with_tool(() => {
+    _ = chat("/track tea\nMonday: Rain.\n\n/answer I wanted tea.")
+    read = chat("/read Monday")
+    expect read.starts_with("Monday, Jan 4 Rain. (I asked: ") and read.ends_with("?) I wanted tea.")
+    expect chat("/scarf") == "Mon Jan 4 (··················)"
+
+    _ = chat("Sun.\n/unpick\n/answer Too late.")
+    expect chat("/read") == "Nothing is written for Thursday, Jan 7."
   })
 }

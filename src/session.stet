@@ -1,7 +1,7 @@
 // One sitting with the knitter. Each line is saved as it comes, and she replies when its entry
 // ends.
 import ./chart { Chart }
-import ./commands
+import ./commands { Question }
 import ./dates { Day }
 import ./diary { Diary }
 import ./input
@@ -20,6 +20,7 @@ pub type Session {
   path: Path,
   ink: Ink,
   entry: Entry = :closed,
+  asked: Question? = none,
   pub readonly is_over: Bool = false,
 }
 
@@ -79,17 +80,23 @@ fn Session.obey(edit self, name: Str, argument: Str, today: Day) {
     return
   }
 
-  match commands.obey(name, argument, @path, today, @ink) {
+  match commands.obey(name, argument, @path, @asked, today, @ink) {
     :said(text) => show(text)
     :reworked(day, earlier_notes) => @reply(day, earlier_notes, today)
   }
 }
 
-fn Session.reply(self, day: Day, earlier_notes: Size, today: Day) {
+fn Session.reply(edit self, day: Day, earlier_notes: Size, today: Day) {
   chart = Chart(storage.load(@path))
   if not chart.is_written(day) { return say("Another session has just unpicked that row.") }
 
-  show(knitter.reply(chart, day, today, earlier_notes, @ink).text())
+  reply = knitter.reply(chart, day, today, earlier_notes, @ink)
+  show(reply.text())
+  if @asked is none {
+    say("(To answer, begin with /answer. Other lines are a new entry.)")
+  }
+
+  @asked = Question { day, text: reply.question }
 }
 
 fn Session.refuse_entry(edit self, reason: Str, today: Day) {
