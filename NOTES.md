@@ -14,3 +14,39 @@
 4. Every pattern that she mentions comes with its dates, and my diary bears out each of them.
 5. When I write a day on which a rhythm was due and didn't come, she notices.
 6. She answers each entry with its row and exactly one question.
+
+## Entries
+- An entry ends at an empty line, a command, a line with another date, or the end of the input.
+- An entry with no date is for the local date on which its first line was typed.
+- A date is only read at the start of a line. "Yesterday I swam", with no colon, is about today.
+- A weekday means the latest one, which may be today. "Last Monday" is never today.
+- A month with no year is last year's if it's more than one month ahead.
+- A future date, an impossible one, one like 1/4, or a line that isn't UTF-8 is refused, and so are
+  the lines that follow it in that entry.
+- Rows are numbered from the earliest written date, so an entry before that renumbers them.
+- A skipped day can't be mended or given an answer, and a day whose last note is unpicked is unknown.
+- A file that can't be read as a diary is never saved over. That, or a failed save, ends the program
+  with exit code 1. A bad option or setting gives 2, and a refused line doesn't change the code.
+
+## Yarns
+- A yarn is matched as whole words, in any case. One that's tracked in lower case, or ends in -ing,
+  also matches its usual English forms, such as "swam". Any other with a capital is a name, and doesn't.
+- A few names that are everyday words, such as Will and May, only match with their capital.
+- A mention doesn't count within four words after "no", "didn't", "skipped", "tomorrow" or the like
+  in the same clause, or just before "tomorrow", "was canceled" or "didn't come".
+- Where a date's lines and mends disagree, the later one wins, but a denial in a line removes nothing.
+- There are twelve colors, and further yarns share them. A name can't have `,`, `=` or `?` in it.
+
+## Rhythms
+- Spacing is exact. Something that comes every eight to ten days, or monthly, isn't found.
+- A rhythm takes three dates: four for every other day, five for daily, and three times the number
+  of days for several days of the week. It takes one more if the yarn came three times before that.
+- A rhythm with exceptions has to be unlikely by chance, as any follower does (src/rhythms.stet).
+- A yarn has at most one rhythm of its own. If it has one, it's only also called a follower when it
+  comes within three days of its leader, and at no other time.
+- She looks back over the last eight written due dates, or more for a frequent rhythm, and lists all
+  of those. A late entry from before those breaks nothing. Long lists of unknown or off-beat dates
+  are summed up.
+- She casts a rhythm off at its third dropped stitch in a row, or sooner if it had only three dates
+  or too many exceptions. Skipped days never age a rhythm, however many there are.
+- A reply mentions every rhythm that its row breaks, or else the one with most to do with the row.
