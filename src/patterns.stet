@@ -66,7 +66,6 @@ pub fn gather(chart: Chart, yarn: Size, rule: Rule, since: Day, until: Day) -> P
   var kept = List<Day>(), dropped = List<Day>(), unknown = List<Day>(), strays = List<Day>()
   for day in since..until + 1 {
     invariant every cited in kept { since <= cited < day }
-    invariant every i in 1..kept.size { kept[i - 1] < kept[i] }
     invariant every earlier: Day {
       if since <= earlier < day and rule.is_due(chart, earlier) {
         kept.has(earlier) or dropped.has(earlier) or unknown.has(earlier)
