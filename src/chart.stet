@@ -14,16 +14,46 @@ pub type Chart {
   pub readonly written_days: List<Day>,     // Oldest first.
   pub readonly sightings: List<List<Day>>,  // The days on which each yarn is present, oldest first.
 }
+  // The two lists are only indexes of what's written, so neither can tell another story.
+  claim dates.is_ascending(@written_days)
+  claim every day: Day { @written_days.has(day) == @written.has(day) }
+  claim @sightings.size == @yarns.size
+  claim every yarn, days in @sightings { lists_sightings(days, yarn, @written) }
+
+spec fn lists_sightings(days: [Day], yarn: Int, written: Map<Day, Set<Int>>) -> Bool {
+  dates.is_ascending(days) and every day: Day { days.has(day) == has_yarn(written, day, yarn) }
+}
+
+spec fn has_yarn(written: Map<Day, Set<Int>>, day: Day, yarn: Int) -> Bool {
+  written.get(day) is some(found) and found.has(yarn)
+}
 
 pub fn Chart.new(diary: Diary) -> Chart {
   // The chart knows of the days that were written, and of no others.
   claim every day: Day { result.is_written(day) == diary.is_written(day) }
+  claim result.yarns == diary.yarns
+
+  // Each row is read from its own date's page, and from nothing else.
+  claim every day: Day {
+    every yarn: Int {
+      (result.stitch(yarn, day) == :present)
+        == is_on_page(yarn, diary.notes_on(day), diary, Listener(diary.yarns))
+    }
+  }
 
   listener = Listener(diary.yarns)
   var written = Map<Day, Set<Int>>()
   for date, notes in diary.pages {
     invariant every day: Day {
       written.has(day) == (diary.is_written(day) and not _rest.has(Date.from_day_number(day)))
+    }
+
+    invariant every day: Day {
+      every yarn: Int {
+        if written.has(day) {
+          has_yarn(written, day, yarn) == is_on_page(yarn, diary.notes_on(day), diary, listener)
+        }
+      }
     }
 
     written[date.day_number()] = yarns_of_page(notes, diary, listener)
@@ -34,10 +64,32 @@ pub fn Chart.new(diary: Diary) -> Chart {
   Chart { yarns: diary.yarns, written, written_days, sightings }
 }
 
+// A line or a mend puts the yarn in, and no later mend takes it out. An answer does neither.
+pub spec fn is_on_page(yarn: Int, notes: [Note], diary: Diary, listener: Listener) -> Bool {
+  any at, note in notes {
+    puts_in(note, yarn, diary, listener) and every later in at + 1..notes.size {
+      not (notes[later] is :mend(name, false)
+        and diary.find_yarn(name) is some(named)
+        and named == yarn)
+    }
+  }
+}
+
+spec fn puts_in(note: Note, yarn: Int, diary: Diary, listener: Listener) -> Bool {
+  (note is :line(text) and listener.yarns_in(text).has(yarn))
+    or (note is :mend(name, true) and diary.find_yarn(name) is some(named) and named == yarn)
+}
+
 // Where notes disagree, the later one wins.
 fn yarns_of_page(notes: [Note], diary: Diary, listener: Listener) -> Set<Int> {
+  claim every yarn: Int { result.has(yarn) == is_on_page(yarn, notes, diary, listener) }
+
   var found = Set<Int>()
-  for note in notes {
+  for done, note in notes {
+    invariant every yarn: Int {
+      found.has(yarn) == is_on_page(yarn, notes[..done], diary, listener)
+    }
+
     match note {
       :line(text) => found.add_all(listener.yarns_in(text))
       :answer(_, _) => {}
@@ -52,9 +104,33 @@ fn yarns_of_page(notes: [Note], diary: Diary, listener: Listener) -> Set<Int> {
 }
 
 fn sightings_of(written: Map<Day, Set<Int>>, days: [Day], yarn_count: Size) -> List<List<Day>> {
+  proved require dates.is_ascending(days)
+  proved require every day: Day { days.has(day) == written.has(day) }
+  claim result.size == yarn_count
+  claim every yarn, seen in result { lists_sightings(seen, yarn, written) }
+
   var sightings = List.filled(yarn_count, List<Day>())
-  for day in days {
-    for yarn in written[day] { sightings[yarn].push(day) }
+  for done, day in days {
+    invariant sightings.size == yarn_count
+    invariant every yarn, seen in sightings {
+      seen == days[..done].filter(other => has_yarn(written, other, yarn))
+    }
+
+    found = written[day]
+    for yarn in found {
+      invariant sightings.size == yarn_count
+      invariant every other_yarn, seen in sightings {
+        seen
+          == days[..done].filter(other => has_yarn(written, other, other_yarn))
+            + if has_yarn(written, day, other_yarn) and not _rest.has(other_yarn) {
+              [day]
+            } else {
+              []
+            }
+      }
+
+      sightings[yarn].push(day)
+    }
   }
 
   sightings
@@ -62,6 +138,13 @@ fn sightings_of(written: Map<Day, Set<Int>>, days: [Day], yarn_count: Size) -> L
 
 // The chart as it would be if this day had been skipped.
 pub fn Chart.without(self, day: Day) -> Chart {
+  claim not result.is_written(day) and result.yarns == @yarns
+  claim every yarn: Int {
+    every other: Day {
+      other == day or result.stitch(yarn, other) == @stitch(yarn, other)
+    }
+  }
+
   var written = @written
   _ = written.swap_remove(day)
   Chart {
@@ -73,9 +156,21 @@ pub fn Chart.without(self, day: Day) -> Chart {
 }
 
 // The last date that has come. That's today, unless the clock has gone back.
-pub fn Chart.horizon(self, today: Day) -> Day { max(today, @written_days.last() else today) }
+pub fn Chart.horizon(self, today: Day) -> Day {
+  claim result == today or (result > today and @is_written(result))
+  claim every day: Day {
+    if @is_written(day) { day <= result }
+  }
+
+  max(today, @written_days.last() else today)
+}
 
 pub fn Chart.written_before(self, day: Day) -> Day? {
+  claim if result is some(previous) { previous < day and @is_written(previous) }
+  claim every other: Day {
+    if other < day and @is_written(other) { result is some(previous) and other <= previous }
+  }
+
   try @written_days.last_where(other => other < day)
 }
 
@@ -117,4 +212,11 @@ pub fn Chart.rows(self) -> List<Day> {
   }
 
   rows
+}
+
+// The number that she gives a written day's row, counting from 1.
+pub fn Chart.row_number(self, day: Day) -> Int {
+  claim if @is_written(day) { @rows().get(result - 1) == day }
+
+  day - @written_days[0] + 1
 }

@@ -4,6 +4,13 @@ import time { Date }
 // A date as a count of days, since rhythms are arithmetic on dates.
 pub type Day = time.DayNumber
 
+// Oldest first, and no date twice.
+pub spec fn is_ascending(days: [Day]) -> Bool {
+  every later in 0..days.size {
+    every earlier in 0..later { days[earlier] < days[later] }
+  }
+}
+
 pub type DateProblem = not_on_calendar(Text) | in_future(Day)
 
 pub fn DateProblem.explain(self, today: Day) -> Text {

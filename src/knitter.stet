@@ -47,7 +47,7 @@ pub fn Reply.text(self) -> Text {
 }
 
 fn describe(chart: Chart, day: Day, today: Day, is_reworked: Bool) -> Text {
-  number = day - chart.written_days[0] + 1
+  number = chart.row_number(day)
   var said: List<Text> = [
     "Row {number.with_commas()}, {dates.long(day, today)}.",
     colors(chart, day),
