@@ -157,7 +157,7 @@ pub fn Chart.without(self, day: Day) -> Chart {
 
 // The last date that has come. That's today, unless the clock has gone back.
 pub fn Chart.horizon(self, today: Day) -> Day {
-  claim result == today or (result > today and @is_written(result))
+  claim result >= today and (result == today or @is_written(result))
   claim every day: Day {
     if @is_written(day) { day <= result }
   }

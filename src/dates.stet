@@ -27,7 +27,11 @@ const weekday_names = ["Monday", "Tuesday", "Wednesday", "Thursday", "Friday", "
 pub type Weekday = Int where 0 <= it <= 6
 
 // Day 0 was a Thursday.
-pub fn weekday(day: Day) -> Weekday { (day + 3).floor_mod(7) }
+pub fn weekday(day: Day) -> Weekday {
+  claim result + 1 == Date.from_day_number(day).weekday()
+
+  (day + 3).floor_mod(7)
+}
 
 pub fn weekday_name(which: Weekday) -> Str { weekday_names[which] }
 

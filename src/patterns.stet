@@ -1,5 +1,6 @@
 // A pattern and its evidence. This module alone can make one, so the knitter has no way to speak of
 // a pattern whose dates weren't read off the chart.
+import time { Date }
 import ./chart { Chart, Stitch }
 import ./dates { Day, Weekday }
 
@@ -24,7 +25,33 @@ pub type Pattern {
 }
   claim @kept.size >= 3
 
+  // So a list's size is its number of dates, and its ends are the first and the last of them.
+  claim dates.is_ascending(@kept) and dates.is_ascending(@dropped)
+  claim dates.is_ascending(@unknown) and dates.is_ascending(@strays)
+
+// What a rule means. The claims use this and not `is_due`, so that a slip there can't hide in them.
+pub spec fn Rule.falls_on(self, chart: Chart, day: Day) -> Bool {
+  match self {
+    :repeat(period, anchor) => any beats: Int { day == anchor + beats * period }
+    :weekly(weekdays) => any named in weekdays { Date.from_day_number(day).weekday() == named + 1 }
+    :after(leader, lag) => any earlier: Day {
+      earlier + lag == day and chart.stitch(leader, earlier) == :present
+    }
+  }
+}
+
+// The yarn was due, and it came.
+pub spec fn Rule.holds_on(self, chart: Chart, yarn: Int, day: Day) -> Bool {
+  @falls_on(chart, day) and chart.stitch(yarn, day) == :present
+}
+
 pub fn Rule.is_due(self, chart: Chart, day: Day) -> Bool {
+  claim result == @falls_on(chart, day)
+
+  prove if self is :repeat(period, anchor) and (day - anchor) % period == 0 {
+    day == anchor + (day - anchor) / period * period
+  }
+
   match self {
     :repeat(period, anchor) => (day - anchor) % period == 0
     :weekly(weekdays) => weekdays.has(dates.weekday(day))
@@ -35,40 +62,80 @@ pub fn Rule.is_due(self, chart: Chart, day: Day) -> Bool {
 
 // The chart bears out every date that the pattern gives.
 pub spec fn Pattern.is_borne_out(self, chart: Chart) -> Bool {
-  (every day in @kept {
-    @rule.is_due(chart, day) and chart.stitch(@yarn, day) == :present
-  })
+  (every day in @kept { @rule.holds_on(chart, @yarn, day) })
     and (every day in @dropped {
-      @rule.is_due(chart, day) and chart.stitch(@yarn, day) == :absent
+      @rule.falls_on(chart, day) and chart.stitch(@yarn, day) == :absent
     })
-    and (every day in @unknown { @rule.is_due(chart, day) and not chart.is_written(day) })
+    and (every day in @unknown { @rule.falls_on(chart, day) and not chart.is_written(day) })
     and (every day in @strays {
-      not @rule.is_due(chart, day) and chart.stitch(@yarn, day) == :present
+      not @rule.falls_on(chart, day) and chart.stitch(@yarn, day) == :present
     })
-    and (every i in 1..@kept.size { @kept[i - 1] < @kept[i] })
 }
 
-// No date on which the yarn was due is passed over, from the first that's cited up to `until`.
+// From the first supporting date up to `until`, the lists leave out no date on which the yarn was
+// due or came, and they have none from after that.
 pub spec fn Pattern.hides_nothing(self, chart: Chart, until: Day) -> Bool {
-  every day: Day {
-    if @kept[0] <= day <= until and @rule.is_due(chart, day) {
-      @kept.has(day) or @dropped.has(day) or @unknown.has(day)
+  (every day: Day {
+    if @kept[0] <= day <= until
+        and (@rule.falls_on(chart, day) or chart.stitch(@yarn, day) == :present) {
+      @cites(day)
     }
-  }
+  })
+    and every day: Day {
+      if @cites(day) { day <= until }
+    }
+}
+
+pub spec fn Pattern.cites(self, day: Day) -> Bool {
+  @kept.has(day) or @dropped.has(day) or @unknown.has(day) or @strays.has(day)
 }
 
 // Reads the evidence for a rule off the chart. Returns none if too few dates support it.
 pub fn gather(chart: Chart, yarn: Size, rule: Rule, since: Day, until: Day) -> Pattern? {
   claim if result is some(pattern) {
-    pattern.is_borne_out(chart) and pattern.hides_nothing(chart, until)
+    pattern.yarn == yarn
+      and pattern.rule == rule
+      and pattern.is_borne_out(chart)
+      and pattern.hides_nothing(chart, until)
   }
+
+  // It passes over no supporting date, and three are always enough.
+  spec supporting = range_list(since, until + 1).filter(day => rule.holds_on(chart, yarn, day))
+  claim if result is some(pattern) { pattern.kept == supporting } else { supporting.size < 3 }
 
   var kept = List<Day>(), dropped = List<Day>(), unknown = List<Day>(), strays = List<Day>()
   for day in since..until + 1 {
-    invariant every cited in kept { since <= cited < day }
+    invariant dates.is_ascending(kept)
+      and dates.is_ascending(dropped)
+      and dates.is_ascending(unknown)
+      and dates.is_ascending(strays)
+    invariant kept == range_list(since, day).filter(earlier => rule.holds_on(chart, yarn, earlier))
+    invariant every cited in kept { since <= cited < day and rule.holds_on(chart, yarn, cited) }
+    invariant every cited in dropped {
+      since <= cited < day
+        and cited <= until
+        and rule.falls_on(chart, cited)
+        and chart.stitch(yarn, cited) == :absent
+    }
+
+    invariant every cited in unknown {
+      since <= cited < day
+        and cited <= until
+        and rule.falls_on(chart, cited)
+        and not chart.is_written(cited)
+    }
+
+    invariant every cited in strays {
+      since <= cited < day
+        and cited <= until
+        and not rule.falls_on(chart, cited)
+        and chart.stitch(yarn, cited) == :present
+    }
+
     invariant every earlier: Day {
-      if since <= earlier < day and rule.is_due(chart, earlier) {
-        kept.has(earlier) or dropped.has(earlier) or unknown.has(earlier)
+      if since <= earlier < day
+          and (rule.falls_on(chart, earlier) or chart.stitch(yarn, earlier) == :present) {
+        kept.has(earlier) or dropped.has(earlier) or unknown.has(earlier) or strays.has(earlier)
       }
     }
 

@@ -50,7 +50,7 @@ fn standard_for(rule: Rule) -> Standard {
 
 pub fn find(chart: Chart, today: Day) -> List<Pattern> {
   claim every pattern in result {
-    pattern.is_borne_out(chart) and pattern.hides_nothing(chart, today)
+    pattern.is_borne_out(chart) and pattern.hides_nothing(chart, chart.horizon(today))
   }
 
   var found = List<Pattern>()

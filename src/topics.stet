@@ -21,7 +21,7 @@ pub data Topic { occasion: Occasion, pattern: Pattern }
 // to do with the row, and `turn` takes equals in rotation.
 pub fn choose(chart: Chart, day: Day, today: Day, turn: Int) -> List<Topic> {
   claim every topic in result {
-    topic.pattern.is_borne_out(chart) and topic.pattern.hides_nothing(chart, today)
+    topic.pattern.is_borne_out(chart) and topic.pattern.hides_nothing(chart, chart.horizon(today))
   }
 
   // She never says that something broke or stopped on a day that was skipped.
