@@ -17,6 +17,20 @@ pub type Occasion =
 
 pub data Topic { occasion: Occasion, pattern: Pattern }
 
+// The rhythm had begun and was due, and the day is written without its yarn.
+pub spec fn is_broken_on(day: Day, rhythm: Pattern, chart: Chart) -> Bool {
+  rhythm.kept[0] <= day
+    and rhythm.rule.falls_on(chart, day)
+    and chart.stitch(rhythm.yarn, day) == :absent
+}
+
+pub spec fn Topic.tells_of_break(self, day: Day, rhythm: Pattern) -> Bool {
+  (@occasion is :cast_off | :dropped)
+    and @pattern.yarn == rhythm.yarn
+    and @pattern.rule == rhythm.rule
+    and @pattern.dropped.has(day)
+}
+
 // Returns every rhythm that the row breaks. If there are none, it's the one pattern that has most
 // to do with the row, and `turn` takes equals in rotation.
 pub fn choose(chart: Chart, day: Day, today: Day, turn: Int) -> List<Topic> {
@@ -26,8 +40,20 @@ pub fn choose(chart: Chart, day: Day, today: Day, turn: Int) -> List<Topic> {
 
   // She never says that something broke or stopped on a day that was skipped.
   claim every topic in result {
-    if topic.occasion is :cast_off | :dropped { chart.stitch(topic.pattern.yarn, day) == :absent }
+    if topic.occasion is :cast_off | :dropped {
+      topic.pattern.dropped.has(day) and chart.stitch(topic.pattern.yarn, day) == :absent
+    }
   }
+
+  // She brings up every rhythm that would stand without this row, if the row breaks it.
+  claim every expected in rhythms.find(chart.without(day), chart.horizon(today)) {
+    if is_broken_on(day, expected, chart) {
+      any topic in result { topic.tells_of_break(day, expected) }
+    }
+  }
+
+  // While there's any rhythm, she has something to bring up.
+  claim rhythms.find(chart, today).is_empty() or not result.is_empty()
 
   standing = rhythms.find(chart, today)
   broken = breaks(chart, standing, day, today)
@@ -43,16 +69,47 @@ pub fn choose(chart: Chart, day: Day, today: Day, turn: Int) -> List<Topic> {
 // A row can break a rhythm so badly that it's no longer found, so this starts from the rhythms that
 // would stand if the row were unknown.
 fn breaks(chart: Chart, standing: [Pattern], day: Day, today: Day) -> List<Topic> {
+  claim every topic in result {
+    topic.pattern.is_borne_out(chart)
+      and topic.pattern.hides_nothing(chart, chart.horizon(today))
+      and topic.pattern.dropped.has(day)
+  }
+
+  claim every expected in rhythms.find(chart.without(day), chart.horizon(today)) {
+    if is_broken_on(day, expected, chart) {
+      any topic in result { topic.tells_of_break(day, expected) }
+    }
+  }
+
+  // The row is after today if the clock went back while its entry was open.
+  until = chart.horizon(today)
+  skipped = chart.without(day)
+  standing_before = rhythms.find(skipped, until)
   var broken = List<Topic>()
-  for expected in rhythms.find(chart.without(day), today) {
-    if not expected.unknown.has(day) or chart.stitch(expected.yarn, day) != :absent { continue }
-    pattern = patterns.gather(
-      chart,
-      expected.yarn,
-      expected.rule,
-      expected.kept[0],
-      chart.horizon(today),
-    ) else panic("a row that lacks a yarn takes none of its dates away")
+  for done, expected in standing_before {
+    invariant every topic in broken {
+      topic.pattern.is_borne_out(chart)
+        and topic.pattern.hides_nothing(chart, until)
+        and topic.pattern.dropped.has(day)
+    }
+
+    invariant every earlier in standing_before[..done] {
+      if is_broken_on(day, earlier, chart) {
+        any topic in broken { topic.tells_of_break(day, earlier) }
+      }
+    }
+
+    since = expected.kept[0]
+    was_due = since <= day and expected.rule.is_due(chart, day)
+    if not was_due or chart.stitch(expected.yarn, day) != :absent { continue }
+    prove expected.rule.holds_on(skipped, expected.yarn, since)
+    prove expected.rule.holds_on(chart, expected.yarn, since)
+    pattern = patterns.gather(chart, expected.yarn, expected.rule, since, until)
+      else panic("a row that lacks a yarn takes none of its dates away")
+    prove pattern.kept.has(since)
+    prove pattern.kept[0] <= day <= until
+    prove pattern.cites(day)
+    prove pattern.dropped.has(day)
     still_stands = standing.any(other => other.yarn == pattern.yarn and other.rule == pattern.rule)
     broken.push(Topic { occasion: if still_stands { :dropped } else { :cast_off }, pattern })
   }

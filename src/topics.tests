@@ -50,3 +50,8 @@ test "writing a due date without its yarn is always noticed, however late" (seed
     }
   }
 }
+
+test "a break is noticed even if the clock went back while its entry was open" {
+  chosen = choose(chart_of("s....s....s....."), jan(16), jan(15), 0)
+  expect chosen.map(topic => topic.occasion) == [:dropped]
+}
