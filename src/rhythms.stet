@@ -29,7 +29,7 @@ data Standard {
   kept_per_drop: Int = 3,
 
   // Any rule fits by luck now and then. These are the odds that it has to beat with no exception,
-  // with one, and with more.
+  // with one, and with more. Odds of 1 ask for nothing.
   odds: [F64; 3] = [1.0, 100.0, 5000.0],
 }
 
@@ -48,13 +48,46 @@ fn standard_for(rule: Rule) -> Standard {
   }
 }
 
+// How many dates a repeat takes, as NOTES.md has it, for a yarn that has come `times` in all.
+pub spec fn dates_needed(period: Int, times: Int) -> Int {
+  usual = if period == 1 { 5 } else if period == 2 { 4 } else { 3 }
+  if times - usual >= 3 { usual + 1 } else { usual }
+}
+
+// The yarn's latest dates are `period` apart, there are enough of them, and any beat since then
+// fell on a skipped day.
+pub spec fn is_steady(chart: Chart, yarn: Int, period: Gap) -> Bool {
+  if not (0 <= yarn < chart.sightings.size) { return false }
+  seen = chart.sightings[yarn]
+  needed = dates_needed(period, seen.size)
+  if seen.size < needed { return false }
+  last = seen[seen.size - 1]
+  (every at in seen.size - needed..seen.size { seen[at] == last - (seen.size - 1 - at) * period })
+    and every day in chart.written_days { day <= last or (day - last) % period != 0 }
+}
+
 pub fn find(chart: Chart, today: Day) -> List<Pattern> {
   claim every pattern in result {
     pattern.is_borne_out(chart) and pattern.hides_nothing(chart, chart.horizon(today))
   }
 
+  // A yarn that keeps a steady beat is never left without a rhythm of its own.
+  claim every yarn in 0..chart.yarns.size {
+    every period: Gap {
+      if is_steady(chart, yarn, period) {
+        any pattern in result { pattern.yarn == yarn and pattern.rule is not :after(_, _) }
+      }
+    }
+  }
+
   var found = List<Pattern>()
-  for proposal in proposals(chart) {
+  proposed = proposals(chart)
+  for done, proposal in proposed {
+    invariant found.size == done
+    invariant every at in 0..done {
+      found[at].yarn == proposed[at].yarn and found[at].rule == proposed[at].rule
+    }
+
     found.push(
       patterns.gather(chart, proposal.yarn, proposal.rule, proposal.since, chart.horizon(today))
         else panic("a proposal has enough dates")
@@ -65,12 +98,33 @@ pub fn find(chart: Chart, today: Day) -> List<Pattern> {
 }
 
 fn proposals(chart: Chart) -> List<Proposal> {
+  claim every yarn in 0..chart.yarns.size {
+    every period: Gap {
+      if is_steady(chart, yarn, period) {
+        any proposal in result { proposal.yarn == yarn and proposal.rule is not :after(_, _) }
+      }
+    }
+  }
+
   var chosen = List<Proposal>()
   for yarn in 0..chart.yarns.size {
+    invariant every earlier in 0..yarn {
+      every period: Gap {
+        if is_steady(chart, earlier, period) {
+          any proposal in chosen {
+            proposal.yarn == earlier and proposal.rule is not :after(_, _)
+          }
+        }
+      }
+    }
+
     own_rhythm = best(chart, yarn, calendar_rules(chart, yarn))
     if own_rhythm is some(proposal) { chosen.push(proposal) }
 
+    spec so_far = chosen
     for leader in 0..chart.yarns.size {
+      invariant so_far.is_prefix_of(chosen)
+
       if leader == yarn { continue }
       follows = best(chart, yarn, lags.map(lag => Rule.after(leader, lag))) else continue
       if own_rhythm is none or is_close_follower(follows) { chosen.push(follows) }
@@ -80,6 +134,13 @@ fn proposals(chart: Chart) -> List<Proposal> {
   chosen
 }
 
+// The rule is the beat that the yarn keeps, counted from its latest date.
+spec fn is_steady_beat(rule: Rule, chart: Chart, yarn: Int) -> Bool {
+  rule is :repeat(period, anchor)
+    and is_steady(chart, yarn, period)
+    and chart.sightings[yarn].last() == anchor
+}
+
 // Any two weekly things follow each other, so a yarn with a rhythm of its own is only called a
 // follower if it comes soon after its leader and at no other time.
 fn is_close_follower(proposal: Proposal) -> Bool {
@@ -87,16 +148,42 @@ fn is_close_follower(proposal: Proposal) -> Bool {
 }
 
 fn best(chart: Chart, yarn: Size, rules: [Rule]) -> Proposal? {
+  claim if result is some(proposal) { proposal.yarn == yarn and rules.has(proposal.rule) }
+  claim if any rule in rules { is_steady_beat(rule, chart, yarn) } { result is not none }
+
   fitting = rules.filter_map(rule => longest_stretch(chart, yarn, rule))
   try fitting.max_by(proposal => (odds(proposal.rule, proposal.tally), proposal.tally.kept))
 }
 
 // Every gap among the yarn's last few dates, and its usual days of the week.
 fn calendar_rules(chart: Chart, yarn: Size) -> List<Rule> {
+  claim every rule in result { rule is not :after(_, _) }
+  claim every period: Gap {
+    if is_steady(chart, yarn, period) {
+      any rule in result { is_steady_beat(rule, chart, yarn) }
+    }
+  }
+
   recent = chart.sightings[yarn].last_items(5)
   var rules = List<Rule>()
   for index, later in recent {
-    for earlier in recent[..index] { rules.push(:repeat(later - earlier, later)) }
+    invariant every rule in rules { rule is not :after(_, _) }
+    invariant index < 2
+      or (rules.last() is some(rule)
+        and rule is :repeat(gap, anchor)
+        and anchor == recent[index - 1]
+        and gap == anchor - recent[index - 2])
+
+    for done, earlier in recent[..index] {
+      invariant every rule in rules { rule is not :after(_, _) }
+      invariant done == 0
+        or (rules.last() is some(rule)
+          and rule is :repeat(gap, anchor)
+          and anchor == later
+          and gap == anchor - recent[done - 1])
+
+      rules.push(:repeat(later - earlier, later))
+    }
   }
 
   weekdays = usual_weekdays(chart, yarn, recent.last() else return rules)
@@ -121,10 +208,32 @@ fn usual_weekdays(chart: Chart, yarn: Size, last_seen: Day) -> List<Weekday> {
 
 // Walks back through the written days, and returns the longest stretch that's convincing.
 fn longest_stretch(chart: Chart, yarn: Size, rule: Rule) -> Proposal? {
+  claim if result is some(proposal) { proposal.yarn == yarn and proposal.rule == rule }
+  claim if is_steady_beat(rule, chart, yarn) { result is not none }
+
   standard = standard_for(rule)
   first_seen = try chart.sightings[yarn].first()
   var tally = Tally {}, kept = List<Day>(), misses = 0, found: Proposal? = none
-  for day in reverse chart.written_days {
+  spec seen = chart.sightings[yarn]
+  spec days = chart.written_days
+  for at, day in reverse chart.written_days {
+    invariant if found is some(proposal) { proposal.yarn == yarn and proposal.rule == rule }
+
+    // Until a steady beat is found, the walk has met just its latest dates, and no exception.
+    invariant if is_steady_beat(rule, chart, yarn)
+        and found is none
+        and rule is :repeat(period, _) {
+      misses == 0
+        and tally.dropped == 0
+        and tally.strays == 0
+        and tally.clear >= 0
+        and 0 <= tally.kept < dates_needed(period, seen.size)
+        and kept == seen[seen.size - tally.kept..]
+        and (tally.kept == 0 or (at < days.size and days[at] <= seen[seen.size - tally.kept]))
+        and at > 0
+        and seen[seen.size - 1 - tally.kept] <= days[at - 1]
+    }
+
     if day < first_seen
         or misses > most_misses
         or tally.kept + tally.dropped == standard.most_cited {
@@ -142,7 +251,7 @@ fn longest_stretch(chart: Chart, yarn: Size, rule: Rule) -> Proposal? {
     } else if came {
       tally.kept += 1
       kept.insert(0, day)
-      earlier_dates = chart.sightings[yarn].partition_point(seen => seen < day)
+      earlier_dates = chart.sightings[yarn].partition_point(other => other < day)
       if misses <= misses_allowed(tally.kept)
           and is_convincing(rule, tally, earlier_dates)
           and shows_its_period(rule, kept) {
@@ -168,20 +277,32 @@ fn misses_allowed(kept: Int) -> Int { min(kept - 2, most_misses) }
 
 fn is_convincing(rule: Rule, tally: Tally, earlier_dates: Int) -> Bool {
   standard = standard_for(rule)
-  exceptions = tally.dropped + tally.strays
+  least_odds = standard.odds[min(tally.dropped + tally.strays, 2)]
 
   // Among many dates, some few will line up, so a yarn with a past needs one more.
   tally.kept >= standard.fewest_kept + Int(earlier_dates >= 3)
     and tally.dropped * standard.kept_per_drop <= tally.kept
     and tally.strays * 2 <= tally.clear
-    and odds(rule, tally) >= standard.odds[min(exceptions, 2)]
+    and (least_odds <= 1.0 or odds(rule, tally) >= least_odds)
 }
 
 // Skipped days fit any period, so a repeat has to have been seen at its own spacing.
 fn shows_its_period(rule: Rule, kept: [Day]) -> Bool {
+  claim if rule is :repeat(period, _)
+      and kept.size >= 3
+      and kept[1] - kept[0] == period
+      and kept[2] - kept[1] == period {
+    result
+  }
+
   :repeat(period, _) = rule else return true
   var exact_gaps = 0
   for i in 1..kept.size {
+    invariant exact_gaps >= 0
+    invariant if kept.size >= 3 and kept[1] - kept[0] == period and kept[2] - kept[1] == period {
+      exact_gaps >= min(i - 1, 2)
+    }
+
     if kept[i] - kept[i - 1] == period { exact_gaps += 1 }
   }
 
