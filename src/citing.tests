@@ -1,4 +1,8 @@
+import random
 import ./helpers { chart_of, jan }
+import ./model { Model, names }
+import ./patterns { Rule }
+import ./reader
 import ./rhythms
 
 fn mentioned(days: Str) -> Text {
@@ -53,4 +57,61 @@ test "a follower's dates come with its leader's" {
       knitted: Jan 1 → Jan 3, Jan 6 → Jan 8, Jan 13 → Jan 15
       dropped: Jan 17 → Jan 19
     """
+}
+
+test "a long list is summed up by its dates, and not by its runs" {
+  expect mentioned("sssss__s__ss__s__s___s__s__ss")
+    .ends_with("unknown: 15 dates between Jan 6 and Jan 27")
+}
+
+// Has her describe each rule for a yarn, however badly it fits, and reads that back. Returns how
+// many of the rules had enough dates.
+fn read_back(diary: Model, yarn: Size, rules: [Rule], start: Day, today: Day) -> Int {
+  chart = Chart(diary.diary())
+  var count = 0
+  for rule in rules {
+    since = (patterns.gather(chart, yarn, rule, start, today) else continue).kept[0]
+    pattern = patterns.gather(chart, yarn, rule, since, today) else panic("it has the same dates")
+    said = reader.checked_mention(mention(pattern, "", chart, today), diary, today)
+    expect said.name == names[yarn] and said.kept == pattern.kept
+    count += 1
+  }
+
+  count
+}
+
+test "the words for any days of the week agree with the dates under them" {
+  var rng = random.new(1), rules = List<Rule>()
+  for bits in 1..128 {
+    var weekdays = List<dates.Weekday>()
+    for weekday in 0..7 {
+      if (bits >> weekday) % 2 == 1 { weekdays.push(weekday) }
+    }
+
+    rules.push(:weekly(weekdays))
+  }
+
+  expect read_back(model.by_dice(edit rng, jan(-40), 90), 2, rules, jan(-40), jan(52)) == 127
+}
+
+test "the words for any period agree with the dates under them" {
+  var rng = random.new(2), rules = List<Rule>()
+  for period in 1..=22 {
+    for offset in 0..7 { rules.push(:repeat(period, jan(offset))) }
+  }
+
+  expect read_back(model.by_dice(edit rng, jan(-200), 300), 3, rules, jan(-200), jan(105)) == 154
+}
+
+test "a follower's words name its own leader and delay, among five yarns" (seed: u64) {
+  var rng = random.new(seed), rules = List<Rule>()
+  start = model.drawn_start(edit rng)
+  yarn = rng.below(names.size)
+  for leader in 0..names.size {
+    if leader != yarn { rules.push(:after(leader, rng.between(1, 6))) }
+  }
+
+  var diary = model.by_dice(edit rng, start, 40)
+  for day in start + 40..start + 49 { diary.jot(day, :line(names)) }
+  expect read_back(diary, yarn, rules, start, start + 50) == 4
 }

@@ -1,0 +1,169 @@
+// Reads what she prints as the diarist would, and checks it against the model. It works out the due
+// dates from her words alone, and calls none of the program's code.
+import time { Date }
+import ./dates { Day }
+import ./model { Model, weekday_of }
+
+const months = ["Jan", "Feb", "Mar", "Apr", "May", "Jun", "Jul", "Aug", "Sep", "Oct", "Nov", "Dec"]
+const weekdays = ["Monday", "Tuesday", "Wednesday", "Thursday", "Friday", "Saturday", "Sunday"]
+
+table days_in(ordinal: Str) -> Int? {
+  "other"    => 2
+  "third"    => 3
+  "fourth"   => 4
+  "fifth"    => 5
+  "sixth"    => 6
+  "seventh"  => 7
+  "eighth"   => 8
+  "ninth"    => 9
+  "tenth"    => 10
+  "eleventh" => 11
+  "twelfth"  => 12
+  else       => none
+}
+
+// When her words say that a yarn comes.
+pub type Beat =
+  | every_so_many(days: Int)
+  | on_weekdays(List<Int>)  // From 1 for Monday.
+  | following(leader: Text, lag: Int)
+
+pub data Mention {
+  name: Text,
+  beat: Beat,
+  remark: Text,
+  kept: List<Day>,
+  dropped: List<Day> = [],
+  unknown: List<Day> = [],
+  strays: List<Day> = [],
+}
+
+pub fn Mention.is_due(self, model: Model, day: Day) -> Bool {
+  match @beat {
+    :every_so_many(days) => (day - @kept[0]).floor_mod(days) == 0
+    :on_weekdays(named) => named.has(weekday_of(day))
+    :following(leader, lag) => model.has(leader, day - lag)
+  }
+}
+
+pub fn flat(text: Str) -> Text { text.words().list().join(" ") }
+
+fn number(text: Str) -> Int { text.to_int() else panic("not a number: {text}") }
+
+fn weekday_named(text: Str) -> Int {
+  1 + (weekdays.find_where(name => name == text) else panic("not a weekday: {text}"))
+}
+
+// Reads "Feb 3", "Feb 3 2026" or "Wednesday, Feb 3".
+pub fn date(text: Str, today: Day) -> Day {
+  if text.cut_text(", ") is (weekday, some(rest)) {
+    day = date(rest, today)
+    expect weekday_of(day) == weekday_named(weekday)
+    return day
+  }
+
+  words = text.words().list()
+  month = months.find_where(name => name == words[0]) else panic("not a date: {text}")
+  year = if words.size == 3 { number(words[2]) } else { Date.from_day_number(today).year }
+  (Date.of(year, month + 1, number(words[1])) else panic("not a date: {text}")).day_number()
+}
+
+fn beat_of(timing: Str) -> Beat {
+  if timing.cut_text(" after ") is (delay, some(leader)) {
+    return :following(
+      leader,
+      if delay == "the day" { 1 } else { number(delay.trim_suffix(" days")) },
+    )
+  }
+
+  match timing.trim_prefix("nearly ").trim_suffix(" that you write").words().list() {
+    ["every", "day"] => :every_so_many(1)
+    ["every", "weekday"] => :on_weekdays([1, 2, 3, 4, 5])
+    ["every", count, "days"] => :every_so_many(number(count))
+    ["every", nth, "day"] => :every_so_many(days_in(nth) else panic("not an ordinal: {nth}"))
+    ["every", "other", _] => :every_so_many(14)
+    else => :on_weekdays(
+      timing.trim_prefix("every ")
+        .replace(" and ", ", ")
+        .split_text(", ")
+        .map(name => weekday_named(name))
+    )
+  }
+}
+
+// The items after a label, up to the next label.
+fn items(said: Str, label: Str) -> List<Text> {
+  var listed = said.cut_text(" {label}: ").1 else return []
+  for later in [" dropped:", " unknown:", " also on:"] { listed = listed.cut_text(later).0 }
+  listed.split_text(", ").map(item => "{item}")
+}
+
+// Spells out "Jan 1 to Jan 4". `lag` is how far back the leader's date must be, if one is due.
+fn listed_days(listed: [Text], lag: Int?, today: Day) -> List<Day> {
+  var days = List<Day>()
+  for item in listed {
+    (leading, following) = item.cut_text(" → ")
+    expect following.map(text => date(text, today) - date(leading, today)) == lag
+    (first, last) = (following else leading).cut_text(" to ")
+    for day in date(first, today)..=date(last else first, today) { days.push(day) }
+  }
+
+  days
+}
+
+fn check_list_or_sum(listed: [Text], days: [Day], today: Day) {
+  if listed is [only] and only.cut_text(" dates between ") is (count, some(ends)) {
+    expect number(count) == days.size and days.size > 6
+    expect ends.split_text(" and ").map(end => date(end, today)) == [days[0], days[days.size - 1]]
+  } else {
+    expect listed_days(listed, none, today) == days
+  }
+}
+
+// Checks that a pattern's words and its four lists are just what the model gives, from the first
+// date that she cites up to today.
+pub fn checked_mention(block: Str, model: Model, today: Day) -> Mention {
+  said = flat(block)
+  (statement, some(remark)) =
+    said.cut_text(" knitted: ").0.cut('.') else panic("no sentence: {said}")
+  subject = statement.trim_prefix("I find ").trim_prefix("I had been finding ")
+  name = model.tracked.first_where(name => subject.starts_with(name)) else panic("no yarn: {said}")
+  timing = subject[name.size + 1..]
+  beat = beat_of(timing)
+  lag: Int? = if beat is :following(_, days) { days } else { none }
+  cited = listed_days(items(said, "knitted"), lag, today)
+  expect cited.size >= 3
+
+  var mention = Mention { name, beat, remark: remark.trim(), kept: cited }, kept = List<Day>()
+  for day in cited[0]..=today {
+    is_due = mention.is_due(model, day)
+    if model.has(name, day) {
+      if is_due { kept.push(day) } else { mention.strays.push(day) }
+    } else if is_due {
+      if model.is_written(day) { mention.dropped.push(day) } else { mention.unknown.push(day) }
+    }
+  }
+
+  expect cited == kept
+  expect listed_days(items(said, "dropped"), lag, today) == mention.dropped
+  check_list_or_sum(items(said, "unknown"), mention.unknown, today)
+  check_list_or_sum(items(said, "also on"), mention.strays, today)
+  check_wording(mention, statement, timing, model)
+  mention
+}
+
+fn check_wording(mention: Mention, statement: Str, timing: Str, model: Model) {
+  (first, last) = (mention.kept[0], mention.kept[mention.kept.size - 1])
+  expect statement.starts_with("I had been") == mention.dropped.any(day => day > last)
+  if mention.beat == :every_so_many(1) {
+    expect timing.starts_with("nearly") == mention.dropped.any(day => day < last)
+    expect timing != "every day" or mention.unknown.is_empty()
+  } else {
+    expect mention.remark.starts_with("I know nothing of the days in between.")
+      == model.pages.all((day, _) => day < first or day > last or mention.is_due(model, day))
+  }
+
+  if timing.strip_prefix("every other ") is some(named) and named != "day" {
+    expect weekday_of(first) == weekday_named(named)
+  }
+}
