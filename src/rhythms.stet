@@ -9,6 +9,9 @@ import ./patterns { Gap, Pattern, Rule }
 // A rhythm still stands after this many dropped stitches in a row.
 const most_misses = 2
 
+// She looks back over this many written days for a daily rhythm, and fewer dates for other repeats.
+const most_daily_dates = 14
+
 // How many days one thing may come after another.
 const lags: List<Gap> = [1, 2, 3, 4, 5, 6]
 
@@ -35,7 +38,12 @@ data Standard {
 
 fn standard_for(rule: Rule) -> Standard {
   match rule {
-    :repeat(1, _) => Standard { fewest_kept: 5, most_cited: 14, kept_per_drop: 6, odds: [1.0; 3] }
+    :repeat(1, _) => Standard {
+      fewest_kept: 5,
+      most_cited: most_daily_dates,
+      kept_per_drop: 6,
+      odds: [1.0; 3],
+    }
     :repeat(2, _) => Standard { fewest_kept: 4, most_cited: 10 }
     :repeat(_, _) => Standard {}
     :weekly(days) => Standard {
@@ -155,7 +163,7 @@ fn best(chart: Chart, yarn: Size, rules: [Rule]) -> Proposal? {
   try fitting.max_by(proposal => (odds(proposal.rule, proposal.tally), proposal.tally.kept))
 }
 
-// Every gap among the yarn's last few dates, and its usual days of the week.
+// Every gap among the yarn's last few dates, older gaps that those fit, and its usual weekdays.
 fn calendar_rules(chart: Chart, yarn: Size) -> List<Rule> {
   claim every rule in result { rule is not :after(_, _) }
   claim every period: Gap {
@@ -186,8 +194,28 @@ fn calendar_rules(chart: Chart, yarn: Size) -> List<Rule> {
     }
   }
 
-  weekdays = usual_weekdays(chart, yarn, recent.last() else return rules)
+  last_seen = recent.last() else return rules
+  rules.append(
+    hidden_repeats(chart.sightings[yarn].last_items(most_daily_dates), recent, last_seen)
+  )
+  weekdays = usual_weekdays(chart, yarn, last_seen)
   if 2 <= weekdays.size <= 6 { rules.push(:weekly(weekdays)) }
+  rules
+}
+
+// Skipped days can part all of the recent dates, so that a repeat's own gap only shows further
+// back.
+fn hidden_repeats(seen: [Day], recent: [Day], last_seen: Day) -> List<Rule> {
+  claim every rule in result { rule is not :after(_, _) }
+
+  var rules = List<Rule>()
+  for later in 1..=seen.size - recent.size {
+    gap = seen[later] - seen[later - 1]
+    if recent.all(day => (last_seen - day) % gap == 0) {
+      _ = rules.push_unique(:repeat(gap, last_seen))
+    }
+  }
+
   rules
 }
 

@@ -38,6 +38,12 @@ test "a repeat carries on across a skipped day, but isn't made up from them" {
   expect found_in("s..s" + "_".repeat(26) + "s") == ""
 }
 
+test "a repeat isn't lost because skipped days part its last few dates" {
+  expect found_in("sssss__s__ss__s__s___s__s__s") == "every 1: 13/0/15"
+  expect found_in("sssss" + "__s".repeat(4)) == "every 1: 9/0/8"
+  expect found_in("s....".repeat(4) + "_....s....".repeat(4)) == "every 5: 8/0/4"
+}
+
 test "a repeat survives a slip, and ends after three in a row" {
   steady = "s....".repeat(6)
   expect found_in(steady + ".") == "every 5: 6/1/0"
