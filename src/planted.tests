@@ -1,0 +1,167 @@
+// Each diary here has a rhythm planted in it, so what she has to find and notice is known without
+// asking `rhythms.find`. The other yarns come by dice.
+import random
+import ./chart { Chart }
+import ./citing
+import ./dates { Day }
+import ./knitter
+import ./model { Model, names, weekday_of }
+import ./reader { Beat, Mention }
+import ./rhythms
+
+// Writes a day with the planted names, and by dice any that aren't reserved for the planting.
+fn write(edit diary: Model, edit rng: random.Rng, day: Day, planted: [Text], reserved: [Text]) {
+  diary.jot(
+    day,
+    :line(planted + names.filter(name => not reserved.has(name) and rng.below(4) == 0)),
+  )
+}
+
+fn listed(diary: Model, name: Str, today: Day) -> List<Mention> {
+  chart = Chart(diary.diary())
+  rhythms.find(chart, today)
+    .filter(pattern => chart.yarns[pattern.yarn].name == name)
+    .map(pattern => reader.checked_mention(citing.mention(pattern, "", chart, today), diary, today))
+}
+
+// What she says of the planted rhythm when `day` has just been written without it.
+fn noticed(diary: Model, name: Str, beat: Beat, day: Day, today: Day) -> Mention {
+  reply = knitter.reply(Chart(diary.diary()), day, today, 0, :plain)
+  mentions = reply.observations.map(block => reader.checked_mention(block, diary, today))
+  said = mentions.first_where(mention => mention.name == name and mention.beat == beat)
+    else panic("she didn't notice {name}, {beat}: {reply.text()}")
+  expect said.dropped.has(day)
+  expect said.remark.contains("dropped stitch") or said.remark.contains("casting that rhythm off")
+  said
+}
+
+// The rhythm is listed, skipping its next date drops nothing, and writing that date without it is
+// noticed, on time or late.
+fn check_break(diary: Model, name: Str, beat: Beat, due: Day, edit rng: random.Rng) {
+  late = due + rng.between(1, 400)
+  for today in [due, late] {
+    said = listed(diary, name, today).first_where(mention => mention.beat == beat)
+      else panic("she didn't find {name}, {beat}")
+    expect said.dropped.is_empty() and said.unknown.has(due)
+  }
+
+  var broken = copy diary
+  broken.jot(due, :line([]))
+  for today in [due, late] {
+    expect noticed(broken, name, beat, due, today).remark
+      .ends_with("isn't there: a dropped stitch.")
+  }
+}
+
+// She names the weekday of a repeat that's seven days apart.
+fn repeat_from(start: Day, period: Int) -> Beat {
+  if period == 7 { :on_weekdays([weekday_of(start)]) } else { :every_so_many(period) }
+}
+
+fn dates_for(period: Int) -> Int {
+  if period == 1 { 5 } else if period == 2 { 4 } else { 3 }
+}
+
+test "a repeat is found as soon as it has its dates, and its break is noticed" {
+  period = each(1..=31)
+  var rng = random.new(u64(period)), diary = Model {}
+  (start, name) = (model.drawn_start(edit rng), names[period % names.size])
+  last = start + (dates_for(period) - 1) * period
+  for day in start..last {
+    is_due = (day - start) % period == 0
+    if is_due or rng.below(4) > 0 {
+      write(edit diary, edit rng, day, if is_due { [name] } else { [] }, [name])
+    }
+  }
+
+  expect listed(diary, name, last).is_empty()
+  write(edit diary, edit rng, last, [name], [name])
+  check_break(diary, name, repeat_from(start, period), last + period, edit rng)
+}
+
+test "a repeat outlasts skipped due dates, and its break is still noticed" (seed: u64) {
+  var rng = random.new(seed), diary = Model {}
+  (start, name) = (model.drawn_start(edit rng), names[rng.below(names.size)])
+  period = rng.between(1, 9)
+  wanted = rng.between(dates_for(period), 8)
+  var day = start, written = 0
+  while written < wanted {
+    is_due = (day - start) % period == 0
+    if (is_due and written < dates_for(period)) or rng.below(2) == 0 {
+      write(edit diary, edit rng, day, if is_due { [name] } else { [] }, [name])
+      written += Int(is_due)
+    }
+
+    day += 1
+  }
+
+  check_break(diary, name, repeat_from(start, period), day - 1 + period, edit rng)
+}
+
+test "any days of the week are found after three weeks, and a break on one is noticed" {
+  bits = each(1..127)
+  var rng = random.new(u64(bits)), diary = Model {}
+  weekdays = [1, 2, 3, 4, 5, 6, 7].filter(weekday => (bits >> (weekday - 1)) % 2 == 1)
+  (start, name) = (model.drawn_start(edit rng), names[bits % names.size])
+  var due = start + 7 * rng.between(3, 5)
+  for day in start..due {
+    write(edit diary, edit rng, day, if weekdays.has(weekday_of(day)) { [name] } else { [] }, [
+      name,
+    ])
+  }
+
+  while not weekdays.has(weekday_of(due)) { due += 1 }
+  check_break(diary, name, :on_weekdays(weekdays), due, edit rng)
+}
+
+test "a follower is found behind any leader at any delay, and its break is noticed" {
+  (lag, leading, behind) = (each(1..=6), each(0..5), each(1..5))
+  var rng = random.new(u64(100 * lag + 10 * leading + behind)), diary = Model {}
+  (leader, name) = (names[leading], names[(leading + behind) % names.size])
+
+  // The leader has no rhythm of its own, since no gap between its dates comes twice.
+  start = model.drawn_start(edit rng)
+  led = [0, 8, 21, 31, 48].map(offset => start + offset)
+  due = led[4] + lag
+  for day in start..due {
+    planted: List<Text> = if led.has(day) {
+      [leader]
+    } else if led.has(day - lag) {
+      [name]
+    } else {
+      []
+    }
+
+    if not planted.is_empty() or rng.below(5) > 0 {
+      write(edit diary, edit rng, day, planted, [leader, name])
+    }
+  }
+
+  check_break(diary, name, :following(leader, lag), due, edit rng)
+}
+
+test "each drop is noticed until the third in a row casts the rhythm off" (seed: u64) {
+  var rng = random.new(seed), diary = Model {}
+  (start, name) = (model.drawn_start(edit rng), names[rng.below(names.size)])
+  period = rng.between(1, 9)
+  var remarks = List<Text>(), day = start
+  while remarks.size < 3 {
+    is_due = (day - start) % period == 0
+    is_held = day < start + 6 * period
+    if is_held or rng.below(2) == 0 {
+      write(edit diary, edit rng, day, if is_due and is_held { [name] } else { [] }, [name])
+      if is_due and not is_held {
+        remarks.push(noticed(diary, name, repeat_from(start, period), day, day).remark)
+      }
+    }
+
+    day += 1
+  }
+
+  expect remarks == [
+    "It was due in this row and isn't there: a dropped stitch.",
+    "That's another dropped stitch.",
+    "This row drops one stitch too many, so I'm casting that rhythm off.",
+  ]
+  expect listed(diary, name, day).all(mention => mention.beat is :following(_, _))
+}
