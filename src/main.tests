@@ -1,6 +1,10 @@
 // These tests run the real main on a simulated machine.
+import json
 import random
+import ./diary { Diary }
 import ./helpers
+import ./model { Model, names }
+import ./reader { Mention }
 import server/scenarios {
   becomes_true, check_all_or_nothing, check_concurrent, read_file, run_command, start_command,
   write_file,
@@ -276,5 +280,126 @@ test "every date that she prints is true of the entries so far, in whatever orde
     }
 
     expect replies == order.size and ran.stdout.count("?") == replies
+  })
+}
+
+// Someone who uses every command, with a model of what their diary should hold.
+type Diarist { model: Model, today: Day }
+
+// The paragraphs that she prints in a sitting, without her greeting and her hint.
+fn Diarist.sit(self, typed: Str) -> List<Text> {
+  ran = run_command("diary --today {iso(@today)}", input: typed)
+  expect ran.exit_code == 0 and ran.stderr == ""
+  blocks = ran.stdout.trim_end().split_text("\n\n").map(block => "{block}")
+  blocks[1..].filter(block => not block.starts_with("(To answer"))
+}
+
+fn iso(day: Day) -> Text { "{time.Date.from_day_number(day)}" }
+
+fn Diarist.patterns(self) -> List<Mention> {
+  @sit("/patterns")
+    .filter(block => not block.starts_with("No rhythm is showing"))
+    .map(block => reader.checked_mention(block, @model, @today))
+}
+
+fn Diarist.enter(edit self, day: Day, named: [Text], answers: Bool) {
+  (listed, is_reworked) = (@patterns(), @model.is_written(day))
+  heading = if day == @today { "" } else { "{iso(day)}: " }
+  var said = @sit(
+    "{heading}{model.line_naming(named)}{if answers { "\n/answer Tea and cake." } else { "" }}"
+  )
+  if answers {
+    expect said.pop() is some(nod) and nod.starts_with("She nods")
+  }
+
+  @model.jot(day, :line(copy named))
+  mentions = reader.checked_reply(said, is_reworked, @model, day, @today)
+  for rhythm in listed {
+    if rhythm.unknown.has(day) and not named.has(rhythm.name) {
+      expect mentions.any(
+        other => other.name == rhythm.name and other.beat == rhythm.beat and other.dropped.has(day)
+      )
+    }
+  }
+
+  if answers {
+    @model.jot(day, :answer(reader.flat(said[said.size - 1]), "Tea and cake."))
+  }
+}
+
+fn Diarist.mend(edit self, day: Day, name: Str, is_present: Bool) {
+  said = @sit("/mend {iso(day)}: {if is_present { "" } else { "no " }}{name.upper_ascii()}")
+  if not @model.tracked.any(other => other == name) {
+    expect said[0].starts_with("I have no yarn")
+  } else if not @model.is_written(day) {
+    expect said[0].starts_with("Nothing is written")
+  } else {
+    @model.jot(day, :mend(name, is_present))
+    _ = reader.checked_reply(said, true, @model, day, @today)
+  }
+}
+
+fn Diarist.unpick(edit self, day: Day) {
+  expect @sit("/unpick {iso(day)}")[0].starts_with("I've unpicked") == @model.is_written(day)
+  @model.unpick(day)
+}
+
+// Tracks the name if it's put away, and otherwise puts it away.
+fn Diarist.change_yarn(edit self, name: Str) {
+  if @model.tracked.find_where(other => other == name) is some(at) {
+    _ = @sit("/untrack {name}")
+    @model.tracked.remove(at)
+  } else {
+    _ = @sit("/track {name}")
+    @model.tracked.push(name)
+  }
+}
+
+fn Diarist.check_file(self) {
+  saved = json.decode_saved<Diary>(read_file("diary") else panic("there's no file"))
+  expect saved.pages == @model.diary().pages
+    and saved.yarns.map(yarn => yarn.name) == @model.tracked
+}
+
+fn Diarist.check_scarf(self) {
+  written = @model.pages.keys().sorted()
+  rows = @sit("/scarf all")[0].lines()
+  expect rows.size == written[written.size - 1] - written[0] + 1
+  for at, row in rows { reader.check_row(row, @model, written[0] + at, @today) }
+}
+
+test "through entries, mends, answers and changes of yarn, all that she says and saves is true" (
+  seed: u64,
+) with scenarios {
+  set_time_limit(120s)
+  var rng = random.new(seed)
+  start = model.drawn_start(edit rng)
+  life = model.habits(edit rng, start, 300)
+  var diarist = Diarist { model: Model {}, today: start + rng.between(20, 70) }
+  for day in start..diarist.today {
+    if rng.below(6) > 0 { diarist.model.jot(day, :line(life[day])) }
+  }
+
+  with_tool(() => {
+    write_file("diary", json.encode(diarist.model.diary()))
+    for _ in 0..16 {
+      (recent, name) = (diarist.today - rng.below(12), names[rng.below(names.size)])
+      match rng.below(12) {
+        0..=4 => {
+          diarist.today += [1, 1, 1, 2, 3, 9][rng.below(6)]
+          diarist.enter(diarist.today, life[diarist.today], answers: rng.below(3) == 0)
+        }
+        5 => diarist.enter(recent, [name], answers: rng.below(3) == 0)
+        6 => diarist.enter(diarist.today - rng.below(500), [], answers: false)
+        7 | 8 => diarist.mend(recent, name, is_present: rng.below(2) == 0)
+        9 => diarist.unpick(recent)
+        else => diarist.change_yarn(name)
+      }
+
+      diarist.check_file()
+    }
+
+    _ = diarist.patterns()
+    diarist.check_scarf()
   })
 }

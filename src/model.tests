@@ -7,12 +7,21 @@ import ./diary { Diary }
 
 pub const names: List<Text> = ["swimming", "cake", "Mom", "book club", "tea"]
 
-pub type Jotting = line(named: List<Text>) | mend(name: Text, is_present: Bool) | answer(Text)
+pub type Jotting =
+  | line(named: List<Text>)
+  | mend(name: Text, is_present: Bool)
+  | answer(question: Text, reply: Text)
 
 pub data Model { tracked: List<Text> = names, pages: Map<Day, List<Jotting>> = Map() }
 
 pub fn Model.jot(edit self, day: Day, take jotting: Jotting) {
   @pages.get_or_insert(day, []).push(jotting)
+}
+
+pub fn Model.unpick(edit self, day: Day) {
+  edit jottings = @pages.get(day) else return
+  _ = jottings.pop()
+  if jottings.is_empty() { _ = @pages.swap_remove(day) }
 }
 
 pub fn Model.is_written(self, day: Day) -> Bool { @pages.has(day) }
@@ -23,7 +32,7 @@ pub fn Model.has(self, name: Str, day: Day) -> Bool {
     match jotting {
       :line(named) => if named.any(other => other == name) { came = true }
       :mend(other, is_present) => if other == name { came = is_present }
-      :answer(_) => {}
+      :answer(_, _) => {}
     }
   }
 
@@ -43,7 +52,7 @@ pub fn Model.diary(self) -> Diary {
       made.write(day, match jotting {
         :line(named) => :line(line_naming(named))
         :mend(name, is_present) => :mend(name, is_present)
-        :answer(reply) => :answer("Why?", reply)
+        :answer(question, reply) => :answer(question, reply)
       })
     }
   }
@@ -69,4 +78,25 @@ pub fn by_dice(edit rng: random.Rng, start: Day, size: Int) -> Model {
   }
 
   model
+}
+
+// The names that each day has in it, in a life with one rhythm of each kind. All of them lapse now
+// and then, and any name may come by chance.
+pub fn habits(edit rng: random.Rng, start: Day, size: Int) -> Map<Day, List<Text>> {
+  var roles: List<Text> = names, life = Map<Day, List<Text>>()
+  rng.shuffle(edit roles)
+  [repeating, weekly, leader, follower, ..] = roles else panic("there are five names")
+  (period, lag) = (rng.between(1, 14), rng.between(1, 6))
+  weekdays = rng.sample([1, 2, 3, 4, 5, 6, 7], rng.between(2, 6))
+  for day in start..start + size {
+    var usual = List<Text>()
+    if (day - start) % period == 0 { usual.push(repeating) }
+    if weekdays.has(weekday_of(day)) { usual.push(weekly) }
+    if rng.below(5) == 0 { usual.push(leader) }
+    if life.get(day - lag) is some(earlier) and earlier.has(leader) { usual.push(follower) }
+    life[day] =
+      names.filter(name => if usual.has(name) { rng.below(12) > 0 } else { rng.below(30) == 0 })
+  }
+
+  life
 }

@@ -167,3 +167,100 @@ fn check_wording(mention: Mention, statement: Str, timing: Str, model: Model) {
     expect weekday_of(first) == weekday_named(named)
   }
 }
+
+// Checks one drawn row, such as "  Sat Feb 6   (·····VVVVV)  Mom".
+pub fn check_row(line: Str, model: Model, day: Day, today: Day) {
+  (label, some(rest)) = line.cut('(') else panic("not a row: {line}")
+  (stitches, some(caption)) = rest.cut(')') else panic("not a row: {line}")
+  expect weekdays[weekday_of(day) - 1].starts_with(label.trim()[..3])
+  expect date(label.trim()[4..], today) == day
+  drawn = stitches.char_list()
+  if not model.is_written(day) {
+    expect caption.trim() == "(unknown)" and drawn.all(stitch => stitch == '░')
+    return
+  }
+
+  expect caption.trim() == model.tracked.filter(name => model.has(name, day)).join(", ")
+  for at, stitch in drawn {
+    lane = model.tracked.get(at * model.tracked.size / drawn.size)
+    expect stitch == if lane is some(name) and model.has(name, day) { 'V' } else { '·' }
+  }
+}
+
+// Checks all that a reply says of its row, and returns the patterns that it brings up. `blocks` are
+// its paragraphs.
+pub fn checked_reply(
+  blocks: [Text],
+  is_reworked: Bool,
+  model: Model,
+  day: Day,
+  today: Day,
+) -> List<Mention> {
+  check_row(blocks[0], model, day, today)
+  check_description(flat(blocks[1]), is_reworked, model, day, today)
+  mentions = blocks[2..blocks.size - 1].map(block => checked_mention(block, model, today))
+  for mention in mentions { check_remark(mention, model, day, today) }
+
+  question = flat(blocks[blocks.size - 1])
+  expect blocks.sum(block => block.count("?")) == 1 and question.ends_with("?")
+  if mentions.first() is some(mention) { expect question.contains(mention.name) }
+  expect mentions.size <= 1 or mentions.all(mention => mention.dropped.has(day))
+  mentions
+}
+
+fn check_description(said: Str, is_reworked: Bool, model: Model, day: Day, today: Day) {
+  written = model.pages.keys().sorted()
+  (row, some(row_date)) = said.cut('.').0.cut_text(", ") else panic("no date: {said}")
+  expect row == "Row {(day - written[0] + 1).with_commas()}" and date(row_date, today) == day
+  for name in model.tracked {
+    is_first = written.first_where(other => model.has(name, other)) == day
+    expect said.contains(" for {name}") == model.has(name, day)
+    expect said.contains(" for {name} (its first row)") == is_first
+  }
+
+  later = written[written.size - 1] - day
+  skipped = if written.last_where(other => other < day) is some(before) {
+    day - before - 1
+  } else {
+    0
+  }
+
+  expect said.contains("the same row as before") == is_reworked
+  expect said.contains("I went back {later.with_commas()} row") == (not is_reworked and later > 0)
+  expect said.contains(
+    if skipped == 1 {
+      "The row before it is gray"
+    } else {
+      "The {skipped.with_commas()} rows before it are gray"
+    }
+  ) == (not is_reworked and later == 0 and skipped > 0)
+}
+
+// What she says of a pattern and the row has to agree with the pattern's dates.
+fn check_remark(mention: Mention, model: Model, day: Day, today: Day) {
+  match mention.remark.trim_prefix("I know nothing of the days in between.").trim() {
+    "" => {}
+    "It was due in this row and isn't there: a dropped stitch."
+      | "This row drops one stitch too many, so I'm casting that rhythm off." =>
+        expect mention.dropped.has(day)
+    "That's another dropped stitch." => expect mention.dropped.has(day) and mention.dropped.size > 1
+    "This row keeps to it." => expect mention.kept.has(day)
+    "It's only three dates, so I hold it loosely." => expect mention.kept.size == 3
+    "This row has it off the beat." => expect mention.strays.has(day)
+    "This row picks up the stitch that was dropped." => {
+      previous = (mention.kept + mention.dropped).filter(due => due < day).max()
+      expect mention.kept.has(day) and previous is some(due) and mention.dropped.has(due)
+    }
+    "This row has the first half of that." => expect mention.beat is :following(leader, lag)
+      and model.has(leader, day)
+      and day + lag > today
+    remark => if remark.strip_prefix("By my count it's next due on ") is some(named) {
+      next = date(named.trim_suffix("."), today)
+      expect next > today and mention.is_due(model, next)
+      expect every between in today..next { not mention.is_due(model, between) }
+    } else {
+      expect remark.starts_with("It was due on a gray row")
+      expect mention.unknown.has(date(remark.cut('"').1?.cut(':').0 else "", today))
+    }
+  }
+}
