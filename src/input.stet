@@ -23,10 +23,15 @@ pub fn parse(typed: Str, today: Day) -> Input {
   :dated(day, unicode.trim(rest))
 }
 
+const word_ends = ascii_set(" \t,.;")
+
 // A date ends at a colon, which one like 2027-01-04 can do without.
 fn split_heading(line: Str) -> (Str, Str)? {
-  (word, after_word) = line.cut(' ')
-  if word.size == 10 and word[4] == '-' and word[7] == '-' { return (word, after_word else "") }
+  end = line.find_in(word_ends) else line.size
+  if end == 10 and line[4] == '-' and line[7] == '-' {
+    return (line[..end], line[min(end + 1, line.size)..])
+  }
+
   (heading, rest) = line.cut(':')
   (heading, try rest)
 }

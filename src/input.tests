@@ -9,6 +9,11 @@ test parse {
   "Monday:", jan(7)                 => :dated(jan(4), "")
   "2027-01-02: swam", jan(7)        => :dated(jan(2), "swam")
   "2027-01-02 swam at 6:15", jan(7) => :dated(jan(2), "swam at 6:15")
+  "2027-01-02", jan(7)              => :dated(jan(2), "")
+  "2027-01-02, swam", jan(7)        => :dated(jan(2), "swam")
+  "2027-01-02. Swam", jan(7)        => :dated(jan(2), "Swam")
+  "2027-01-02\tswam", jan(7)        => :dated(jan(2), "swam")
+  "well-to-do, they say", jan(7)    => :text("well-to-do, they say")
   "/Read  last monday", jan(7)      => :command("read", "last monday")
 }
 
