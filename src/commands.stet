@@ -164,7 +164,14 @@ fn quote(note: Note) -> Text {
   }
 }
 
+// Every day that was skipped is still unknown.
+spec fn writes_no_new_day(after: Diary, before: Diary) -> Bool {
+  every day: Day { after.is_written(day) == before.is_written(day) }
+}
+
 fn answer(edit diary: Diary, asked: Question?, reply: Str, today: Day) -> Text {
+  claim writes_no_new_day(diary, old diary)
+
   question = asked else fail Refusal { message: "I haven't asked you anything in this sitting." }
   if reply.is_empty() {
     fail Refusal { message: "Put your answer on the same line as /answer." }
@@ -177,6 +184,8 @@ fn answer(edit diary: Diary, asked: Question?, reply: Str, today: Day) -> Text {
 }
 
 fn mend(edit diary: Diary, argument: Str, today: Day) -> Outcome {
+  claim writes_no_new_day(diary, old diary)
+
   (day, named) = match argument.cut(':') {
     (heading, some(rest)) if diary.find_yarn(argument) is none =>
       (day_or_today(heading, today), rest.trim())

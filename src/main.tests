@@ -79,12 +79,46 @@ test "the diary is in the home folder unless one is named" with scenarios {
   })
 }
 
+test "XDG_DATA_HOME comes before the home folder" with scenarios {
+  with_tool(() => {
+    expect run_command("HOME=/home/ann XDG_DATA_HOME=/data", input: "Hello.").exit_code == 0
+    expect read_file("/data/scarf-diary/diary.json") is not none
+  })
+}
+
+// The clock starts on March 1 at 09:00 UTC, which is still February in Samoa.
+test "an entry with no date is for the local date" with scenarios {
+  with_tool(() => {
+    expect chat("Late.", "TZ=SST11 diary").starts_with("Sun Feb 28 ")
+    expect chat("Early.", "TZ=UTC diary").starts_with("Mon Mar 1 ")
+  })
+}
+
+test "a bad option or setting ends with code 2, and saves nothing" with scenarios {
+  with_tool(() => {
+    for arguments in ["diary --today soon", "diary --purl", "TZ=Nowhere/Else diary", "HOME="] {
+      expect run_command(arguments, input: "Hello.").exit_code == 2
+      expect read_file("diary") is none
+    }
+  })
+}
+
+test "a line that can't be saved ends with code 1, and gets no row" with scenarios {
+  with_tool(() => {
+    ran = run_command("no/such/diary", input: "Hello.")
+    expect ran.exit_code == 1 and ran.stderr.contains("may not be saved")
+    expect not ran.stdout.contains("Row ")
+  })
+}
+
 test "a file that isn't a diary is left alone" with scenarios {
   with_tool(() => {
-    write_file("diary", "shopping list")
-    ran = run_command(on_thursday, input: "Hello.")
-    expect ran.exit_code == 1 and ran.stderr.contains("isn't a readable diary")
-    expect read_file("diary") == "shopping list"
+    for contents in ["shopping list", "", `{"name":"some other program's"}`] {
+      write_file("diary", contents)
+      ran = run_command(on_thursday, input: "Hello.")
+      expect ran.exit_code == 1 and ran.stderr.contains("isn't a readable diary")
+      expect read_file("diary") == contents
+    }
   })
 }
 
@@ -131,6 +165,21 @@ test "a command that's refused changes nothing" with scenarios {
       expect not chat(line).is_empty()
       expect read_file("diary") is none
     }
+  })
+}
+
+test "a refused command leaves a written diary as it was" with scenarios {
+  with_tool(() => {
+    _ = chat("/track tea\nTea.")
+    saved = read_file("diary")
+    for line in [
+      "/unpick Jan 8", "/unpick Feb 30", "/mend 1/4: no tea", "/track cake, ?", "/help",
+    ] {
+      expect not chat(line).is_empty()
+      expect read_file("diary") == saved
+    }
+
+    expect chat("Cake.\n/answer\n/read").ends_with("as /answer. Thursday, Jan 7 Tea. Cake.")
   })
 }
 
