@@ -111,14 +111,12 @@ fn sightings_of(written: Map<Day, Set<Int>>, days: [Day], yarn_count: Size) -> L
 
   var sightings = List.filled(yarn_count, List<Day>())
   for done, day in days {
-    invariant sightings.size == yarn_count
     invariant every yarn, seen in sightings {
       seen == days[..done].filter(other => has_yarn(written, other, yarn))
     }
 
     found = written[day]
     for yarn in found {
-      invariant sightings.size == yarn_count
       invariant every other_yarn, seen in sightings {
         seen
           == days[..done].filter(other => has_yarn(written, other, other_yarn))

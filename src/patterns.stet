@@ -48,10 +48,6 @@ pub spec fn Rule.holds_on(self, chart: Chart, yarn: Int, day: Day) -> Bool {
 pub fn Rule.is_due(self, chart: Chart, day: Day) -> Bool {
   claim result == @falls_on(chart, day)
 
-  prove if self is :repeat(period, anchor) and (day - anchor) % period == 0 {
-    day == anchor + (day - anchor) / period * period
-  }
-
   match self {
     :repeat(period, anchor) => (day - anchor) % period == 0
     :weekly(weekdays) => weekdays.has(dates.weekday(day))

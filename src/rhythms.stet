@@ -116,23 +116,10 @@ fn proposals(chart: Chart) -> List<Proposal> {
 
   var chosen = List<Proposal>()
   for yarn in 0..chart.yarns.size {
-    invariant every earlier in 0..yarn {
-      every period: Gap {
-        if is_steady(chart, earlier, period) {
-          any proposal in chosen {
-            proposal.yarn == earlier and proposal.rule is not :after(_, _)
-          }
-        }
-      }
-    }
-
     own_rhythm = best(chart, yarn, calendar_rules(chart, yarn))
     if own_rhythm is some(proposal) { chosen.push(proposal) }
 
-    spec so_far = chosen
     for leader in 0..chart.yarns.size {
-      invariant so_far.is_prefix_of(chosen)
-
       if leader == yarn { continue }
       follows = best(chart, yarn, lags.map(lag => Rule.after(leader, lag))) else continue
       if own_rhythm is none or is_close_follower(follows) { chosen.push(follows) }
@@ -175,7 +162,6 @@ fn calendar_rules(chart: Chart, yarn: Size) -> List<Rule> {
   recent = chart.sightings[yarn].last_items(5)
   var rules = List<Rule>()
   for index, later in recent {
-    invariant every rule in rules { rule is not :after(_, _) }
     invariant index < 2
       or (rules.last() is some(rule)
         and rule is :repeat(gap, anchor)
@@ -183,7 +169,6 @@ fn calendar_rules(chart: Chart, yarn: Size) -> List<Rule> {
         and gap == anchor - recent[index - 2])
 
     for done, earlier in recent[..index] {
-      invariant every rule in rules { rule is not :after(_, _) }
       invariant done == 0
         or (rules.last() is some(rule)
           and rule is :repeat(gap, anchor)
@@ -326,7 +311,6 @@ fn shows_its_period(rule: Rule, kept: [Day]) -> Bool {
   :repeat(period, _) = rule else return true
   var exact_gaps = 0
   for i in 1..kept.size {
-    invariant exact_gaps >= 0
     invariant if kept.size >= 3 and kept[1] - kept[0] == period and kept[2] - kept[1] == period {
       exact_gaps >= min(i - 1, 2)
     }

@@ -87,12 +87,14 @@ fn breaks(chart: Chart, standing: [Pattern], day: Day, today: Day) -> List<Topic
   standing_before = rhythms.find(skipped, until)
   var broken = List<Topic>()
   for done, expected in standing_before {
+    // The prover can find these two by itself, but only by a long search.
     invariant every topic in broken {
       topic.pattern.is_borne_out(chart)
         and topic.pattern.hides_nothing(chart, until)
         and topic.pattern.dropped.has(day)
     }
 
+    // No rhythm that has been looked at is passed over.
     invariant every earlier in standing_before[..done] {
       if is_broken_on(day, earlier, chart) {
         any topic in broken { topic.tells_of_break(day, earlier) }
@@ -102,13 +104,11 @@ fn breaks(chart: Chart, standing: [Pattern], day: Day, today: Day) -> List<Topic
     since = expected.kept[0]
     was_due = since <= day and expected.rule.is_due(chart, day)
     if not was_due or chart.stitch(expected.yarn, day) != :absent { continue }
-    prove expected.rule.holds_on(skipped, expected.yarn, since)
     prove expected.rule.holds_on(chart, expected.yarn, since)
     pattern = patterns.gather(chart, expected.yarn, expected.rule, since, until)
       else panic("a row that lacks a yarn takes none of its dates away")
     prove pattern.kept.has(since)
     prove pattern.kept[0] <= day <= until
-    prove pattern.cites(day)
     prove pattern.dropped.has(day)
     still_stands = standing.any(other => other.yarn == pattern.yarn and other.rule == pattern.rule)
     broken.push(Topic { occasion: if still_stands { :dropped } else { :cast_off }, pattern })
