@@ -1,4 +1,7 @@
+import random
 import ./helpers { chart_of, jan, unsteady_days }
+import ./model { Model }
+import ./reader
 
 fn reply_to(days: Str, number: Int, earlier_notes: Size = 0) -> Text {
   reply(chart_of(days), jan(number), jan(days.size), earlier_notes, :plain)
@@ -45,5 +48,25 @@ test "every entry, on time or late, gets its row and one question" (seed: u64, e
       expect said.count("Row ") == 1 and said.count("?") == 1 and said.ends_with("?")
       expect said.count("I find ") + said.count("I had been finding ") == said.count("knitted: ")
     }
+  }
+}
+
+test "a yarn has only one first row" {
+  expect [1, 2].map(number => reply_to("ss", number).contains("(its first row)")) == [true, false]
+}
+
+test "every reply to a life of habits is true of it, however it's worded" (seed: u64) {
+  var rng = random.new(seed), diary = Model {}
+  start = model.drawn_start(edit rng)
+  for day, named in model.habits(edit rng, start, 50) {
+    if rng.below(6) > 0 { diary.jot(day, :line(named)) }
+  }
+
+  (chart, today) = (Chart(diary.diary()), start + 49)
+  for day in chart.written_days.last_items(12) {
+    earlier_notes = rng.below(8)
+    said = reply(chart, day, today, earlier_notes, :plain).text()
+    blocks = said.split_text("\n\n").map(block => "{block}")
+    _ = reader.checked_reply(blocks, earlier_notes > 0, diary, day, today)
   }
 }

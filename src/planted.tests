@@ -30,6 +30,7 @@ fn noticed(diary: Model, name: Str, beat: Beat, day: Day, today: Day) -> Mention
   mentions = reply.observations.map(block => reader.checked_mention(block, diary, today))
   said = mentions.first_where(mention => mention.name == name and mention.beat == beat)
     else panic("she didn't notice {name}, {beat}: {reply.text()}")
+  reader.check_question(reply.question, mentions[0], diary, day, today)
   expect said.dropped.has(day)
   expect said.remark.contains("dropped stitch") or said.remark.contains("casting that rhythm off")
   said

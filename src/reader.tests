@@ -203,7 +203,12 @@ pub fn checked_reply(
 
   question = flat(blocks[blocks.size - 1])
   expect blocks.sum(block => block.count("?")) == 1 and question.ends_with("?")
-  if mentions.first() is some(mention) { expect question.contains(mention.name) }
+  if mentions.first() is some(mention) {
+    check_question(question, mention, model, day, today)
+  } else {
+    expect model.tracked.all(name => model.has(name, day) or not question.contains(name))
+  }
+
   expect mentions.size <= 1 or mentions.all(mention => mention.dropped.has(day))
   mentions
 }
@@ -262,5 +267,23 @@ fn check_remark(mention: Mention, model: Model, day: Day, today: Day) {
       expect remark.starts_with("It was due on a gray row")
       expect mention.unknown.has(date(remark.cut('"').1?.cut(':').0 else "", today))
     }
+  }
+}
+
+// Her question is drawn from the pattern, so any other yarn or any date in it is the pattern's own.
+pub fn check_question(question: Str, mention: Mention, model: Model, day: Day, today: Day) {
+  expect question.contains(mention.name)
+  for name in model.tracked {
+    is_leader = mention.beat is :following(leader, _) and leader == name
+    expect name == mention.name or is_leader or not question.contains(name)
+  }
+
+  asked = question.trim_suffix("?")
+  if asked.cut_text("since {mention.name} on ").1 is some(last) {
+    expect date(last, today) == mention.kept.last()
+  } else if asked.cut_text("this time from ").1 is some(previous) {
+    expect date(previous, today) == mention.kept.last_where(kept => kept < day)
+  } else if asked.strip_prefix("Do you remember whether ") is some(rest) {
+    expect mention.unknown.has(date(rest.cut_text(" had ").0, today))
   }
 }
