@@ -6,6 +6,11 @@
 - **Does a skipped date have a row?** We say yes, since each date has exactly one. It's knitted in
   gray, and a late entry reworks that same row.
 - **What does she ask before there's any pattern?** Still one question, drawn from the row itself.
+- **Should a repeat outlive the dates that showed its spacing?** We say no, since skipped days fit
+  any period. Someone who swam daily, and has since written fourteen scattered days that all have
+  swimming, has no daily rhythm left to break. She never says that it stopped.
+- **Is a follower off the beat if its leader's day was skipped?** She says so, and lists the date
+  under "also on", though the leader may have come. It doesn't count against the rhythm.
 
 ## Rules that must always hold
 1. Each date has exactly one row, however late or often I write about it.
@@ -19,6 +24,7 @@
 - An entry ends at an empty line, a command, a line with another date, or the end of the input.
 - An entry with no date is for the local date on which its first line was typed.
 - A date is only read at the start of a line. "Yesterday I swam", with no colon, is about today.
+- A date like 2027-01-04 needs no colon. A space, a tab, a comma, a period or a semicolon ends it.
 - A weekday means the latest one, which may be today. "Last Monday" is never today.
 - A month with no year is last year's if it's more than one month ahead.
 - A future date, an impossible one, one like 1/4, or a line that isn't UTF-8 is refused, and so are
@@ -47,6 +53,7 @@
 - She looks back over the last eight written due dates, or more for a frequent rhythm, and lists all
   of those. A late entry from before those breaks nothing. Long lists of unknown or off-beat dates
   are summed up.
+- A repeat has to show its own spacing among those dates, though not among the latest of them.
 - She casts a rhythm off at its third dropped stitch in a row, or sooner if it had only three dates
   or too many exceptions. Skipped days never age a rhythm, however many there are.
 - A reply mentions every rhythm that its row breaks, or else the one with most to do with the row.
