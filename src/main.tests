@@ -42,6 +42,20 @@ test "no line of an entry with a bad date lands on today" with scenarios {
   })
 }
 
+test "an appointment with June is kept whole, on today's row" with scenarios {
+  with_tool(() => {
+    _ = chat("June 4:30 piano.\n9-10:30 yoga.")
+    expect chat("/read") == "Thursday, Jan 7 June 4:30 piano. 9-10:30 yoga."
+  })
+}
+
+test "a yarn with a time in its name can be mended out" with scenarios {
+  with_tool(() => {
+    _ = chat("/track 6:15 swim\nThe 6:15 swim.\n/mend no 6:15 swim")
+    expect chat("/read").ends_with("(mended: no 6:15 swim)")
+  })
+}
+
 test "an unreadable line may have had a date, so the lines after it don't land on today"
     with scenarios {
   with_tool(() => {
