@@ -17,6 +17,16 @@ test parse {
   "/Read  last monday", jan(7)      => :command("read", "last monday")
 }
 
+test "a line that opens with a time, or one word and a time, is kept whole" {
+  opening = each("", "Jan ", "june ", "May, ", "Sat ", "Yesterday ", "9-", "9:30-", "1/")
+  for hour in 0..24 {
+    for time in ["{hour}:00", "{hour.zero_pad(2)}:30", "{hour}:45pm", "{hour}:15:09"] {
+      line = "{opening}{time} piano"
+      expect parse(line, jan(7)) == :text(line)
+    }
+  }
+}
+
 test "no line makes it panic" (line: Text, today: Day) {
   _ = parse(line, today) catch _ { :blank }
 }

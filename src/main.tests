@@ -56,6 +56,16 @@ test "a yarn with a time in its name can be mended out" with scenarios {
   })
 }
 
+test "any yarn can be mended in and out, with a date or without" with scenarios {
+  name = each("tea", "no sugar", "6:15 swim", "Star Trek: Voyager", "Monday: club")
+  heading = each("", "today: ", "Jan 7: ")
+  with_tool(() => {
+    _ = chat("/track {name}\nQuiet.")
+    expect chat("/mend {heading}{name}").starts_with("Thu Jan 7 (VVV")
+    expect chat("/mend {heading}no {name}").starts_with("Thu Jan 7 (···")
+  })
+}
+
 test "an unreadable line may have had a date, so the lines after it don't land on today"
     with scenarios {
   with_tool(() => {
