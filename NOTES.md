@@ -24,6 +24,7 @@
 - An entry ends at an empty line, a command, a line with another date, or the end of the input.
 - An entry with no date is for the local date on which its first line was typed.
 - A date is only read at the start of a line. "Yesterday I swam", with no colon, is about today.
+- The colon in a time ends no date, so "June 4:30 piano" is about today.
 - A date like 2027-01-04 needs no colon. A space, a tab, a comma, a period or a semicolon ends it.
 - A weekday means the latest one, which may be today. "Last Monday" is never today.
 - A month with no year is last year's if it's more than one month ahead.

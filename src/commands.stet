@@ -187,21 +187,28 @@ fn mend(edit diary: Diary, argument: Str, today: Day) -> Outcome {
   claim writes_no_new_day(diary, old diary)
 
   (day, named) = match argument.cut(':') {
-    (heading, some(rest)) if diary.find_yarn(argument) is none =>
+    (heading, some(rest)) if read_mend(diary, argument) is none =>
       (day_or_today(heading, today), rest.trim())
     else => (today, argument)
   }
 
-  // A yarn's own name may begin with "no".
-  is_present = diary.find_yarn(named) is not none or not named.lower_ascii().starts_with("no ")
-  name = if is_present { named } else { named["no ".size..] }
-  yarn = diary.find_yarn(name) else fail no_such_yarn(name)
+  (yarn, is_present) = read_mend(diary, named) else fail no_such_yarn(without_no(named))
 
   // Mending a skipped day would make every other yarn look absent from it.
   if not diary.is_written(day) { fail nothing_written(day, today) }
   earlier_notes = diary.notes_on(day).size
   diary.write(day, :mend(diary.yarns[yarn].name, is_present))
   :reworked(day, earlier_notes)
+}
+
+// Returns the yarn, and whether it belongs in the row. A yarn's own name may begin with "no".
+fn read_mend(diary: Diary, named: Str) -> (Size, Bool)? {
+  if diary.find_yarn(named) is some(yarn) { return (yarn, true) }
+  (try diary.find_yarn(without_no(named)), false)
+}
+
+fn without_no(named: Str) -> Str {
+  if named.lower_ascii().starts_with("no ") { named["no ".size..] } else { named }
 }
 
 fn unpick(edit diary: Diary, day: Day, today: Day) -> Text {

@@ -107,6 +107,12 @@ fn likely_year(month: Int, today: Day) -> Int {
   if month > now.month + 1 { now.year - 1 } else { now.year }
 }
 
+pub fn ends_in_month_and_day(text: Str) -> Bool {
+  lower = text.lower_ascii().replace(",", " ")
+  [first, second] = lower.words().list().last_items(2) else return false
+  (month_and_day(first, second) else month_and_day(second, first)) is not none
+}
+
 fn month_and_day(month: Str, day: Str) -> (Int, Int)? {
   index = try time.month_names.find_where(name => abbreviates(month, name))
   digits = day.trim_suffix("st").trim_suffix("nd").trim_suffix("rd").trim_suffix("th")

@@ -23,7 +23,7 @@ pub fn parse(typed: Str, today: Day) -> Input {
   :dated(day, unicode.trim(rest))
 }
 
-const word_ends = ascii_set(" \t,.;")
+const word_ends = ascii_set(" \t,.;:")
 
 // A date ends at a colon, which one like 2027-01-04 can do without.
 fn split_heading(line: Str) -> (Str, Str)? {
@@ -32,6 +32,22 @@ fn split_heading(line: Str) -> (Str, Str)? {
     return (line[..end], line[min(end + 1, line.size)..])
   }
 
-  (heading, rest) = line.cut(':')
-  (heading, try rest)
+  for at, byte in line.bytes {
+    if byte == ':' and not is_in_time(line[..at], line[at + 1..]) {
+      return (line[..at], line[at + 1..])
+    }
+  }
+
+  none
+}
+
+const digits = ascii_set("0123456789")
+
+// True for the colon in "June 4:30 piano". The one in "Jan 4 10:30" does come after a date.
+fn is_in_time(before: Str, after: Str) -> Bool {
+  hour_start = (before.bytes.find_last_where(byte => not byte.is_digit()) else -1) + 1
+  before[hour_start..].to_int() is some(hour)
+    and hour <= 24
+    and after.bytes.skip(0, digits) == 2
+    and not dates.ends_in_month_and_day(before[..hour_start])
 }

@@ -13,6 +13,8 @@ test parse {
   "2027-01-02, swam", jan(7)        => :dated(jan(2), "swam")
   "2027-01-02. Swam", jan(7)        => :dated(jan(2), "Swam")
   "2027-01-02\tswam", jan(7)        => :dated(jan(2), "swam")
+  "2027-01-02:30 laps", jan(7)      => :dated(jan(2), "30 laps")
+  "Jan 2:5 laps", jan(7)            => :dated(jan(2), "5 laps")
   "well-to-do, they say", jan(7)    => :text("well-to-do, they say")
   "/Read  last monday", jan(7)      => :command("read", "last monday")
 }
@@ -25,6 +27,10 @@ test "a line that opens with a time, or one word and a time, is kept whole" {
       expect parse(line, jan(7)) == :text(line)
     }
   }
+}
+
+test "a date with a time in place of its colon doesn't land on today" {
+  expect parse(each("Jan 4 10:30 swam", "4th January, 6:15 swam"), jan(7)) fails :not_on_calendar(_)
 }
 
 test "no line makes it panic" (line: Text, today: Day) {
