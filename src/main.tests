@@ -32,6 +32,13 @@ test "an entry is kept between sessions, and a late one joins its own date" with
   })
 }
 
+test "a late entry headed Jan. 4 goes to its own row" with scenarios {
+  with_tool(() => {
+    _ = chat("Jan. 4: Swam.\nThen cake.")
+    expect chat("/read Jan 4") == "Monday, Jan 4 Swam. Then cake."
+  })
+}
+
 test "no line of an entry with a bad date lands on today" with scenarios {
   with_tool(() => {
     for heading in ["2027-02-30", "2027-01-08", "1/4"] {
