@@ -19,6 +19,66 @@ test parse {
   "/Read  last monday", jan(7)      => :command("read", "last monday")
 }
 
+test "a heading's day is read however it's punctuated, and its time of day is kept" {
+  weekday = each("", "Monday ", "Mon., ")
+  date =
+    each("Jan 4", "Jan. 4th", "January the 4th", "the 4th of January", "4 Jan. 2027", "Jan\u{a0}4")
+  expect parse("{weekday}{date}: swam", jan(7)) == :dated(jan(4), "swam")
+  for time in ["evening", "6pm", "at 6:15", "6:15-7:30"] {
+    expect parse("{weekday}{date}, {time}: swam", jan(7)) == :dated(jan(4), "{time}: swam")
+  }
+}
+
+test "a heading that names an earlier day gets that day or is refused" {
+  (heading, days_ago) = each(
+    ("Yesterday", 1),
+    ("Weds", 1),
+    ("two days ago", 2),
+    ("the day before yesterday", 2),
+    ("Monday", 3),
+    ("Monday the 4th", 3),
+    ("Mon 1/4", 3),
+    ("Monday, 2027-01-04", 3),
+    ("Jan4", 3),
+    ("4-Jan-2027", 3),
+    ("Jan 4–6", 3),
+    ("a week ago", 7),
+    ("2 weeks ago", 14),
+  )
+  (opening, closing) = each(("", ""), ("On ", ""), ("# ", ""), ("", " night"), ("", " at 6"))
+  heard = parse("{opening}{heading}{closing}: swam", jan(7)) catch :not_on_calendar(_) { return }
+  expect heard is :dated(day, _) and day == jan(7 - days_ago)
+}
+
+test "a date that begins with its year needs no colon, whatever follows it" {
+  rest = each(" swam", "—swam", "- swam", "! swam", "\u{a0}swam", "T09:30 swam")
+  expect parse("2027-01-04{rest}", jan(7)) is :dated(day, text)
+    and day == jan(4)
+    and text == unicode.trim(rest)
+  expect parse("{each("2027-1-4", "2027/01/04")}{rest}", jan(7)) fails :not_on_calendar(_)
+}
+
+test "a heading that names no earlier day is part of the text" {
+  heading = each(
+    "May",
+    "Jan, 6pm",
+    "Evening",
+    "Last night",
+    "Tomorrow",
+    "Next Monday",
+    "Monday 5k",
+    "Monday was long",
+    "March 2020",
+    "10 years ago",
+    "Day 4",
+    "0800-123-456 rang",
+    "1.2.3 is out",
+    "",
+  )
+  line = "{heading}: swam"
+  expect parse(line, jan(7)) == :text(line)
+}
+
 test "a line that opens with a time, or one word and a time, is kept whole" {
   opening = each("", "Jan ", "june ", "May, ", "Sat ", "Yesterday ", "9-", "9:30-", "1/")
   for hour in 0..24 {
