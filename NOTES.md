@@ -25,7 +25,10 @@
 - An entry with no date is for the local date on which its first line was typed.
 - A date is only read at the start of a line. "Yesterday I swam", with no colon, is about today.
 - The colon in a time ends no date, so "June 4:30 piano" is about today.
-- A date like 2027-01-04 needs no colon. A space, a tab, a comma, a period or a semicolon ends it.
+- A date like 2027-01-04 needs no colon, and nor does a month and day before a time like 10:30.
+- A time of day may come before the colon, as in "Monday evening:", and is kept with the text.
+- A heading that only names a day, in a form that she can't read, such as "two days ago:", is refused.
+  "Tomorrow:", "Next Monday:" and "Last night:" aren't dates, and stay in the entry.
 - A weekday means the latest one, which may be today. "Last Monday" is never today.
 - A month with no year is last year's if it's more than one month ahead.
 - A future date, an impossible one, one like 1/4, or a line that isn't UTF-8 is refused, and so are

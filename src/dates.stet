@@ -1,5 +1,6 @@
 // Dates as the diarist types them and as the knitter says them.
 import time { Date }
+import unicode
 
 // A date as a count of days, since rhythms are arithmetic on dates.
 pub type Day = time.DayNumber
@@ -50,15 +51,25 @@ pub fn long(day: Day, today: Day) -> Text { "{weekday_name(weekday(day))}, {shor
 pub fn parse(text: Str, today: Day) -> Day? {
   claim if succeeds and result is some(day) { day <= today }
 
-  number = try day_number_of(text, today)
+  number = day_number_of(text, today) else {
+    if is_meant_as_date(text) { fail DateProblem.not_on_calendar(text) }
+    return none
+  }
+
   day = Day.of(number) else fail DateProblem.not_on_calendar(text)
   if day > today { fail DateProblem.in_future(day) }
   day
 }
 
+// "The 4th of Jan." is "4th" and "jan".
+fn words_of(text: Str) -> List<Text> {
+  unicode.words(text.lower_ascii().replace(",", " "))
+    .filter(word => word is not "the" | "of")
+    .map(word => "{word.trim_suffix(".")}")
+}
+
 fn day_number_of(text: Str, today: Day) -> Int? {
-  lower = text.lower_ascii().replace(",", " ")
-  words = lower.words().list()
+  words = words_of(text)
   match words {
     ["today"] => today
     ["yesterday"] => today - 1
@@ -71,6 +82,11 @@ fn day_number_of(text: Str, today: Day) -> Int? {
       (Date.parse(word) else fail DateProblem.not_on_calendar(text)).day_number()
     }
     [name] => latest(try weekday_named(name), today)
+    [name, number] if weekday_named(name) is some(named) => {
+      day = try Day.of(latest(named, today))
+      if day_of_month(number) != Date.from_day_number(day).day { return none }
+      day
+    }
     [name, _, _, ..] if weekday_named(name) is some(named) => {
       day = try spelled_date(words[1..], text, today)
       if weekday(day) != named { fail DateProblem.not_on_calendar(text) }
@@ -78,6 +94,31 @@ fn day_number_of(text: Str, today: Day) -> Int? {
     }
     else => try spelled_date(words, text, today)
   }
+}
+
+const date_words = [
+  "day", "days", "week", "weeks", "ago", "yesterday", "last", "before", "on", "at", "to", "and",
+  "the", "of", "st", "nd", "rd", "th", "am", "pm", "a", "few", "couple", "one", "two", "three",
+  "four", "five", "six", "seven", "eight", "nine", "ten",
+]
+
+// True for text like "two days ago" or "Mon 1/4", which names a day and says nothing else. "June at
+// 4" is a person and a time.
+fn is_meant_as_date(text: Str) -> Bool {
+  lower = text.lower_ascii()
+  words = runs_of(lower, c => unicode.is_letter(c))
+  has_month = words.any(word => month_named(word) is not none)
+  has_day = runs_of(lower.cut_text(" at ").0, c => c.is_digit()).any(number => number.size <= 2)
+  is_relative = words.any(word => word is "ago" | "yesterday" or weekday_named(word) is not none)
+  (is_relative or (has_month and has_day)) and words.all(word => is_date_word(word))
+}
+
+fn is_date_word(word: Str) -> Bool {
+  date_words.has(word) or weekday_named(word) is not none or month_named(word) is not none
+}
+
+fn runs_of(text: Str, belongs: fn(Char) -> Bool) -> List<Str> {
+  unicode.split_where(text, c => not belongs(c)).filter(run => not run.is_empty())
 }
 
 // The last such weekday up to and including the limit.
@@ -93,7 +134,7 @@ fn is_numeric_date(word: Str) -> Bool {
 }
 
 // Reads "jan 4" or "4th january", with or without a year.
-fn spelled_date(words: [Str], text: Str, today: Day) -> Day? {
+fn spelled_date(words: [Text], text: Str, today: Day) -> Day? {
   if not (2 <= words.size <= 3) { return none }
   (month, number) = try (month_and_day(words[0], words[1]) else month_and_day(words[1], words[0]))
   year = if words.get(2) is some(word) { try word.to_int() } else { likely_year(month, today) }
@@ -108,20 +149,27 @@ fn likely_year(month: Int, today: Day) -> Int {
 }
 
 pub fn ends_in_month_and_day(text: Str) -> Bool {
-  lower = text.lower_ascii().replace(",", " ")
-  [first, second] = lower.words().list().last_items(2) else return false
+  words = words_of(text)
+  [first, second] = words.last_items(2) else return false
   (month_and_day(first, second) else month_and_day(second, first)) is not none
 }
 
 fn month_and_day(month: Str, day: Str) -> (Int, Int)? {
-  index = try time.month_names.find_where(name => abbreviates(month, name))
-  digits = day.trim_suffix("st").trim_suffix("nd").trim_suffix("rd").trim_suffix("th")
+  (try month_named(month), try day_of_month(day))
+}
+
+fn month_named(word: Str) -> Int? {
+  1 + try time.month_names.find_where(name => abbreviates(word, name))
+}
+
+fn day_of_month(word: Str) -> Int? {
+  digits = word.trim_suffix("st").trim_suffix("nd").trim_suffix("rd").trim_suffix("th")
   if digits.size > 2 { return none }
-  (index + 1, try digits.to_int())
+  digits.to_int()
 }
 
 fn weekday_named(word: Str) -> Weekday? {
-  try weekday_names.find_where(name => abbreviates(word, name))
+  try weekday_names.find_where(name => abbreviates(if word == "weds" { "wed" } else { word }, name))
 }
 
 fn abbreviates(word: Str, name: Str) -> Bool {

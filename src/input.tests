@@ -62,6 +62,7 @@ test "a heading that names no earlier day is part of the text" {
   heading = each(
     "May",
     "Jan, 6pm",
+    "June at 4",
     "Evening",
     "Last night",
     "Tomorrow",
@@ -90,7 +91,7 @@ test "a line that opens with a time, or one word and a time, is kept whole" {
 }
 
 test "a date with a time in place of its colon doesn't land on today" {
-  expect parse(each("Jan 4 10:30 swam", "4th January, 6:15 swam"), jan(7)) fails :not_on_calendar(_)
+  expect parse("{each("Jan 4", "4th January,")} 6:15 swam", jan(7)) == :dated(jan(4), "6:15 swam")
 }
 
 test "no line makes it panic" (line: Text, today: Day) {
