@@ -58,6 +58,13 @@ test "a denial ends with its clause" {
   expect hears("no sugar", "Another no sugar day")
 }
 
+test "a swim after a dash isn't denied" { expect hears("swimming", "No work - swam instead") }
+
+test "a visit that didn't happen isn't knitted, however that's spelled" {
+  expect not hears("Mom", "Mom did not come")
+  expect not hears("swimming", "Skipped the 6:15 swim")
+}
+
 test "other names count for the same yarn" {
   listener = Listener([
     Yarn { name: "tea", color: :blue },
