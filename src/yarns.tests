@@ -65,6 +65,33 @@ test "a visit that didn't happen isn't knitted, however that's spelled" {
   expect not hears("swimming", "Skipped the 6:15 swim")
 }
 
+test "a denial doesn't cross any mark that parts two clauses" {
+  mark = each(", ", ". ", "; ", ": ", "! ", "? ", "—", " - ", " – ", "--", "...", "… ")
+  for denial in ["No work", "Didn't sleep", "No bus at 6", "Busy day tomorrow"] {
+    expect hears("swimming", "{denial}{mark}swam") and hears("swimming", "Swam{mark}{denial}")
+  }
+}
+
+test "a denial crosses a mark inside a word or a number" {
+  between = each("6:15", "2.5k", "early-morning", "6–7")
+  expect not hears("swimming", "{each("No", "Skipped my")} {between} swim")
+}
+
+test "a denial is the same with an apostrophe, without one and spelled out" {
+  verb = each("did", "does", "do", "was", "were", "is", "has", "have", "had", "could", "would")
+  denial = verb + each("n't", "n’t", "nt", " not")
+  expect not hears("Mom", "{denial} see Mom") and not hears("Mom", "Mom {denial} come")
+  expect hears("Mom", "Mom {denial} mind") and hears("Mom", "Mom {verb} come")
+}
+
+test "what was called off or is still to come isn't knitted, in any tense" {
+  for ending in ["never came", "hasn't called", "never showed up", "is canceled", "got cancelled"] {
+    expect not hears("Mom", "Mom {ending}")
+  }
+
+  expect not hears("swimming", "Tomorrow{each(" ", ": ", ", ", " - ")}swimming")
+}
+
 test "other names count for the same yarn" {
   listener = Listener([
     Yarn { name: "tea", color: :blue },
