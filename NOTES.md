@@ -43,7 +43,8 @@
   also matches its usual English forms, such as "swam". Any other with a capital is a name, and doesn't.
 - A few names that are everyday words, such as Will and May, only match with their capital.
 - A mention doesn't count within four words after "no", "didn't", "skipped", "tomorrow" or the like
-  in the same clause, or just before "tomorrow", "was canceled" or "didn't come".
+  in the same clause, or just before "tomorrow", "was canceled" or "didn't come". A dash ends a
+  clause, and the mark in "6:15" doesn't. Nor does one after "Tomorrow" at the start of a line.
 - Where a date's lines and mends disagree, the later one wins, but a denial in a line removes nothing.
 - There are twelve colors, and further yarns share them. A name can't have `,`, `=` or `?` in it.
 

@@ -10,11 +10,16 @@ pub data Word {
 const clause_openers: Set<Text> = set_of("and but so then because though although instead until")
 
 const denials: Set<Text> = set_of(
-  "no not never without neither nor cannot didnt couldnt cant wont dont havent skip skipped "
-    + "skipping missed canceled cancelled forgot"
+  "no not never without neither nor cannot cant wont skip skipped skipping missed canceled "
+    + "cancelled forgot"
 )
 
-const arrivals: Set<Text> = set_of("call come ring visit happen show phone write")
+const auxiliaries: Set<Text> = set_of("do does did is are was were has have had could would will")
+
+const arrivals: Set<Text> = set_of(
+  "call called come came coming ring rang rung visit visited happen happened show showed phone "
+    + "phoned write wrote written"
+)
 
 // How many words a denial reaches, as in "didn't get to see Mom".
 const denial_reach = 4
@@ -53,9 +58,9 @@ fn set_of(list: Str) -> Set<Text> { Set.of(list.words().map(word => "{word}")) }
 
 pub fn split(line: Str) -> List<Word> {
   var found = List<Word>(), clause = 0
-  for phrase in unicode.split_where(line, c => c is ',' | '.' | ';' | ':' | '!' | '?' | '—') {
+  for phrase in phrases(line) {
     clause += 1
-    for piece in unicode.split_where(phrase, c => not is_in_word(c)) {
+    for piece in unicode.split_where(phrase, c => not (is_in_word(c) or c is '.' | ':')) {
       typed = unicode.trim_where(piece, c => is_apostrophe(c))
       first = typed.chars.first() else continue
       folded = if typed.is_ascii() {
@@ -76,6 +81,31 @@ pub fn split(line: Str) -> List<Word> {
   found
 }
 
+// Splits the line at the marks that part its clauses. Those in "6:15" and "warm-up" don't.
+fn phrases(line: Str) -> List<Str> {
+  var found = List<Str>(), start = 0, previous = Char(' ')
+  for (at, c) in unicode.char_indices(line) {
+    end = at + c.utf8_size()
+    is_break = match c {
+      ',' | ';' | '!' | '?' | '—' | '…' => true
+      '.' | ':' => not (previous.is_digit() and line.get(end) is some('0'..='9'))
+      '-' | '–' =>
+        not (is_in_word(previous) and line[end..].chars.first() is some(next) and is_in_word(next))
+      else => false
+    }
+
+    if is_break {
+      found.push(line[start..at])
+      start = end
+    }
+
+    previous = c
+  }
+
+  found.push(line[start..])
+  found
+}
+
 fn is_apostrophe(c: Char) -> Bool { c is '\'' | '’' }
 
 fn is_in_word(c: Char) -> Bool {
@@ -88,17 +118,28 @@ fn is_in_word(c: Char) -> Bool {
 // True if the line names `line[start..end]` only to say that it didn't happen, or hasn't yet.
 pub fn is_denied(line: [Word], start: Int, end: Int) -> Bool {
   before = line[..start].last_items(denial_reach).filter(word => word.clause == line[start].clause)
-  after = line[end..].first_items(2).filter(word => word.clause == line[end - 1].clause)
+  after = line[end..].first_items(3).filter(word => word.clause == line[end - 1].clause)
   is_called_off = match after.map(word => word.text[..]) {
-    ["canceled" | "cancelled" | "tomorrow", ..] | ["was" | "got", "canceled" | "cancelled"] => true
-    [first, second] => is_denial(first) and arrivals.has(second)
+    ["canceled" | "cancelled" | "tomorrow", ..] => true
+    ["is" | "was" | "got", "canceled" | "cancelled", ..] => true
+    [verb, "not", action] if auxiliaries.has(verb) => arrivals.has(action)
+    ["without", ..] => false  // As in "ran without phone".
+    [denial, action, ..] => is_denial(denial) and arrivals.has(action)
     else => false
   }
 
-  is_called_off or before.any(word => is_denial(word.text) or word.text == "tomorrow")
+  // In "Tomorrow: swimming", the first word speaks for the clause after it.
+  is_plan = line[0].text == "tomorrow"
+    and 1 <= start <= denial_reach
+    and line[1].clause == line[start].clause
+  is_called_off or is_plan or before.any(word => is_denial(word.text) or word.text == "tomorrow")
 }
 
-fn is_denial(word: Str) -> Bool { denials.has(word) or word.ends_with("n't") }
+fn is_denial(word: Str) -> Bool {
+  denials.has(word)
+    or word.ends_with("n't")
+    or (word.strip_suffix("nt") is some(verb) and auxiliaries.has(verb))
+}
 
 // The spellings that count as this word. Some aren't English, which does no harm. A capital marks a
 // name, so that Rob isn't found in "robbed".

@@ -55,6 +55,7 @@ test "a denial ends with its clause" {
   expect hears("swimming", "didn't sleep but swam")
   expect hears("swimming", "No swim at dawn. Swam at dusk.")
   expect hears("Mom", "Mom didn't like the cake")
+  expect hears("swimming", "Swam without coming up for air")
   expect hears("no sugar", "Another no sugar day")
 }
 
