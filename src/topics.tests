@@ -35,6 +35,11 @@ test "a late entry can break a rhythm in its middle" {
   expect occasions("s...s.......s", 9) == [:cast_off]
 }
 
+test "a leader that's written late breaks the rhythm of a follower that didn't come" {
+  expect occasions("sc..sc....sc.s.", 14) == [:dropped]
+  expect occasions("sc..sc....sc.s..s.", 17) == [:cast_off]
+}
+
 test "writing a due date without its yarn is always noticed, however late" (seed: u64) {
   days = unsteady_days(seed) + "______"
   for pattern in rhythms.find(chart_of(days), jan(days.size)) {
