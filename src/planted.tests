@@ -24,14 +24,15 @@ fn listed(diary: Model, name: Str, today: Day) -> List<Mention> {
     .map(pattern => reader.checked_mention(citing.mention(pattern, "", chart, today), diary, today))
 }
 
-// What she says of the planted rhythm when `day` has just been written without it.
-fn noticed(diary: Model, name: Str, beat: Beat, day: Day, today: Day) -> Mention {
+// What she says of the planted rhythm when `day` has just been written. It was due `lag` days
+// later.
+fn noticed(diary: Model, name: Str, beat: Beat, day: Day, today: Day, lag: Int = 0) -> Mention {
   reply = knitter.reply(Chart(diary.diary()), day, today, 0, :plain)
   mentions = reply.observations.map(block => reader.checked_mention(block, diary, today))
   said = mentions.first_where(mention => mention.name == name and mention.beat == beat)
     else panic("she didn't notice {name}, {beat}: {reply.text()}")
   reader.check_question(reply.question, mentions[0], diary, day, today)
-  expect said.dropped.has(day)
+  expect said.dropped.has(day + lag)
   expect said.remark.contains("dropped stitch") or said.remark.contains("casting that rhythm off")
   said
 }
@@ -139,6 +140,10 @@ test "a follower is found behind any leader at any delay, and its break is notic
   }
 
   check_break(diary, name, :following(leader, lag), due, edit rng)
+
+  // The same break, when the leader's day is the last to be written.
+  diary.jot(due, :line([]))
+  _ = noticed(diary, name, :following(leader, lag), led[4], due + rng.below(400), lag)
 }
 
 test "each drop is noticed until the third in a row casts the rhythm off" (seed: u64) {

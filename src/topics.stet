@@ -31,6 +31,11 @@ pub spec fn Topic.tells_of_break(self, day: Day, rhythm: Pattern) -> Bool {
     and @pattern.dropped.has(day)
 }
 
+// Whether a rhythm holds on a date depends on that date's row, and on its leader's.
+pub spec fn depends_on(row: Day, date: Day, rhythm: Pattern) -> Bool {
+  date == row or (rhythm.rule is :after(_, lag) and date == row + lag)
+}
+
 // Returns every rhythm that the row breaks. If there are none, it's the one pattern that has most
 // to do with the row, and `turn` takes equals in rotation.
 pub fn choose(chart: Chart, day: Day, today: Day, turn: Int) -> List<Topic> {
@@ -45,10 +50,13 @@ pub fn choose(chart: Chart, day: Day, today: Day, turn: Int) -> List<Topic> {
     }
   }
 
-  // She brings up every rhythm that would stand without this row, if the row breaks it.
+  // She brings up every rhythm that would stand without this row, if the row breaks it. A
+  // late row can do that by having the leader of a follower that didn't come.
   claim every expected in rhythms.find(chart.without(day), chart.horizon(today)) {
-    if is_broken_on(day, expected, chart) {
-      any topic in result { topic.tells_of_break(day, expected) }
+    every date: Day {
+      if depends_on(day, date, expected) and is_broken_on(date, expected, chart) {
+        any topic in result { topic.tells_of_break(date, expected) }
+      }
     }
   }
 
@@ -76,8 +84,10 @@ fn breaks(chart: Chart, standing: [Pattern], day: Day, today: Day) -> List<Topic
   }
 
   claim every expected in rhythms.find(chart.without(day), chart.horizon(today)) {
-    if is_broken_on(day, expected, chart) {
-      any topic in result { topic.tells_of_break(day, expected) }
+    every date: Day {
+      if depends_on(day, date, expected) and is_broken_on(date, expected, chart) {
+        any topic in result { topic.tells_of_break(date, expected) }
+      }
     }
   }
 
