@@ -62,3 +62,4 @@
 - She casts a rhythm off at its third dropped stitch in a row, or sooner if it had only three dates
   or too many exceptions. Skipped days never age a rhythm, however many there are.
 - A reply mentions every rhythm that its row breaks, or else the one with most to do with the row.
+  A row also breaks a rhythm by having the leader of a follower whose day is written without it.

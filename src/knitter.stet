@@ -113,6 +113,8 @@ fn remark(topic: Topic, chart: Chart, day: Day, today: Day) -> Text {
   pattern = topic.pattern
   match topic.occasion {
     :cast_off => "This row drops one stitch too many, so I'm casting that rhythm off."
+    :dropped if not pattern.dropped.has(day) =>
+      "This row has the first half of that, and the second didn't follow: a dropped stitch."
     :dropped if pattern.misses().size > 1 => "That's another dropped stitch."
     :dropped => "It was due in this row and isn't there: a dropped stitch."
     :picked_up => "This row picks up the stitch that was dropped."

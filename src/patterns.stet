@@ -99,6 +99,17 @@ pub fn gather(chart: Chart, yarn: Size, rule: Rule, since: Day, until: Day) -> P
   spec supporting = range_list(since, until + 1).filter(day => rule.holds_on(chart, yarn, day))
   claim if result is some(pattern) { pattern.kept == supporting } else { supporting.size < 3 }
 
+  // Nor does it pass over a dropped one.
+  claim if result is some(pattern) {
+    every day: Day {
+      if since <= day <= until
+          and rule.falls_on(chart, day)
+          and chart.stitch(yarn, day) == :absent {
+        pattern.dropped.has(day)
+      }
+    }
+  }
+
   var kept = List<Day>(), dropped = List<Day>(), unknown = List<Day>(), strays = List<Day>()
   for day in since..until + 1 {
     invariant dates.is_ascending(kept)

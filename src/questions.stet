@@ -26,8 +26,9 @@ pub fn about_topic(topic: Topic, chart: Chart, day: Day, today: Day, turn: Int) 
       "What do you make of the gap where I was expecting {name}?",
       "What has been different since {name} on {dates.short(pattern.last_kept(), today)}?",
     ]
-    :dropped | :standing if pattern.dropped.has(day) => about_drop(pattern, chart, when)
-    :dropped | :standing | :kept => about_rhythm(pattern, chart, day, today)
+    :dropped => about_drop(pattern, chart, when)
+    :standing if pattern.dropped.has(day) => about_drop(pattern, chart, when)
+    :standing | :kept => about_rhythm(pattern, chart, day, today)
     :picked_up => [
       "What brought {name} back?",
       "After the gap, how did it feel to have {name} {when}?",

@@ -46,6 +46,11 @@ pub fn Mention.is_due(self, model: Model, day: Day) -> Bool {
   }
 }
 
+// The row has the leader of a date that was dropped.
+fn Mention.leads_to_drop(self, day: Day) -> Bool {
+  @beat is :following(_, lag) and @dropped.has(day + lag)
+}
+
 pub fn flat(text: Str) -> Text { text.words().list().join(" ") }
 
 fn number(text: Str) -> Int { text.to_int() else panic("not a number: {text}") }
@@ -209,7 +214,8 @@ pub fn checked_reply(
     expect model.tracked.all(name => model.has(name, day) or not question.contains(name))
   }
 
-  expect mentions.size <= 1 or mentions.all(mention => mention.dropped.has(day))
+  expect mentions.size <= 1
+    or mentions.all(mention => mention.dropped.has(day) or mention.leads_to_drop(day))
   mentions
 }
 
@@ -245,9 +251,11 @@ fn check_description(said: Str, is_reworked: Bool, model: Model, day: Day, today
 fn check_remark(mention: Mention, model: Model, day: Day, today: Day) {
   match mention.remark.trim_prefix("I know nothing of the days in between.").trim() {
     "" => {}
-    "It was due in this row and isn't there: a dropped stitch."
-      | "This row drops one stitch too many, so I'm casting that rhythm off." =>
-        expect mention.dropped.has(day)
+    "It was due in this row and isn't there: a dropped stitch." => expect mention.dropped.has(day)
+    "This row drops one stitch too many, so I'm casting that rhythm off." =>
+      expect mention.dropped.has(day) or mention.leads_to_drop(day)
+    "This row has the first half of that, and the second didn't follow: a dropped stitch." =>
+      expect mention.leads_to_drop(day)
     "That's another dropped stitch." => expect mention.dropped.has(day) and mention.dropped.size > 1
     "This row keeps to it." => expect mention.kept.has(day)
     "It's only three dates, so I hold it loosely." => expect mention.kept.size == 3

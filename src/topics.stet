@@ -46,7 +46,9 @@ pub fn choose(chart: Chart, day: Day, today: Day, turn: Int) -> List<Topic> {
   // She never says that something broke or stopped on a day that was skipped.
   claim every topic in result {
     if topic.occasion is :cast_off | :dropped {
-      topic.pattern.dropped.has(day) and chart.stitch(topic.pattern.yarn, day) == :absent
+      any date in topic.pattern.dropped {
+        depends_on(day, date, topic.pattern) and chart.stitch(topic.pattern.yarn, date) == :absent
+      }
     }
   }
 
@@ -80,7 +82,7 @@ fn breaks(chart: Chart, standing: [Pattern], day: Day, today: Day) -> List<Topic
   claim every topic in result {
     topic.pattern.is_borne_out(chart)
       and topic.pattern.hides_nothing(chart, chart.horizon(today))
-      and topic.pattern.dropped.has(day)
+      and any date in topic.pattern.dropped { depends_on(day, date, topic.pattern) }
   }
 
   claim every expected in rhythms.find(chart.without(day), chart.horizon(today)) {
@@ -101,25 +103,27 @@ fn breaks(chart: Chart, standing: [Pattern], day: Day, today: Day) -> List<Topic
     invariant every topic in broken {
       topic.pattern.is_borne_out(chart)
         and topic.pattern.hides_nothing(chart, until)
-        and topic.pattern.dropped.has(day)
+        and any date in topic.pattern.dropped { depends_on(day, date, topic.pattern) }
     }
 
     // No rhythm that has been looked at is passed over.
     invariant every earlier in standing_before[..done] {
-      if is_broken_on(day, earlier, chart) {
-        any topic in broken { topic.tells_of_break(day, earlier) }
+      every date: Day {
+        if depends_on(day, date, earlier) and is_broken_on(date, earlier, chart) {
+          any topic in broken { topic.tells_of_break(date, earlier) }
+        }
       }
     }
 
     since = expected.kept[0]
-    was_due = since <= day and expected.rule.is_due(chart, day)
-    if not was_due or chart.stitch(expected.yarn, day) != :absent { continue }
-    prove expected.rule.holds_on(chart, expected.yarn, since)
     pattern = patterns.gather(chart, expected.yarn, expected.rule, since, until)
-      else panic("a row that lacks a yarn takes none of its dates away")
-    prove pattern.kept.has(since)
-    prove pattern.kept[0] <= day <= until
-    prove pattern.dropped.has(day)
+      else panic("a row takes none of a rhythm's dates away")
+    prove every date: Day {
+      if is_broken_on(date, expected, chart) { pattern.dropped.has(date) }
+    }
+
+    delay = if pattern.rule is :after(_, lag) { lag } else { 0 }
+    if not pattern.dropped.any(date => date == day or date == day + delay) { continue }
     still_stands = standing.any(other => other.yarn == pattern.yarn and other.rule == pattern.rule)
     broken.push(Topic { occasion: if still_stands { :dropped } else { :cast_off }, pattern })
   }
