@@ -40,6 +40,11 @@ test "a leader that's written late breaks the rhythm of a follower that didn't c
   expect occasions("sc..sc....sc.s..s.", 17) == [:cast_off]
 }
 
+test "a follower isn't off the beat if its leader may have come on a skipped day" {
+  expect on_last_day("sc..sc....sc..c") == [:off_beat]
+  expect on_last_day("sc..sc....sc._c") == [:standing]
+}
+
 test "writing a due date without its yarn is always noticed, however late" (seed: u64) {
   days = unsteady_days(seed) + "______"
   for pattern in rhythms.find(chart_of(days), jan(days.size)) {
