@@ -259,7 +259,10 @@ fn check_remark(mention: Mention, model: Model, day: Day, today: Day) {
     "That's another dropped stitch." => expect mention.dropped.has(day) and mention.dropped.size > 1
     "This row keeps to it." => expect mention.kept.has(day)
     "It's only three dates, so I hold it loosely." => expect mention.kept.size == 3
-    "This row has it off the beat." => expect mention.strays.has(day)
+    "This row has it off the beat." => {
+      expect mention.strays.has(day)
+      if mention.beat is :following(_, lag) { expect model.is_written(day - lag) }
+    }
     "This row picks up the stitch that was dropped." => {
       previous = (mention.kept + mention.dropped).filter(due => due < day).max()
       expect mention.kept.has(day) and previous is some(due) and mention.dropped.has(due)

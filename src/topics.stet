@@ -52,6 +52,14 @@ pub fn choose(chart: Chart, day: Day, today: Day, turn: Int) -> List<Topic> {
     }
   }
 
+  // Nor does she call a follower off the beat unless its leader's day is written without the
+  // leader.
+  claim every topic in result {
+    if topic.occasion is :off_beat and topic.pattern.rule is :after(leader, lag) {
+      Day.of(day - lag) is some(before) and chart.stitch(leader, before) == :absent
+    }
+  }
+
   // She brings up every rhythm that would stand without this row, if the row breaks it. A
   // late row can do that by having the leader of a follower that didn't come.
   claim every expected in rhythms.find(chart.without(day), chart.horizon(today)) {
