@@ -9,8 +9,6 @@
 - **Should a repeat outlive the dates that showed its spacing?** We say no, since skipped days fit
   any period. Someone who swam daily, and has since written fourteen scattered days that all have
   swimming, has no daily rhythm left to break. She never says that it stopped.
-- **Is a follower off the beat if its leader's day was skipped?** She says so, and lists the date
-  under "also on", though the leader may have come. It doesn't count against the rhythm.
 
 ## Rules that must always hold
 1. Each date has exactly one row, however late or often I write about it.
@@ -55,6 +53,8 @@
 - A rhythm with exceptions has to be unlikely by chance, as any follower does (src/rhythms.stet).
 - A yarn has at most one rhythm of its own. If it has one, it's only also called a follower when it
   comes within three days of its leader, and at no other time.
+- If a follower comes and its leader's day was skipped, the date is listed under "also on". It isn't
+  called off the beat, and doesn't count against the rhythm.
 - She looks back over the last eight written due dates, or more for a frequent rhythm, and lists all
   of those. A late entry from before those breaks nothing. Long lists of unknown or off-beat dates
   are summed up.

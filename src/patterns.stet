@@ -56,6 +56,11 @@ pub fn Rule.is_due(self, chart: Chart, day: Day) -> Bool {
   }
 }
 
+// The leader may have come on a day that was skipped.
+pub fn Rule.may_have_been_due(self, chart: Chart, day: Day) -> Bool {
+  self is :after(_, lag) and not (Day.of(day - lag) is some(before) and chart.is_written(before))
+}
+
 // The chart bears out every date that the pattern gives.
 pub spec fn Pattern.is_borne_out(self, chart: Chart) -> Bool {
   (every day in @kept { @rule.holds_on(chart, @yarn, day) })

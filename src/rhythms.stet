@@ -258,7 +258,7 @@ fn longest_stretch(chart: Chart, yarn: Size, rule: Rule) -> Proposal? {
       if tally.kept == 0 { continue }
       if not came {
         tally.clear += 1
-      } else if not may_have_been_due(rule, chart, day) {
+      } else if not rule.may_have_been_due(chart, day) {
         tally.strays += 1
       }
     } else if came {
@@ -278,11 +278,6 @@ fn longest_stretch(chart: Chart, yarn: Size, rule: Rule) -> Proposal? {
   }
 
   found
-}
-
-// The leader may have come on a day that was skipped.
-fn may_have_been_due(rule: Rule, chart: Chart, day: Day) -> Bool {
-  rule is :after(_, lag) and not (Day.of(day - lag) is some(before) and chart.is_written(before))
 }
 
 // A young rhythm is forgotten sooner than an old one.

@@ -140,6 +140,11 @@ fn breaks(chart: Chart, standing: [Pattern], day: Day, today: Day) -> List<Topic
 }
 
 fn occasion_for(pattern: Pattern, chart: Chart, day: Day, today: Day) -> Occasion {
+  claim result is not :cast_off | :dropped
+  claim if result is :off_beat {
+    pattern.strays.has(day) and not pattern.rule.may_have_been_due(chart, day)
+  }
+
   is_kept = pattern.kept.has(day)
   if is_kept and follows_a_drop(pattern, day) { return :picked_up }
 
@@ -147,7 +152,7 @@ fn occasion_for(pattern: Pattern, chart: Chart, day: Day, today: Day) -> Occasio
   if pattern.is_everyday() { return :standing }
   if unwitnessed_date(pattern, chart, day) is not none { return :unwitnessed }
   if is_kept { return :kept }
-  if pattern.strays.has(day) { return :off_beat }
+  if pattern.strays.has(day) and not pattern.rule.may_have_been_due(chart, day) { return :off_beat }
   match pattern.rule {
     :after(leader, lag) if chart.stitch(leader, day) == :present and day + lag > today => :leading
     else => :standing
