@@ -27,6 +27,10 @@ test "a skipped due date is asked about, and not called dropped" {
   expect not said.contains("dropped") and not said.contains("had been")
 }
 
+test "she doesn't ask about days without a yarn that's in every written row" {
+  expect not reply_to("s__" + "s".repeat(20), 1).contains("days without swimming")
+}
+
 test "the row is described by its number, its colors and its place" {
   expect reply_to("s.b", 3).contains("Row 3, Sunday, Jan 3.")
   expect reply_to("s.b", 3).contains("red for cake (its first row)")
