@@ -74,3 +74,13 @@ test "every reply to a life of habits is true of it, however it's worded" (seed:
     _ = reader.checked_reply(blocks, earlier_notes > 0, diary, day, today)
   }
 }
+
+test "her question about an old row of an unbroken rhythm takes no absence for granted" {
+  (period, earlier_notes) = (each(1..=3), each(0..10))
+  var diary = Model {}
+  for beat in 0..20 { diary.jot(jan(1 + beat * period), :line(["tea"])) }
+  today = jan(1 + 19 * period)
+  said = reply(Chart(diary.diary()), jan(1), today, earlier_notes, :plain).text()
+  blocks = said.split_text("\n\n").map(block => "{block}")
+  expect reader.checked_reply(blocks, earlier_notes > 0, diary, jan(1), today).size == 1
+}

@@ -289,6 +289,12 @@ pub fn check_question(question: Str, mention: Mention, model: Model, day: Day, t
     expect name == mention.name or is_leader or not question.contains(name)
   }
 
+  // A question may only speak of the yarn's absence if the row or a dropped date shows it.
+  absences = ["without", "the gap", "the place of", "and then no"]
+  if absences.any(words => question.contains(words)) and not question.starts_with("If you") {
+    expect not model.has(mention.name, day) or not mention.dropped.is_empty()
+  }
+
   asked = question.trim_suffix("?")
   if asked.cut_text("since {mention.name} on ").1 is some(last) {
     expect date(last, today) == mention.kept.last()
