@@ -81,7 +81,7 @@ fn about_rhythm(pattern: Pattern, chart: Chart, day: Day, today: Day) -> List<Te
     "Who else would notice if your rhythm with {name} changed?",
   ]
 
-  if not pattern.kept.has(day) {
+  if chart.stitch(pattern.yarn, day) == :absent {
     asked.push("What do the days without {name} have that the others don't?")
   } else if pattern.kept.last_where(kept => kept < day) is some(previous) {
     asked.push("With {name}, what was different this time from {dates.short(previous, today)}?")
