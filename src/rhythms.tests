@@ -44,6 +44,10 @@ test "a repeat isn't lost because skipped days part its last few dates" {
   expect found_in("s....".repeat(4) + "_....s....".repeat(4)) == "every 5: 8/0/4"
 }
 
+test "a repeat isn't lost because its yarn came on four days in between" {
+  expect found_in("s......".repeat(20) + "sssss...") == "every 7: 8/1/0"
+}
+
 test "a repeat survives a slip, and ends after three in a row" {
   steady = "s....".repeat(6)
   expect found_in(steady + ".") == "every 5: 6/1/0"
