@@ -100,6 +100,28 @@ test "a repeat outlasts skipped due dates, and its break is still noticed" (seed
   check_break(diary, name, repeat_from(start, period), day - 1 + period, edit rng)
 }
 
+test "a repeat outlasts extra dates since its last beat, and its break is still noticed" (
+  seed: u64,
+) {
+  var rng = random.new(seed), diary = Model {}
+  (start, name) = (model.drawn_start(edit rng), names[rng.below(names.size)])
+  period = rng.between(5, 31)
+  last = start + rng.between(3, 9) * period
+
+  // They come in one run, which is too short to be a daily rhythm.
+  size = rng.between(1, 4)
+  first_extra = last + rng.between(1, period - size)
+  for day in start..last + period {
+    if (day - start) % period == 0 or first_extra <= day < first_extra + size {
+      write(edit diary, edit rng, day, [name], [name])
+    } else if rng.below(4) > 0 {
+      write(edit diary, edit rng, day, [], [name])
+    }
+  }
+
+  check_break(diary, name, repeat_from(start, period), last + period, edit rng)
+}
+
 test "any days of the week are found after three weeks, and a break on one is noticed" {
   bits = each(1..127)
   var rng = random.new(u64(bits)), diary = Model {}
