@@ -58,8 +58,8 @@
 - She looks back over the last eight written due dates, or more for a frequent rhythm, and lists all
   of those. A late entry from before those breaks nothing. Long lists of unknown or off-beat dates
   are summed up.
-- A repeat has to show its own spacing among those dates, though not among the latest of them.
+- A repeat has to show its own spacing among those dates, and among the yarn's last fourteen.
 - She casts a rhythm off at its third dropped stitch in a row, or sooner if it had only three dates
-  or too many exceptions. Skipped days never age a rhythm, however many there are.
+  or too many exceptions. A gap in the diary never ages a rhythm, however long it is.
 - A reply mentions every rhythm that its row breaks, or else the one with most to do with the row.
   A row also breaks a rhythm by having the leader of a follower whose day is written without it.

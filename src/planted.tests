@@ -119,7 +119,16 @@ test "a repeat outlasts extra dates since its last beat, and its break is still 
     }
   }
 
-  check_break(diary, name, repeat_from(start, period), last + period, edit rng)
+  // If an extra date fits a finer beat whose other dates were skipped, that's a fair reading too.
+  due = last + period
+  own = listed(diary, name, due).first_where(mention => mention.beat is not :following(_, _))
+  if own is some(finer) and finer.kept.any(day => day > last) {
+    expect finer.kept.has(last) and finer.is_due(diary, due)
+    diary.jot(due, :line([]))
+    _ = noticed(diary, name, finer.beat, due, due)
+  } else {
+    check_break(diary, name, repeat_from(start, period), due, edit rng)
+  }
 }
 
 test "any days of the week are found after three weeks, and a break on one is noticed" {

@@ -116,7 +116,7 @@ fn proposals(chart: Chart) -> List<Proposal> {
 
   var chosen = List<Proposal>()
   for yarn in 0..chart.yarns.size {
-    own_rhythm = best(chart, yarn, calendar_rules(chart, yarn))
+    own_rhythm = best_on_calendar(chart, yarn)
     if own_rhythm is some(proposal) { chosen.push(proposal) }
 
     for leader in 0..chart.yarns.size {
@@ -127,6 +127,22 @@ fn proposals(chart: Chart) -> List<Proposal> {
   }
 
   chosen
+}
+
+fn best_on_calendar(chart: Chart, yarn: Size) -> Proposal? {
+  claim if result is some(proposal) { proposal.yarn == yarn and proposal.rule is not :after(_, _) }
+  claim every period: Gap {
+    if is_steady(chart, yarn, period) { result is not none }
+  }
+
+  rules = calendar_rules(chart, yarn)
+
+  // A daily habit beats no odds, so an old rhythm that it has swallowed would outrank it.
+  if best(chart, yarn, rules) is some(proposal) and proposal.rule is :repeat(1, _) {
+    return proposal
+  }
+
+  best(chart, yarn, rules + older_repeats(chart.sightings[yarn].last_items(most_daily_dates)))
 }
 
 // The rule is the beat that the yarn keeps, counted from its latest date.
@@ -199,6 +215,18 @@ fn hidden_repeats(seen: [Day], recent: [Day], last_seen: Day) -> List<Rule> {
     if recent.all(day => (last_seen - day) % gap == 0) {
       _ = rules.push_unique(:repeat(gap, last_seen))
     }
+  }
+
+  rules
+}
+
+// Dates that are off the beat can crowd a repeat's own out of the last few.
+fn older_repeats(seen: [Day]) -> List<Rule> {
+  claim every rule in result { rule is not :after(_, _) }
+
+  var rules = List<Rule>()
+  for later in 1..seen.size {
+    rules.push(:repeat(seen[later] - seen[later - 1], seen[later]))
   }
 
   rules

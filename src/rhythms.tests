@@ -48,6 +48,10 @@ test "a repeat isn't lost because its yarn came on four days in between" {
   expect found_in("s......".repeat(20) + "sssss...") == "every 7: 8/1/0"
 }
 
+test "a new daily habit takes over from an old one" {
+  expect found_in("s......".repeat(20) + "ssssss") == "every 1: 6/0/0"
+}
+
 test "a repeat survives a slip, and ends after three in a row" {
   steady = "s....".repeat(6)
   expect found_in(steady + ".") == "every 5: 6/1/0"
