@@ -8,7 +8,15 @@
 - **What does she ask before there's any pattern?** Still one question, drawn from the row itself.
 - **Should a repeat outlive the dates that showed its spacing?** We say no, since skipped days fit
   any period. Someone who swam daily, and has since written fourteen scattered days that all have
-  swimming, has no daily rhythm left to break. She never says that it stopped.
+  swimming, has no daily rhythm left to break. She never says that it stopped. Likewise, "every
+  Monday and Friday" becomes "every Monday" once Fridays have been skipped for about eight weeks.
+  To keep those, she'd have to cite dates from long ago.
+- **Is a date with no colon a heading?** We say no, since it may begin a sentence. So "Jan 4" on a
+  line of its own, or "Jan 4 - swam", goes on today's row. She could ask instead.
+- **How much English should she know?** Only the rules under Yarns, with `/mend` for the rest. She
+  finds skiing in "blue skies" and book club in "my book. Club sandwich", and misses "travelled".
+- **Should a diary in a file that you name be private?** It gets the usual permissions, so others
+  on the machine can often read it. Only the default folder is private.
 
 ## Rules that must always hold
 1. Each date has exactly one row, however late or often I write about it.
@@ -20,6 +28,7 @@
 
 ## Entries
 - An entry ends at an empty line, a command, a line with another date, or the end of the input.
+  A date on a line of its own waits for its first line, through any empty ones.
 - An entry with no date is for the local date on which its first line was typed.
 - A date is only read at the start of a line. "Yesterday I swam", with no colon, is about today.
 - The colon in a time ends no date, so "June 4:30 piano" is about today.
