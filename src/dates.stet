@@ -61,10 +61,11 @@ pub fn parse(text: Str, today: Day) -> Day? {
   day
 }
 
-// "The 4th of Jan." is "4th" and "jan".
+// "The 4th of Jan." is "4th" and "jan", but "the sun" keeps both of its words.
 fn words_of(text: Str) -> List<Text> {
+  has_number = text.bytes.any(byte => byte.is_digit())
   unicode.words(text.lower_ascii().replace(",", " "))
-    .filter(word => word is not "the" | "of")
+    .filter(word => not (has_number and word is "the" | "of"))
     .map(word => "{word.trim_suffix(".")}")
 }
 
@@ -109,7 +110,8 @@ fn is_meant_as_date(text: Str) -> Bool {
   words = runs_of(lower, c => unicode.is_letter(c))
   has_month = words.any(word => month_named(word) is not none)
   has_day = runs_of(lower.cut_text(" at ").0, c => c.is_digit()).any(number => number.size <= 2)
-  is_relative = words.any(word => word is "ago" | "yesterday" or weekday_named(word) is not none)
+  has_weekday = words is not ["the", ..] and words.any(word => weekday_named(word) is not none)
+  is_relative = has_weekday or words.any(word => word is "ago" | "yesterday")
   (is_relative or (has_month and has_day)) and words.all(word => is_date_word(word))
 }
 

@@ -72,6 +72,9 @@ test "a heading that names no earlier day is part of the text" {
     "March 2020",
     "10 years ago",
     "Day 4",
+    "The sun",
+    "The sun at 6pm",
+    "The last sun",
     "0800-123-456 rang",
     "1.2.3 is out",
     "",
