@@ -233,6 +233,83 @@ test "entries in any order make the same pattern" with scenarios {
   })
 }
 
+// An entry for each day from January 1, with the marks of `helpers.diary_of`.
+fn entries_of(days: Str) -> List<Text> {
+  var entries = List<Text>()
+  for index, mark in days.bytes {
+    if mark == '_' { continue }
+    entries.push("{iso(helpers.jan(index + 1))}: {if mark == 's' { "Swam." } else { "Quiet." }}")
+  }
+
+  entries
+}
+
+// Types the entries into a new diary, and returns the arguments that open it on that date.
+fn typed_up(entries: [Text], today: Str) -> Text {
+  arguments = "diary --today {today}"
+  _ = chat("/track swimming\n{entries.join("\n")}", arguments)
+  arguments
+}
+
+const a_dropped_stitch = "It was due in this row and isn't there: a dropped stitch."
+
+// From January 4 to February 14.
+const mondays_and_fridays = "___" + "s...s..".repeat(6)
+
+test "nine skipped Fridays don't take Friday out of a rhythm, in any order" with scenarios {
+  var entries = entries_of(mondays_and_fridays + "s..._..".repeat(9) + "s...")
+  var rng = random.new(1)
+  if each(false, true) { rng.shuffle(edit entries) }
+  with_tool(() => {
+    friday = typed_up(entries, "2027-04-23")
+    listed = chat("/patterns", friday)
+    expect listed.starts_with("I find swimming every Monday and Friday. knitted: Feb 12, Feb 15, ")
+    expect not listed.contains("dropped")
+
+    swam = chat("Swam.\n/unpick", friday)
+    expect swam.contains("every Monday and Friday. This row keeps to it.")
+    expect swam.contains("Apr 19, Apr 23 unknown: ") and not swam.contains("also on")
+
+    quiet = chat("A quiet day.", friday)
+    expect quiet.contains("every Monday and Friday. {a_dropped_stitch}")
+    expect quiet.contains("dropped: Apr 23 ")
+  })
+}
+
+test "nine Fridays that are written without swimming do take it out" with scenarios {
+  with_tool(() => {
+    friday = typed_up(entries_of(mondays_and_fridays + "s......".repeat(9) + "s..."), "2027-04-23")
+    expect chat("/patterns", friday).starts_with("I find swimming every Monday. ")
+  })
+}
+
+test "skipping every other beat doesn't double a period" with scenarios {
+  with_tool(() => {
+    tuesday = typed_up(entries_of("s..".repeat(6) + "s" + "_____s".repeat(10)), "2027-03-23")
+    expect chat("/patterns", tuesday)
+      .starts_with("I find swimming every third day. knitted: Jan 13, Jan 16, Jan 19, Jan 25, ")
+    expect chat("A quiet day.", tuesday).contains("every third day. {a_dropped_stitch}")
+  })
+}
+
+test "skipped days don't halve a period either" with scenarios {
+  with_tool(() => {
+    tuesday = typed_up(entries_of("_".repeat(19) + "_____s".repeat(10)), "2027-03-23")
+    expect chat("/patterns", tuesday).starts_with("I find swimming every sixth day. ")
+    said = chat("A quiet day.", tuesday)
+    expect said.contains("I find swimming every sixth day. ") and not said.contains("dropped")
+  })
+}
+
+test "a daily habit outlasts fourteen scattered days" with scenarios {
+  with_tool(() => {
+    days = "s".repeat(10) + "_s__s____s".repeat(4) + "_s__s"
+    said = chat("A quiet day.", typed_up(entries_of(days), "2027-02-25"))
+    expect said.contains("every day that you write. {a_dropped_stitch}")
+    expect said.contains("Feb 21, Feb 24 dropped: Feb 25 ")
+  })
+}
+
 test "she replies once to an entry, however it ends" with scenarios {
   with_tool(() => {
     for ending in ["", "\n", "\n\n\n", "\n/yarns", "\n/quit", "\n2099-01-01: Later."] {
