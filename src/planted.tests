@@ -19,9 +19,11 @@ fn write(edit diary: Model, edit rng: random.Rng, day: Day, planted: [Text], res
 
 fn listed(diary: Model, name: Str, today: Day) -> List<Mention> {
   chart = Chart(diary.diary())
-  rhythms.find(chart, today)
+  mentions = rhythms.find(chart, today)
     .filter(pattern => chart.yarns[pattern.yarn].name == name)
     .map(pattern => reader.checked_mention(citing.mention(pattern, "", chart, today), diary, today))
+  for mention in mentions { reader.check_shown(mention) }
+  mentions
 }
 
 // What she says of the planted rhythm when `day` has just been written. It was due `lag` days
@@ -201,4 +203,118 @@ test "each drop is noticed until the third in a row casts the rhythm off" (seed:
     "This row drops one stitch too many, so I'm casting that rhythm off.",
   ]
   expect listed(diary, name, day).all(mention => mention.beat is :following(_, _))
+}
+
+// A rhythm of swimming, whose diary is written up to the day before `next`.
+data Planting { diary: Model, beat: Beat, start: Day, next: Day }
+
+fn Planting.is_due(self, day: Day) -> Bool {
+  Mention { name: "swimming", beat: @beat, remark: "", kept: [@start] }.is_due(@diary, day)
+}
+
+fn Planting.next_due(self) -> Day {
+  var day = @next
+  while not @is_due(day) { day += 1 }
+  day
+}
+
+fn Planting.jot(edit self, day: Day, came: Bool) {
+  @diary.jot(day, :line(if came { ["swimming"] } else { [] }))
+  @next = day + 1
+}
+
+// Writes on for up to two years, and never against the rhythm. Some weekdays are always skipped, or
+// all but every so many days are, or most days by dice.
+fn Planting.write_in_part(edit self, edit rng: random.Rng) {
+  (way, stride, one_in) = (rng.below(3), rng.between(2, 24), rng.between(2, 9))
+  weekdays = rng.sample([1, 2, 3, 4, 5, 6, 7], rng.between(1, 6))
+  for day in @next..@next + rng.below(730) {
+    is_written = match way {
+      0 => weekdays.has(weekday_of(day))
+      1 => (day - @start) % stride == 0
+      else => rng.below(one_in) == 0
+    }
+
+    if is_written { @jot(day, came: @is_due(day)) }
+  }
+}
+
+fn Planting.own_rhythm(self) -> Mention? { listed(@diary, "swimming", @next).first() }
+
+// Any repeat or any days of the week, which is written out in full and then only in part.
+fn half_written(edit rng: random.Rng) -> Planting {
+  (start, period) = (model.drawn_start(edit rng), rng.between(1, 12))
+  weekdays = rng.sample([1, 2, 3, 4, 5, 6, 7], rng.between(2, 6)).sorted()
+  (beat, cycle) = if rng.below(2) == 0 {
+    (repeat_from(start, period), period)
+  } else {
+    (Beat.on_weekdays(weekdays), 7)
+  }
+
+  var planting = Planting { diary: Model { tracked: ["swimming"] }, beat, start, next: start }
+  for day in start..start + 6 * cycle { planting.jot(day, came: planting.is_due(day)) }
+  planting.write_in_part(edit rng)
+  planting
+}
+
+test "a rhythm outlasts any skipping, with the dates that show it, and its break is noticed" (
+  seed: u64,
+) {
+  var rng = random.new(seed)
+  planting = half_written(edit rng)
+  check_break(planting.diary, "swimming", planting.beat, planting.next_due(), edit rng)
+}
+
+test "a rhythm that skipped days hide is cast off at its third drop, and no part of it is left" (
+  seed: u64,
+) {
+  var rng = random.new(seed)
+  var planting = half_written(edit rng)
+  for remark in ["a dropped stitch.", "another dropped stitch.", "casting that rhythm off."] {
+    due = planting.next_due()
+    planting.jot(due, came: false)
+    expect noticed(planting.diary, "swimming", planting.beat, due, due).remark.ends_with(remark)
+  }
+
+  // Some of its beats may still be a rhythm, if none of the drops was among them.
+  expect planting.own_rhythm() is not some(rest) or rest.dropped.is_empty()
+}
+
+test "a rhythm that skipped days hide outlasts a slip now and then" (seed: u64) {
+  var rng = random.new(seed)
+  var planting = half_written(edit rng)
+  for _ in 0..3 {
+    slip = if rng.below(2) == 0 { planting.next_due() } else { planting.next }
+    planting.jot(slip, came: not planting.is_due(slip))
+    said = planting.own_rhythm() else panic("one slip ended {planting.beat}")
+    expect said.beat == planting.beat and (said.dropped + said.strays).has(slip)
+
+    // Only every other beat is written until the slip is long past.
+    for _ in 0..24 {
+      planting.next = planting.next_due() + 1
+      planting.jot(planting.next_due(), came: true)
+    }
+  }
+}
+
+test "whatever rhythm she finds in any diary stands while the later dates agree with it" (
+  seed: u64,
+) {
+  var rng = random.new(seed), diary = Model { tracked: ["swimming"] }
+  start = model.drawn_start(edit rng)
+  for day, named in model.habits(edit rng, start, 90) {
+    if rng.below(5) == 0 { continue }
+    diary.jot(day, :line(named))
+    shown = listed(diary, "swimming", day).first() else continue
+    var planting = Planting { diary, beat: shown.beat, start: shown.kept[0], next: day + 1 }
+    if rng.below(12) == 0 {
+      planting.write_in_part(edit rng)
+    } else {
+      planting.jot(day + 1, came: planting.is_due(day + 1))
+    }
+
+    expect planting.own_rhythm() is some(later)
+      and later.beat == shown.beat
+      and planting.is_due(later.kept[0])
+  }
 }

@@ -173,6 +173,17 @@ fn check_wording(mention: Mention, statement: Str, timing: Str, model: Model) {
   }
 }
 
+// Skipped days fit any rhythm, so the dates that she names have to show its spacing, or each of its
+// weekdays.
+pub fn check_shown(mention: Mention) {
+  match mention.beat {
+    :every_so_many(days) => expect mention.kept.any(day => mention.kept.has(day + days))
+    :on_weekdays(named) =>
+      expect named.all(weekday => mention.kept.any(day => weekday_of(day) == weekday))
+    :following(_, _) => {}
+  }
+}
+
 // Checks one drawn row, such as "  Sat Feb 6   (·····VVVVV)  Mom".
 pub fn check_row(line: Str, model: Model, day: Day, today: Day) {
   (label, some(rest)) = line.cut('(') else panic("not a row: {line}")
@@ -204,7 +215,10 @@ pub fn checked_reply(
   check_row(blocks[0], model, day, today)
   check_description(flat(blocks[1]), is_reworked, model, day, today)
   mentions = blocks[2..blocks.size - 1].map(block => checked_mention(block, model, today))
-  for mention in mentions { check_remark(mention, model, day, today) }
+  for mention in mentions {
+    check_shown(mention)
+    check_remark(mention, model, day, today)
+  }
 
   question = flat(blocks[blocks.size - 1])
   expect blocks.sum(block => block.count("?")) == 1 and question.ends_with("?")
