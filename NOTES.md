@@ -6,11 +6,6 @@
 - **Does a skipped date have a row?** We say yes, since each date has exactly one. It's knitted in
   gray, and a late entry reworks that same row.
 - **What does she ask before there's any pattern?** Still one question, drawn from the row itself.
-- **Should a repeat outlive the dates that showed its spacing?** We say no, since skipped days fit
-  any period. Someone who swam daily, and has since written fourteen scattered days that all have
-  swimming, has no daily rhythm left to break. She never says that it stopped. Likewise, "every
-  Monday and Friday" becomes "every Monday" once Fridays have been skipped for about eight weeks.
-  To keep those, she'd have to cite dates from long ago.
 - **Is a date with no colon a heading?** We say no, since it may begin a sentence. So "Jan 4" on a
   line of its own, or "Jan 4 - swam", goes on today's row. She could ask instead.
 - **How much English should she know?** Only the rules under Yarns, with `/mend` for the rest. She
@@ -25,6 +20,7 @@
 4. Every pattern that she mentions comes with its dates, and my diary bears out each of them.
 5. When I write a day on which a rhythm was due and didn't come, she notices.
 6. She answers each entry with its row and exactly one question.
+7. Skipping days never ends or changes a rhythm. Only what I write can.
 
 ## Entries
 - An entry ends at an empty line, a command, a line with another date, or the end of the input.
@@ -64,11 +60,18 @@
   comes within three days of its leader, and at no other time.
 - If a follower comes and its leader's day was skipped, the date is listed under "also on". It isn't
   called off the beat, and doesn't count against the rhythm.
-- She looks back over the last eight written due dates, or more for a frequent rhythm, and lists all
-  of those. A late entry from before those breaks nothing. Long lists of unknown or off-beat dates
-  are summed up.
-- A repeat has to show its own spacing among those dates, and among the yarn's last fourteen.
+- Once the diary up to some date shows a yarn's own rhythm, it stands while each later written date
+  agrees with it: the yarn came if it was due, and didn't if it wasn't. Only a date that goes
+  against it can end it or put another in its place. So six days a week are "nearly every day" until
+  the first day off after their third week.
+- To be found, a repeat has to show its own spacing among the yarn's last fourteen dates, and days
+  of the week have to have come on each of those days.
+- She judges a rhythm by its last eight written due dates, or more for a frequent one. She cites
+  those, and goes back as far as it takes to show its spacing or each of its weekdays. A late entry
+  from before those breaks nothing. Long lists of unknown or off-beat dates are summed up.
 - She casts a rhythm off at its third dropped stitch in a row, or sooner if it had only three dates
-  or too many exceptions. A gap in the diary never ages a rhythm, however long it is.
+  or too many exceptions, or if fewer than two of the yarn's last fourteen dates keep to it.
+- While a rhythm stands, a better one only takes its place once three written dates fit the new one
+  and not the old.
 - A reply mentions every rhythm that its row breaks, or else the one with most to do with the row.
   A row also breaks a rhythm by having the leader of a follower whose day is written without it.

@@ -56,6 +56,34 @@ pub fn Rule.is_due(self, chart: Chart, day: Day) -> Bool {
   }
 }
 
+// On this written day, the yarn came if it was due, and didn't if it wasn't.
+pub fn Rule.agrees_with(self, chart: Chart, yarn: Int, day: Day) -> Bool {
+  @is_due(chart, day) == (chart.stitch(yarn, day) == :present)
+}
+
+// The latest of the kept dates that show the rule, oldest first. That's one for each weekday, or
+// both ends of two gaps of one period. If there aren't two, it's the first date as well, since the
+// stretch that showed the period begins there.
+pub fn Rule.showing_dates(self, kept: [Day]) -> List<Day> {
+  var showing = List<Day>()
+  match self {
+    :weekly(weekdays) => for weekday in weekdays {
+      if kept.last_where(day => dates.weekday(day) == weekday) is some(day) { showing.push(day) }
+    }
+    :repeat(period, _) => {
+      for later in reverse 1..kept.size {
+        if kept[later] - kept[later - 1] == period { showing.extend(kept[later - 1..=later]) }
+        if showing.size == 4 { break }
+      }
+
+      if showing.size < 4 { showing.push(kept[0]) }
+    }
+    :after(_, _) => {}
+  }
+
+  showing.sorted()
+}
+
 // The leader may have come on a day that was skipped.
 pub fn Rule.may_have_been_due(self, chart: Chart, day: Day) -> Bool {
   self is :after(_, lag) and not (Day.of(day - lag) is some(before) and chart.is_written(before))

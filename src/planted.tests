@@ -139,6 +139,9 @@ test "any days of the week are found after three weeks, and a break on one is no
   weekdays = [1, 2, 3, 4, 5, 6, 7].filter(weekday => (bits >> (weekday - 1)) % 2 == 1)
   (start, name) = (model.drawn_start(edit rng), names[bits % names.size])
   var due = start + 7 * rng.between(3, 5)
+
+  // Six days a week begin as a daily rhythm, which stands until the next day off goes against it.
+  while weekdays.size == 6 and weekdays.has(weekday_of(due - 1)) { due += 1 }
   for day in start..due {
     write(edit diary, edit rng, day, if weekdays.has(weekday_of(day)) { [name] } else { [] }, [
       name,

@@ -1,16 +1,21 @@
 // The search for patterns. It only proposes rules, and `patterns.gather` supplies their dates.
 //
 // A rule is judged by the written days up to the last time that it held. So skipping days can't
-// weaken it, and it's still there to be noticed on the day that it breaks.
+// weaken it, and it's still there to be noticed on the day that it breaks. A yarn's own rhythm is
+// followed from the start of the diary, and only judged again on a date that goes against it.
 import ./chart { Chart }
 import ./dates { Day, Weekday }
 import ./patterns { Gap, Pattern, Rule }
+import ./threads { Thread }
 
 // A rhythm still stands after this many dropped stitches in a row.
 const most_misses = 2
 
 // She looks back over this many written days for a daily rhythm, and fewer dates for other repeats.
 const most_daily_dates = 14
+
+// It takes this many written dates to show that one rhythm has turned into another.
+const telling_dates = 3
 
 // How many days one thing may come after another.
 const lags: List<Gap> = [1, 2, 3, 4, 5, 6]
@@ -64,14 +69,12 @@ pub spec fn dates_needed(period: Int, times: Int) -> Int {
 
 // The yarn's latest dates are `period` apart, there are enough of them, and any beat since then
 // fell on a skipped day.
-pub spec fn is_steady(chart: Chart, yarn: Int, period: Gap) -> Bool {
-  if not (0 <= yarn < chart.sightings.size) { return false }
-  seen = chart.sightings[yarn]
+pub spec fn is_steady(seen: [Day], written: [Day], period: Gap) -> Bool {
   needed = dates_needed(period, seen.size)
   if seen.size < needed { return false }
   last = seen[seen.size - 1]
   (every at in seen.size - needed..seen.size { seen[at] == last - (seen.size - 1 - at) * period })
-    and every day in chart.written_days { day <= last or (day - last) % period != 0 }
+    and every day in written { day <= last or (day - last) % period != 0 }
 }
 
 pub fn find(chart: Chart, today: Day) -> List<Pattern> {
@@ -82,7 +85,7 @@ pub fn find(chart: Chart, today: Day) -> List<Pattern> {
   // A yarn that keeps a steady beat is never left without a rhythm of its own.
   claim every yarn in 0..chart.yarns.size {
     every period: Gap {
-      if is_steady(chart, yarn, period) {
+      if is_steady(chart.sightings[yarn], chart.written_days, period) {
         any pattern in result { pattern.yarn == yarn and pattern.rule is not :after(_, _) }
       }
     }
@@ -108,7 +111,7 @@ pub fn find(chart: Chart, today: Day) -> List<Pattern> {
 fn proposals(chart: Chart) -> List<Proposal> {
   claim every yarn in 0..chart.yarns.size {
     every period: Gap {
-      if is_steady(chart, yarn, period) {
+      if is_steady(chart.sightings[yarn], chart.written_days, period) {
         any proposal in result { proposal.yarn == yarn and proposal.rule is not :after(_, _) }
       }
     }
@@ -116,40 +119,141 @@ fn proposals(chart: Chart) -> List<Proposal> {
 
   var chosen = List<Proposal>()
   for yarn in 0..chart.yarns.size {
-    own_rhythm = best_on_calendar(chart, yarn)
-    if own_rhythm is some(proposal) { chosen.push(proposal) }
+    thread = Thread(chart, yarn)
+    own = own_rhythm(chart, thread)
+    if own is some(proposal) { chosen.push(as_cited(chart, thread, proposal)) }
 
     for leader in 0..chart.yarns.size {
       if leader == yarn { continue }
-      follows = best(chart, yarn, lags.map(lag => Rule.after(leader, lag))) else continue
-      if own_rhythm is none or is_close_follower(follows) { chosen.push(follows) }
+      follows = best(chart, thread, lags.map(lag => Rule.after(leader, lag))) else continue
+      if own is none or is_close_follower(follows) { chosen.push(follows) }
     }
   }
 
   chosen
 }
 
-fn best_on_calendar(chart: Chart, yarn: Size) -> Proposal? {
-  claim if result is some(proposal) { proposal.yarn == yarn and proposal.rule is not :after(_, _) }
+// The rhythm that stands at the end of the thread, with the stretch that first showed it. A date
+// that agrees with it changes nothing, so no amount of skipping can.
+fn own_rhythm(chart: Chart, thread: Thread) -> Proposal? {
+  claim if result is some(proposal) { is_own(proposal, thread) }
   claim every period: Gap {
-    if is_steady(chart, yarn, period) { result is not none }
+    if is_steady(thread.seen, thread.written, period) { result is not none }
   }
 
-  rules = calendar_rules(chart, yarn)
+  var standing: Proposal? = none, times = 0
+  for day in thread.written {
+    came = thread.seen.get(times) == day
+    times += Int(came)
+    if standing is some(held) {
+      if came != held.rule.is_due(chart, day) {
+        standing = after_exception(chart, thread.up_to(day), held)
+      }
+    } else if came {
+      standing = best_unbroken(chart, thread.up_to(day))
+    }
+  }
+
+  standing
+}
+
+spec fn is_own(proposal: Proposal, thread: Thread) -> Bool {
+  proposal.yarn == thread.yarn and proposal.rule is not :after(_, _)
+}
+
+// The rhythm that stands once the thread's last date has gone against `held`.
+fn after_exception(chart: Chart, thread: Thread, held: Proposal) -> Proposal? {
+  claim if is_own(held, thread) and result is some(proposal) { is_own(proposal, thread) }
+  claim every period: Gap {
+    if is_steady(thread.seen, thread.written, period) { result is not none }
+  }
+
+  is_crowded_out =
+    thread.seen.last_items(most_daily_dates).count(day => held.rule.is_due(chart, day)) < 2
+  judged: Proposal? = if is_crowded_out {
+    none
+  } else {
+    longest_stretch(chart, thread, held.rule, was_shown: true)
+  }
+
+  if best_on_calendar(chart, thread) is some(rival)
+      and (judged is not some(still) or outranks(rival, still))
+      and is_told_apart(chart, thread, rival, held.rule) {
+    return rival
+  }
+
+  if judged is none { best_unbroken(chart, thread) } else { held }
+}
+
+// A daily habit beats no odds, so an old repeat that it has swallowed would always win on those.
+fn outranks(rival: Proposal, held: Proposal) -> Bool {
+  (rival.rule is :repeat(1, _) and held.rule is :repeat(_, _)) or rank(rival) > rank(held)
+}
+
+// Where days are skipped, some of a rhythm's beats fit as well as all of them. So a rival needs
+// written dates on which it's right and the old rule is wrong.
+fn is_told_apart(chart: Chart, thread: Thread, rival: Proposal, held: Rule) -> Bool {
+  thread.written_since(rival.since).count(
+    day => rival.rule.agrees_with(chart, thread.yarn, day)
+      and not held.agrees_with(chart, thread.yarn, day)
+  ) >= telling_dates
+}
+
+// The best rule that the yarn's last date keeps to, and that no date since has gone against.
+fn best_unbroken(chart: Chart, thread: Thread) -> Proposal? {
+  claim if result is some(proposal) { is_own(proposal, thread) }
+  claim every period: Gap {
+    if is_steady(thread.seen, thread.written, period) { result is not none }
+  }
+
+  last_seen = try thread.seen.last()
+  since = thread.written_since(last_seen)
+  best(
+    chart,
+    thread,
+    calendar_rules(thread)
+      .filter(rule => since.all(day => rule.is_due(chart, day) == (day == last_seen))),
+  )
+}
+
+fn best_on_calendar(chart: Chart, thread: Thread) -> Proposal? {
+  claim if result is some(proposal) { is_own(proposal, thread) }
+
+  rules = calendar_rules(thread)
 
   // A daily habit beats no odds, so an old rhythm that it has swallowed would outrank it.
-  if best(chart, yarn, rules) is some(proposal) and proposal.rule is :repeat(1, _) {
+  if best(chart, thread, rules) is some(proposal) and proposal.rule is :repeat(1, _) {
     return proposal
   }
 
-  best(chart, yarn, rules + older_repeats(chart.sightings[yarn].last_items(most_daily_dates)))
+  best(chart, thread, rules + older_repeats(thread.seen.last_items(most_daily_dates)))
+}
+
+// The rhythm with its latest convincing stretch, or else one that goes back far enough to show it.
+fn as_cited(chart: Chart, thread: Thread, held: Proposal) -> Proposal {
+  claim if is_own(held, thread) { is_own(result, thread) }
+
+  kept = thread.seen.filter(day => day >= held.since and held.rule.is_due(chart, day))
+
+  // Counted from its latest date, a repeat is the same rule wherever it was first found.
+  rule = if held.rule is :repeat(period, _) {
+    Rule.repeat(period, kept[kept.size - 1])
+  } else {
+    held.rule
+  }
+
+  longest_stretch(chart, thread, rule) else Proposal {
+    ..held,
+    rule,
+    since: min(kept.last_items(standard_for(rule).most_cited)[0], rule.showing_dates(kept)[0]),
+  }
 }
 
 // The rule is the beat that the yarn keeps, counted from its latest date.
-spec fn is_steady_beat(rule: Rule, chart: Chart, yarn: Int) -> Bool {
+spec fn is_steady_beat(rule: Rule, thread: Thread) -> Bool {
   rule is :repeat(period, anchor)
-    and is_steady(chart, yarn, period)
-    and chart.sightings[yarn].last() == anchor
+    and is_steady(thread.seen, thread.written, period)
+    and thread.seen.last() == anchor
 }
 
 // Any two weekly things follow each other, so a yarn with a rhythm of its own is only called a
@@ -158,24 +262,28 @@ fn is_close_follower(proposal: Proposal) -> Bool {
   proposal.rule is :after(_, lag) and lag <= 3 and proposal.tally.strays == 0
 }
 
-fn best(chart: Chart, yarn: Size, rules: [Rule]) -> Proposal? {
-  claim if result is some(proposal) { proposal.yarn == yarn and rules.has(proposal.rule) }
-  claim if any rule in rules { is_steady_beat(rule, chart, yarn) } { result is not none }
+fn best(chart: Chart, thread: Thread, rules: [Rule]) -> Proposal? {
+  claim if result is some(proposal) { proposal.yarn == thread.yarn and rules.has(proposal.rule) }
+  claim if any rule in rules { is_steady_beat(rule, thread) } { result is not none }
 
-  fitting = rules.filter_map(rule => longest_stretch(chart, yarn, rule))
-  try fitting.max_by(proposal => (odds(proposal.rule, proposal.tally), proposal.tally.kept))
+  fitting = rules.filter_map(rule => longest_stretch(chart, thread, rule))
+  try fitting.max_by(proposal => rank(proposal))
+}
+
+fn rank(proposal: Proposal) -> (F64, Int) {
+  (odds(proposal.rule, proposal.tally), proposal.tally.kept)
 }
 
 // Every gap among the yarn's last few dates, older gaps that those fit, and its usual weekdays.
-fn calendar_rules(chart: Chart, yarn: Size) -> List<Rule> {
+fn calendar_rules(thread: Thread) -> List<Rule> {
   claim every rule in result { rule is not :after(_, _) }
   claim every period: Gap {
-    if is_steady(chart, yarn, period) {
-      any rule in result { is_steady_beat(rule, chart, yarn) }
+    if is_steady(thread.seen, thread.written, period) {
+      any rule in result { is_steady_beat(rule, thread) }
     }
   }
 
-  recent = chart.sightings[yarn].last_items(5)
+  recent = thread.seen.last_items(5)
   var rules = List<Rule>()
   for index, later in recent {
     invariant index < 2
@@ -196,10 +304,8 @@ fn calendar_rules(chart: Chart, yarn: Size) -> List<Rule> {
   }
 
   last_seen = recent.last() else return rules
-  rules.append(
-    hidden_repeats(chart.sightings[yarn].last_items(most_daily_dates), recent, last_seen)
-  )
-  weekdays = usual_weekdays(chart, yarn, last_seen)
+  rules.append(hidden_repeats(thread.seen.last_items(most_daily_dates), recent, last_seen))
+  weekdays = usual_weekdays(thread.up_to(last_seen))
   if 2 <= weekdays.size <= 6 { rules.push(:weekly(weekdays)) }
   rules
 }
@@ -233,37 +339,41 @@ fn older_repeats(seen: [Day]) -> List<Rule> {
 }
 
 // The weekdays that had the yarn on three of the last four times that they were written.
-fn usual_weekdays(chart: Chart, yarn: Size, last_seen: Day) -> List<Weekday> {
-  end = chart.written_days.partition_point(day => day <= last_seen)
-  recent = chart.written_days[..end].last_items(8 * 7)
+fn usual_weekdays(thread: Thread) -> List<Weekday> {
+  var written = [0; 7], came = [0; 7], earlier_dates = thread.seen.size
+  for day in reverse thread.written.last_items(8 * 7) {
+    is_seen = thread.seen.get(earlier_dates - 1) == day
+    earlier_dates -= Int(is_seen)
+    weekday = dates.weekday(day)
+    written[weekday] += 1
+    came[weekday] += Int(is_seen and written[weekday] <= 4)
+  }
+
   var usual = List<Weekday>()
   for weekday in 0..7 {
-    days = recent.filter(day => dates.weekday(day) == weekday)
-    if days.last_items(4).count(day => chart.stitch(yarn, day) == :present) >= 3 {
-      usual.push(weekday)
-    }
+    if came[weekday] >= 3 { usual.push(weekday) }
   }
 
   usual
 }
 
-// Walks back through the written days, and returns the longest stretch that's convincing.
-fn longest_stretch(chart: Chart, yarn: Size, rule: Rule) -> Proposal? {
-  claim if result is some(proposal) { proposal.yarn == yarn and proposal.rule == rule }
-  claim if is_steady_beat(rule, chart, yarn) { result is not none }
+// Walks back through the written days, and returns the longest stretch that's convincing. It has
+// to show the rule's spacing or weekdays too, unless an earlier one did.
+fn longest_stretch(chart: Chart, thread: Thread, rule: Rule, was_shown: Bool = false) -> Proposal? {
+  claim if result is some(proposal) { proposal.yarn == thread.yarn and proposal.rule == rule }
+  claim if is_steady_beat(rule, thread) { result is not none }
 
   standard = standard_for(rule)
-  first_seen = try chart.sightings[yarn].first()
+  first_seen = try thread.seen.first()
   var tally = Tally {}, kept = List<Day>(), misses = 0, found: Proposal? = none
-  spec seen = chart.sightings[yarn]
-  spec days = chart.written_days
-  for at, day in reverse chart.written_days {
-    invariant if found is some(proposal) { proposal.yarn == yarn and proposal.rule == rule }
+  var earlier_dates = thread.seen.size
+  spec seen = thread.seen
+  spec days = thread.written
+  for at, day in reverse thread.written {
+    invariant if found is some(proposal) { proposal.yarn == thread.yarn and proposal.rule == rule }
 
     // Until a steady beat is found, the walk has met just its latest dates, and no exception.
-    invariant if is_steady_beat(rule, chart, yarn)
-        and found is none
-        and rule is :repeat(period, _) {
+    invariant if is_steady_beat(rule, thread) and found is none and rule is :repeat(period, _) {
       misses == 0
         and tally.dropped == 0
         and tally.strays == 0
@@ -277,11 +387,13 @@ fn longest_stretch(chart: Chart, yarn: Size, rule: Rule) -> Proposal? {
 
     if day < first_seen
         or misses > most_misses
+        or tally.dropped * (standard.kept_per_drop + 1) > standard.most_cited
         or tally.kept + tally.dropped == standard.most_cited {
       break
     }
 
-    came = chart.stitch(yarn, day) == :present
+    came = thread.seen[earlier_dates - 1] == day
+    earlier_dates -= Int(came)
     if not rule.is_due(chart, day) {
       if tally.kept == 0 { continue }
       if not came {
@@ -292,11 +404,10 @@ fn longest_stretch(chart: Chart, yarn: Size, rule: Rule) -> Proposal? {
     } else if came {
       tally.kept += 1
       kept.insert(0, day)
-      earlier_dates = chart.sightings[yarn].partition_point(other => other < day)
       if misses <= misses_allowed(tally.kept)
           and is_convincing(rule, tally, earlier_dates)
-          and shows_its_period(rule, kept) {
-        found = Proposal { yarn, rule, since: day, tally }
+          and (was_shown or is_shown(rule, kept)) {
+        found = Proposal { yarn: thread.yarn, rule, since: day, tally }
       }
     } else if tally.kept == 0 {
       misses += 1
@@ -322,13 +433,18 @@ fn is_convincing(rule: Rule, tally: Tally, earlier_dates: Int) -> Bool {
     and (least_odds <= 1.0 or odds(rule, tally) >= least_odds)
 }
 
-// Skipped days fit any period, so a repeat has to have been seen at its own spacing.
-fn shows_its_period(rule: Rule, kept: [Day]) -> Bool {
+// Skipped days fit any rhythm, so it has to have been seen at its own spacing, or on each of its
+// weekdays.
+fn is_shown(rule: Rule, kept: [Day]) -> Bool {
   claim if rule is :repeat(period, _)
       and kept.size >= 3
       and kept[1] - kept[0] == period
       and kept[2] - kept[1] == period {
     result
+  }
+
+  if rule is :weekly(weekdays) {
+    return weekdays.all(weekday => kept.any(day => dates.weekday(day) == weekday))
   }
 
   :repeat(period, _) = rule else return true

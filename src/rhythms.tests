@@ -61,6 +61,24 @@ test "a repeat survives a slip, and ends after three in a row" {
   expect found_in(steady + ".".repeat(11)) == ""
 }
 
+test "only a date that goes against a rhythm can end it" {
+  expect found_in("s....s....s.........s") == "every 5: 4/1/0"
+  expect found_in("s....s....s.........s.....") == ""
+  expect found_in("sss.sss".repeat(3)) == "every 1: 12/2/0"
+  expect found_in("sss.sss".repeat(3) + "sss.") == "Tue+Wed+Thu+Fri+Sat+Sun: 21/0/0"
+}
+
+test "a weekday that was skipped for long goes at its third drop, and not before" {
+  hidden = "s..s...".repeat(4) + "_..s...".repeat(30)
+  expect found_in(hidden + "...s...".repeat(2)) == "Mon+Fri: 34/2/30"
+  expect found_in(hidden + "...s...".repeat(3)) == "every 7: 8/0/0"
+}
+
+test "an old repeat doesn't keep a new habit out until its next beat" {
+  yearly = ("s" + ".".repeat(364)).repeat(4)
+  expect found_in(yearly + "s" + ".s.....".repeat(13)) == "every 7: 8/0/0"
+}
+
 test "days of the week" {
   expect found_in("s..s...".repeat(3)) == "Mon+Fri: 6/0/0"
   expect found_in("s..ssss".repeat(4) + ".") == "Mon+Tue+Wed+Thu+Fri: 20/1/0"
@@ -85,8 +103,12 @@ test "a pattern that holds is still there on the day that it breaks" (seed: u64)
   for size in 1..=days.size {
     next = chart_of(days[..size] + ".")
     broken = find(next, jan(size + 1)).filter(pattern => pattern.dropped.has(jan(size + 1)))
-    for held in find(chart_of(days[..size]), jan(size)) {
-      if held.misses().is_empty() and held.rule.is_due(next, jan(size + 1)) {
+    chart = chart_of(days[..size])
+    for held in find(chart, jan(size)) {
+      // One with too many exceptions, or a better rival, only stands until a date goes against it.
+      is_outworn = held.rule is not :after(_, _)
+        and best_on_calendar(chart, Thread(chart, held.yarn))?.rule != held.rule
+      if held.misses().is_empty() and held.rule.is_due(next, jan(size + 1)) and not is_outworn {
         expect broken.any(pattern => pattern.yarn == held.yarn and pattern.rule == held.rule)
       }
     }
