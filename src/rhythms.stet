@@ -17,6 +17,15 @@ const most_daily_dates = 14
 // It takes this many written dates to show that one rhythm has turned into another.
 const telling_dates = 3
 
+// Looking for a clean slate costs about as much as following a yarn through this many of its dates.
+const slate_spacing = 32
+
+const weekday_sets: List<List<Weekday>> = List
+  .filled_by(128, bits => every_weekday.filter(weekday => (bits >> weekday) % 2 == 1))
+  .filter(weekdays => 2 <= weekdays.size <= 6)
+
+const every_weekday: List<Weekday> = [0, 1, 2, 3, 4, 5, 6]
+
 // How many days one thing may come after another.
 const lags: List<Gap> = [1, 2, 3, 4, 5, 6]
 
@@ -120,7 +129,7 @@ fn proposals(chart: Chart) -> List<Proposal> {
   var chosen = List<Proposal>()
   for yarn in 0..chart.yarns.size {
     thread = Thread(chart, yarn)
-    own = own_rhythm(chart, thread)
+    own = own_rhythm(chart, thread, clean_slate(chart, thread))
     if own is some(proposal) { chosen.push(as_cited(chart, thread, proposal)) }
 
     for leader in 0..chart.yarns.size {
@@ -134,15 +143,16 @@ fn proposals(chart: Chart) -> List<Proposal> {
 }
 
 // The rhythm that stands at the end of the thread, with the stretch that first showed it. A date
-// that agrees with it changes nothing, so no amount of skipping can.
-fn own_rhythm(chart: Chart, thread: Thread) -> Proposal? {
+// that agrees with it changes nothing, so no amount of skipping can. It passes over the yarn's
+// first `start` dates.
+fn own_rhythm(chart: Chart, thread: Thread, start: Size) -> Proposal? {
   claim if result is some(proposal) { is_own(proposal, thread) }
   claim every period: Gap {
     if is_steady(thread.seen, thread.written, period) { result is not none }
   }
 
-  var standing: Proposal? = none, times = 0
-  for day in thread.written {
+  var standing: Proposal? = none, times = start
+  for day in thread.written_since(try thread.seen.get(start)) {
     came = thread.seen.get(times) == day
     times += Int(came)
     if standing is some(held) {
@@ -155,6 +165,48 @@ fn own_rhythm(chart: Chart, thread: Thread) -> Proposal? {
   }
 
   standing
+}
+
+// The position of one of the yarn's dates on which no rhythm can have stood, or else 0. Starting
+// there gives the same answer as starting at 0, and saves a search at each date of a long diary.
+fn clean_slate(chart: Chart, thread: Thread) -> Size {
+  var start = thread.seen.size - slate_spacing
+  while start > 0 and may_have_rhythm(chart, thread.up_to(thread.seen[start])) {
+    start -= slate_spacing
+  }
+
+  max(start, 0)
+}
+
+// Tries every rule that could stand. A repeat has to have two of the yarn's last dates.
+fn may_have_rhythm(chart: Chart, thread: Thread) -> Bool {
+  recent = thread.seen.last_items(most_daily_dates)
+  for index, later in reverse recent {
+    for earlier in reverse recent[..index] {
+      for period in 1..=later - earlier {
+        if (later - earlier) % period == 0 and may_stand(chart, thread, :repeat(period, later)) {
+          return true
+        }
+      }
+    }
+  }
+
+  weekday_sets.any(weekdays => may_stand(chart, thread, :weekly(weekdays)))
+}
+
+// A rule that stands was convincing at its last exception, or on one of the yarn's dates since.
+fn may_stand(chart: Chart, thread: Thread, rule: Rule) -> Bool {
+  var earlier_dates = thread.seen.size
+  for day in reverse thread.written {
+    came = thread.seen.get(earlier_dates - 1) == day
+    earlier_dates -= Int(came)
+    is_due = rule.is_due(chart, day)
+    if not (came or is_due) { continue }
+    if longest_stretch(chart, thread.up_to(day), rule, was_shown: true) is not none { return true }
+    if came != is_due { break }
+  }
+
+  false
 }
 
 spec fn is_own(proposal: Proposal, thread: Thread) -> Bool {

@@ -1,5 +1,5 @@
 import random
-import ./helpers { chart_of, jan, unsteady_days }
+import ./helpers { chart_of, jan, swimming, unsteady_days }
 
 // Each pattern as its rule, and its counts of kept, dropped and unknown dates.
 fn found_in(days: Str) -> Text {
@@ -154,4 +154,28 @@ test "at most one in ten diaries that are filled in by dice has a pattern" {
   }
 
   expect found <= 20
+}
+
+test "where she sees a clean slate, following the diary from its first date finds no rhythm" (
+  seed: u64,
+) {
+  var rng = random.new(seed), days = ""
+  for _ in 0..4 { days += unsteady_days(u64(rng.below(1_000_000))) }
+  for _ in 0..3 {
+    cycle = List.filled_by([1, 2, 3, 7, 7, 7][rng.below(6)], _ => rng.below(2) == 0)
+    (slips, skips) = (rng.between(2, 20), rng.below(4))
+    for index in 0..rng.below(120) {
+      came = cycle[index % cycle.size] != (rng.below(slips) == 0)
+      days += if rng.below(4) < skips { "_" } else if came { "s" } else { "." }
+    }
+  }
+
+  chart = chart_of(days)
+  whole = Thread(chart, swimming)
+  for day in whole.seen {
+    thread = whole.up_to(day)
+    from_first = own_rhythm(chart, thread, 0)
+    expect from_first is none or may_have_rhythm(chart, thread)
+    expect own_rhythm(chart, thread, clean_slate(chart, thread)) == from_first
+  }
 }
