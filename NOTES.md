@@ -71,7 +71,7 @@
   from before those breaks nothing. Long lists of unknown or off-beat dates are summed up.
 - She casts a rhythm off at its third dropped stitch in a row, or sooner if it had only three dates
   or too many exceptions, or if fewer than two of the yarn's last fourteen dates keep to it.
-- While a rhythm stands, a better one only takes its place once three written dates fit the new one
-  and not the old.
+- While a rhythm stands, a better one only takes its place once it fits three more of the written
+  dates.
 - A reply mentions every rhythm that its row breaks, or else the one with most to do with the row.
   A row also breaks a rhythm by having the leader of a follower whose day is written without it.

@@ -242,13 +242,12 @@ fn outranks(rival: Proposal, held: Proposal) -> Bool {
   (rival.rule is :repeat(1, _) and held.rule is :repeat(_, _)) or rank(rival) > rank(held)
 }
 
-// Where days are skipped, some of a rhythm's beats fit as well as all of them. So a rival needs
-// written dates on which it's right and the old rule is wrong.
+// Where days are skipped, some of a rhythm's beats fit as well as all of them. So a rival has to
+// fit more of the written dates than the old rule does.
 fn is_told_apart(chart: Chart, thread: Thread, rival: Proposal, held: Rule) -> Bool {
-  thread.written_since(rival.since).count(
-    day => rival.rule.agrees_with(chart, thread.yarn, day)
-      and not held.agrees_with(chart, thread.yarn, day)
-  ) >= telling_dates
+  days = thread.written_since(rival.since)
+  days.count(day => rival.rule.agrees_with(chart, thread.yarn, day))
+    >= days.count(day => held.agrees_with(chart, thread.yarn, day)) + telling_dates
 }
 
 // The best rule that the yarn's last date keeps to, and that no date since has gone against.

@@ -74,6 +74,11 @@ test "a weekday that was skipped for long goes at its third drop, and not before
   expect found_in(hidden + "...s...".repeat(3)) == "every 7: 8/0/0"
 }
 
+test "a rhythm that's cast off doesn't leave one that was already failing in its place" {
+  every_sixth_day = "s_____._____._____" + "s_____".repeat(5) + "."
+  expect found_in("sssss..".repeat(6) + every_sixth_day + "_...") == ""
+}
+
 test "an old repeat doesn't keep a new habit out until its next beat" {
   yearly = ("s" + ".".repeat(364)).repeat(4)
   expect found_in(yearly + "s" + ".s.....".repeat(13)) == "every 7: 8/0/0"
