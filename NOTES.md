@@ -69,6 +69,8 @@
 - She judges a rhythm by its last eight written due dates, or more for a frequent one. She cites
   those, and goes back as far as it takes to show its spacing or each of its weekdays. A late entry
   from before those breaks nothing. Long lists of unknown or off-beat dates are summed up.
+- Past twenty knitted dates, she names the first three, those that show the rhythm and the latest
+  three, and sums up long stretches between them. Three or more days in a row count as one.
 - She casts a rhythm off at its third dropped stitch in a row, or sooner if it had only three dates
   or too many exceptions, or if fewer than two of the yarn's last fourteen dates keep to it.
 - While a rhythm stands, a better one only takes its place once it fits three more of the written

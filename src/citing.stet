@@ -7,6 +7,11 @@ import ./prose
 // Dates that neither support a pattern nor break it are summed up if there are more than this.
 const most_listed = 6
 
+// So are the knitted dates if there are more than this, but for a few at each end and those that
+// show the rhythm.
+const most_knitted = 20
+const named_at_each_end = 3
+
 const ordinals = [
   "other", "third", "fourth", "fifth", "sixth", "seventh", "eighth", "ninth", "tenth", "eleventh",
   "twelfth",
@@ -24,7 +29,7 @@ pub fn mention(pattern: Pattern, remark: Str, chart: Chart, today: Day) -> Text 
 
   [
     prose.paragraph("{statement} {caveat} {remark}"),
-    listing("knitted", due_dates(pattern, pattern.kept, today)),
+    listing("knitted", knitted_dates(pattern, today)),
     listing("dropped", due_dates(pattern, pattern.dropped, today)),
     listing("unknown", summed_up(pattern.unknown, today)),
     listing("also on", summed_up(pattern.strays, today)),
@@ -61,6 +66,19 @@ fn is_blind_between(pattern: Pattern, chart: Chart) -> Bool {
   pattern.rule is not :repeat(1, _) and every day in pattern.kept[0]..pattern.last_kept() {
     not chart.is_written(day) or pattern.rule.is_due(chart, day)
   }
+}
+
+fn knitted_dates(pattern: Pattern, today: Day) -> List<Text> {
+  kept = pattern.kept
+  in_full = due_dates(pattern, kept, today)
+  if in_full.size <= most_knitted or pattern.rule is :after(_, _) { return in_full }
+
+  named = pattern.rule.showing_dates(kept)
+    + kept.first_items(named_at_each_end)
+    + kept.last_items(named_at_each_end)
+  kept
+    .chunks_by(day => named.has(day))
+    .flat_map(days => if named.has(days[0]) { runs(days, today) } else { summed_up(days, today) })
 }
 
 // A follower's date is given with its leader's.

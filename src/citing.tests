@@ -64,6 +64,25 @@ test "a long list is summed up by its dates, and not by its runs" {
     .ends_with("unknown: 15 dates between Jan 6 and Jan 27")
 }
 
+test "past twenty knitted dates, she names those that show the rhythm and a few at each end" {
+  every_third_day = "s..s..s..s"
+  expect mentioned(every_third_day + "_____s".repeat(17)).count("dates between") == 1
+  expect mentioned(every_third_day + "_____s".repeat(18)) == """
+    I find swimming every third day.
+      knitted: Jan 4, Jan 7, Jan 10, 15 dates between Jan 16 and Apr 10, Apr 16,
+               Apr 22, Apr 28
+      unknown: 18 dates between Jan 13 and Apr 25
+    """
+
+  days = "s..s.s.".repeat(4) + "_..s.s.".repeat(10) + "_..s._.".repeat(12)
+  expect mentioned(days) == """
+    I find swimming every Monday, Wednesday and Friday.
+      knitted: Jan 22, Jan 25, Jan 27, 19 dates between Feb 1 and Apr 5, Apr 7,
+               9 dates between Apr 12 and Jun 7, Jun 14, Jun 21, Jun 28
+      unknown: 34 dates between Jan 29 and Jun 30
+    """
+}
+
 // Has her describe each rule for a yarn, however badly it fits, and reads that back. Returns how
 // many of the rules had enough dates.
 fn read_back(diary: Model, yarn: Size, rules: [Rule], start: Day, today: Day) -> Int {

@@ -33,6 +33,7 @@ pub data Mention {
   beat: Beat,
   remark: Text,
   kept: List<Day>,
+  named: List<Day> = [],  // The knitted dates that aren't summed up.
   dropped: List<Day> = [],
   unknown: List<Day> = [],
   strays: List<Day> = [],
@@ -116,13 +117,29 @@ fn listed_days(listed: [Text], lag: Int?, today: Day) -> List<Day> {
   days
 }
 
-fn check_list_or_sum(listed: [Text], days: [Day], today: Day) {
-  if listed is [only] and only.cut_text(" dates between ") is (count, some(ends)) {
-    expect number(count) == days.size and days.size > 6
-    expect ends.split_text(" and ").map(end => date(end, today)) == [days[0], days[days.size - 1]]
-  } else {
-    expect listed_days(listed, none, today) == days
+// Checks that the items give just these days, in order, and returns those that aren't summed up.
+fn named_days(listed: [Text], days: [Day], lag: Int?, today: Day) -> List<Day> {
+  var named = List<Day>(), left = days
+  for item in listed {
+    if item.cut_text(" dates between ") is (count, some(ends)) {
+      expect number(count) > 6
+      expect ends.split_text(" and ").map(end => date(end, today))
+        == [left[0], left[number(count) - 1]]
+      left = left[number(count)..]
+    } else {
+      given = listed_days([item], lag, today)
+      expect given == left.first_items(given.size)
+      left = left[given.size..]
+      named.extend(given)
+    }
   }
+
+  expect left.is_empty()
+  named
+}
+
+fn check_list_or_sum(listed: [Text], days: [Day], today: Day) {
+  expect named_days(listed, days, none, today) == days or listed.size == 1
 }
 
 // Checks that a pattern's words and its four lists are just what the model gives, from the first
@@ -136,11 +153,11 @@ pub fn checked_mention(block: Str, model: Model, today: Day) -> Mention {
   timing = subject[name.size + 1..]
   beat = beat_of(timing)
   lag: Int? = if beat is :following(_, days) { days } else { none }
-  cited = listed_days(items(said, "knitted"), lag, today)
-  expect cited.size >= 3
+  knitted = items(said, "knitted")
+  first = listed_days(knitted[..1], lag, today)[0]
 
-  var mention = Mention { name, beat, remark: remark.trim(), kept: cited }, kept = List<Day>()
-  for day in cited[0]..=today {
+  var mention = Mention { name, beat, remark: remark.trim(), kept: [first] }, kept = List<Day>()
+  for day in first..=today {
     is_due = mention.is_due(model, day)
     if model.has(name, day) {
       if is_due { kept.push(day) } else { mention.strays.push(day) }
@@ -149,7 +166,10 @@ pub fn checked_mention(block: Str, model: Model, today: Day) -> Mention {
     }
   }
 
-  expect cited == kept
+  mention.named = named_days(knitted, kept, lag, today)
+  expect kept.size >= 3 and kept.last_items(3) == mention.named.last_items(3)
+  expect mention.named == kept or kept.size > 20
+  mention.kept = kept
   expect listed_days(items(said, "dropped"), lag, today) == mention.dropped
   check_list_or_sum(items(said, "unknown"), mention.unknown, today)
   check_list_or_sum(items(said, "also on"), mention.strays, today)
@@ -177,9 +197,9 @@ fn check_wording(mention: Mention, statement: Str, timing: Str, model: Model) {
 // weekdays.
 pub fn check_shown(mention: Mention) {
   match mention.beat {
-    :every_so_many(days) => expect mention.kept.any(day => mention.kept.has(day + days))
+    :every_so_many(days) => expect mention.named.any(day => mention.named.has(day + days))
     :on_weekdays(named) =>
-      expect named.all(weekday => mention.kept.any(day => weekday_of(day) == weekday))
+      expect named.all(weekday => mention.named.any(day => weekday_of(day) == weekday))
     :following(_, _) => {}
   }
 }

@@ -36,6 +36,16 @@ assert "Row 29,200" in said and "swimming every ninth day" in said and "dropped:
 assert "swimming every ninth day" in sit("life.json", "/patterns")
 assert sit("life.json", "/scarf all").count(" (") == 29_200
 
+# Mondays and Fridays, and then no Friday is written for eighty years.
+days = [TODAY - datetime.timedelta(days_ago) for days_ago in range(80 * 365, 0, -1)]
+days = days[:42] + [day for day in days[42:] if day.weekday() != 4]
+pages = {str(day): [{"line": "Swam." if day.weekday() in (0, 4) else "Quiet."}] for day in days}
+with open("fridays.json", "w") as file:
+    json.dump({"pages": pages}, file)
+
+said = sit("fridays.json", "/track swimming\nJan 1: A quiet day.")
+assert "every Monday and Friday" in said and "dropped: Jan 1 " in said and len(said) < 1000, said
+
 # A mistyped year makes two thousand years of unknown rows.
 entries = "".join(f"0001-01-0{day}: Tea.\n" for day in range(1, 6))
 said = sit("ancient.json", f"/track tea\n{entries}today: Tea.")
