@@ -76,4 +76,5 @@
 - While a rhythm stands, a better one only takes its place once it fits three more of the written
   dates.
 - A reply mentions every rhythm that its row breaks, or else the one with most to do with the row.
-  A row also breaks a rhythm by having the leader of a follower whose day is written without it.
+  A row also breaks a rhythm by having the leader of a follower whose day is written without it,
+  or by a date off the beat that leaves its yarn with no rhythm of its own.

@@ -20,6 +20,13 @@ test "a broken rhythm comes with its dates and a question" {
   expect said.ends_with("?")
 }
 
+test "she says when a date off the beat ends a rhythm" {
+  expect reply_to("s....s....s.s..s.s", 18).contains(
+    "every fifth day. This row has it off the beat once too often, so I'm casting that rhythm off. "
+      + "knitted: Jan 1, Jan 6, Jan 11, Jan 16 also on: Jan 13, Jan 18 "
+  )
+}
+
 test "a skipped due date is asked about, and not called dropped" {
   said = reply_to("s........s........s........_.", 29)
   expect said.contains("The row before it is gray") and said.contains("unknown: Jan 28")

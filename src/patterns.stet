@@ -197,6 +197,9 @@ pub fn Pattern.last_kept(self) -> Day { @kept[@kept.size - 1] }
 // The stitches that were dropped since the rhythm last held.
 pub fn Pattern.misses(self) -> List<Day> { @dropped.filter(day => day > @last_kept()) }
 
+// True if it goes by the calendar, and not by another yarn.
+pub fn Pattern.is_own(self) -> Bool { @rule is not :after(_, _) }
+
 // True if it's due on most days.
 pub fn Pattern.is_everyday(self) -> Bool {
   match @rule {

@@ -37,7 +37,7 @@ pub fn about_topic(topic: Topic, chart: Chart, day: Day, today: Day, turn: Int) 
       due = topics.unwitnessed_date(pattern, chart, day) else panic("that's why it came up")
       ["Do you remember whether {dates.long(due, today)} had {name} in it?"]
     }
-    :off_beat => [
+    :off_beat | :crowded_out => [
       "What brought {name} into a day when I wasn't expecting it?",
       "How is it different to have {name} off the usual beat?",
     ]

@@ -249,7 +249,11 @@ pub fn checked_reply(
   }
 
   expect mentions.size <= 1
-    or mentions.all(mention => mention.dropped.has(day) or mention.leads_to_drop(day))
+    or mentions.all(
+      mention => mention.dropped.has(day)
+        or mention.leads_to_drop(day)
+        or mention.remark.contains("once too often")
+    )
   mentions
 }
 
@@ -297,6 +301,8 @@ fn check_remark(mention: Mention, model: Model, day: Day, today: Day) {
       expect mention.strays.has(day)
       if mention.beat is :following(_, lag) { expect model.is_written(day - lag) }
     }
+    "This row has it off the beat once too often, so I'm casting that rhythm off." =>
+      expect mention.strays.has(day) and mention.beat is not :following(_, _)
     "This row picks up the stitch that was dropped." => {
       previous = (mention.kept + mention.dropped).filter(due => due < day).max()
       expect mention.kept.has(day) and previous is some(due) and mention.dropped.has(due)

@@ -8,6 +8,7 @@ import ./rhythms
 pub type Occasion =
   | cast_off     // The row broke the rhythm, which no longer stands.
   | dropped      // The row broke the rhythm.
+  | crowded_out  // The yarn came when it wasn't due, and has no rhythm of its own left.
   | picked_up    // The rhythm is back after a dropped stitch.
   | unwitnessed  // It was due in the skipped days just before the row.
   | off_beat     // The yarn came when it wasn't due.
@@ -90,7 +91,8 @@ fn breaks(chart: Chart, standing: [Pattern], day: Day, today: Day) -> List<Topic
   claim every topic in result {
     topic.pattern.is_borne_out(chart)
       and topic.pattern.hides_nothing(chart, chart.horizon(today))
-      and any date in topic.pattern.dropped { depends_on(day, date, topic.pattern) }
+      and (topic.occasion is :crowded_out
+        or any date in topic.pattern.dropped { depends_on(day, date, topic.pattern) })
   }
 
   claim every expected in rhythms.find(chart.without(day), chart.horizon(today)) {
@@ -111,7 +113,8 @@ fn breaks(chart: Chart, standing: [Pattern], day: Day, today: Day) -> List<Topic
     invariant every topic in broken {
       topic.pattern.is_borne_out(chart)
         and topic.pattern.hides_nothing(chart, until)
-        and any date in topic.pattern.dropped { depends_on(day, date, topic.pattern) }
+        and (topic.occasion is :crowded_out
+          or any date in topic.pattern.dropped { depends_on(day, date, topic.pattern) })
     }
 
     // No rhythm that has been looked at is passed over.
@@ -131,9 +134,15 @@ fn breaks(chart: Chart, standing: [Pattern], day: Day, today: Day) -> List<Topic
     }
 
     delay = if pattern.rule is :after(_, lag) { lag } else { 0 }
-    if not pattern.dropped.any(date => date == day or date == day + delay) { continue }
-    still_stands = standing.any(other => other.yarn == pattern.yarn and other.rule == pattern.rule)
-    broken.push(Topic { occasion: if still_stands { :dropped } else { :cast_off }, pattern })
+    if pattern.dropped.any(date => date == day or date == day + delay) {
+      still_stands =
+        standing.any(other => other.yarn == pattern.yarn and other.rule == pattern.rule)
+      broken.push(Topic { occasion: if still_stands { :dropped } else { :cast_off }, pattern })
+    } else if pattern.strays.has(day)
+        and pattern.is_own()
+        and not standing.any(other => other.yarn == pattern.yarn and other.is_own()) {
+      broken.push(Topic { occasion: :crowded_out, pattern })
+    }
   }
 
   broken

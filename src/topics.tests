@@ -12,6 +12,7 @@ test on_last_day {
   "s....s....s"                => [:kept]
   "s....s....s."               => [:standing]
   "s....s....s.s"              => [:off_beat]
+  "s....s....s.s..s.s"         => [:crowded_out]
   "s....s....s....."           => [:dropped]
   "s....s....s.........."      => [:cast_off]
   "s....s....s..............." => []
@@ -57,6 +58,23 @@ test "writing a due date without its yarn is always noticed, however late" (seed
           and topic.pattern.yarn == pattern.yarn
           and topic.pattern.dropped.has(due)
       )
+    }
+  }
+}
+
+test "no row ends a yarn's own rhythm without a word" (seed: u64) {
+  days = unsteady_days(seed)
+  for size in 1..days.size {
+    (after, day) = (chart_of(days[..size + 1]), jan(size + 1))
+    standing = rhythms.find(after, day).filter(pattern => pattern.is_own())
+    for held in rhythms.find(chart_of(days[..size]), day) {
+      if held.is_own() and standing.all(pattern => pattern.yarn != held.yarn) {
+        expect choose(after, day, day, 0).any(
+          topic => topic.occasion is :cast_off | :crowded_out
+            and topic.pattern.yarn == held.yarn
+            and topic.pattern.rule == held.rule
+        )
+      }
     }
   }
 }
