@@ -72,7 +72,8 @@
 - Past twenty knitted dates, she names the first three, those that show the rhythm and the latest
   three, and sums up long stretches between them. Three or more days in a row count as one.
 - She casts a rhythm off at its third dropped stitch in a row, or sooner if it had only three dates
-  or too many exceptions, or if fewer than two of the yarn's last fourteen dates keep to it.
+  or too many exceptions, or if fewer than two of the yarn's last fourteen dates keep to it. An
+  exception counts for no more because the days between the beats were skipped.
 - While a rhythm stands, a better one only takes its place once it fits three more of the written
   dates.
 - A reply mentions every rhythm that its row breaks, or else the one with most to do with the row.

@@ -408,8 +408,11 @@ fn usual_weekdays(thread: Thread) -> List<Weekday> {
   usual
 }
 
-// Walks back through the written days, and returns the longest stretch that's convincing. It has
-// to show the rule's spacing or weekdays too, unless an earlier one did.
+// Walks back through the written days, and returns the longest stretch that's convincing.
+//
+// A new rule has to be shown by the written days alone. One that `was_shown` earlier mustn't lose
+// by the skipped ones, so it needn't show its spacing again, and those between its beats count as
+// clear.
 fn longest_stretch(chart: Chart, thread: Thread, rule: Rule, was_shown: Bool = false) -> Proposal? {
   claim if result is some(proposal) { proposal.yarn == thread.yarn and proposal.rule == rule }
   claim if is_steady_beat(rule, thread) { result is not none }
@@ -455,8 +458,14 @@ fn longest_stretch(chart: Chart, thread: Thread, rule: Rule, was_shown: Bool = f
     } else if came {
       tally.kept += 1
       kept.insert(0, day)
+      counted = if was_shown {
+        Tally { ..tally, clear: days_off(rule, day, kept[kept.size - 1]) - tally.strays }
+      } else {
+        tally
+      }
+
       if misses <= misses_allowed(tally.kept)
-          and is_convincing(rule, tally, earlier_dates)
+          and is_convincing(rule, counted, earlier_dates)
           and (was_shown or is_shown(rule, kept)) {
         found = Proposal { yarn: thread.yarn, rule, since: day, tally }
       }
@@ -468,6 +477,18 @@ fn longest_stretch(chart: Chart, thread: Thread, rule: Rule, was_shown: Bool = f
   }
 
   found
+}
+
+// How many days from `first` to `last`, written or not, a yarn's own rule isn't due on. It's due on
+// both of those.
+fn days_off(rule: Rule, first: Day, last: Day) -> Int {
+  span = last - first
+  span + 1 - match rule {
+    :repeat(period, _) => span / period + 1
+    :weekly(weekdays) =>
+      weekdays.sum(weekday => (span + 7 - (weekday - dates.weekday(first)).floor_mod(7)) / 7)
+    :after(_, _) => panic("a follower is judged afresh each time")
+  }
 }
 
 // A young rhythm is forgotten sooner than an old one.

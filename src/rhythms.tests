@@ -74,6 +74,13 @@ test "a weekday that was skipped for long goes at its third drop, and not before
   expect found_in(hidden + "...s...".repeat(3)) == "every 7: 8/0/0"
 }
 
+test "skipping the days between its beats doesn't make a rhythm's slips count for more" {
+  slips = each("__.__s__.", "s_s__.", "s_ss", "__.__ss")
+  days = "s..".repeat(6) + "s" + "__s".repeat(10) + slips
+  expect found_in(days).starts_with("every 3: ")
+  expect found_in(days.replace("_", ".")).starts_with("every 3: ")
+}
+
 test "a rhythm that's cast off doesn't leave one that was already failing in its place" {
   every_sixth_day = "s_____._____._____" + "s_____".repeat(5) + "."
   expect found_in("sssss..".repeat(6) + every_sixth_day + "_...") == ""
@@ -183,4 +190,15 @@ test "where she sees a clean slate, following the diary from its first date find
     expect from_first is none or may_have_rhythm(chart, thread)
     expect own_rhythm(chart, thread, clean_slate(chart, thread)) == from_first
   }
+}
+
+test "days off are those on which the rule isn't due" (beats: u8) {
+  rule = each(Rule.repeat(1, jan(1)), :repeat(9, jan(1)), :weekly([0, 4]), :weekly([1, 2, 4, 6]))
+  chart = chart_of("")
+  last = List
+      .filled_by(Int(beats) + 1, at => jan(1 + at))
+      .last_where(day => rule.is_due(chart, day))
+    else panic("it's due on January 1")
+  expect days_off(rule, jan(1), last)
+    == List.filled_by(last - jan(1), at => jan(1 + at)).count(day => not rule.is_due(chart, day))
 }
