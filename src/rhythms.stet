@@ -172,7 +172,8 @@ fn own_rhythm(chart: Chart, thread: Thread, start: Size) -> Proposal? {
 fn clean_slate(chart: Chart, thread: Thread) -> Size {
   var start = thread.seen.size - slate_spacing
   while start > 0 and may_have_rhythm(chart, thread.up_to(thread.seen[start])) {
-    start -= slate_spacing
+    // A rhythm that has stood this long is likely to be much older.
+    start -= max(slate_spacing, (thread.seen.size - start) / 16)
   }
 
   max(start, 0)
@@ -180,6 +181,8 @@ fn clean_slate(chart: Chart, thread: Thread) -> Size {
 
 // Tries every rule that could stand. A repeat has to have two of the yarn's last dates.
 fn may_have_rhythm(chart: Chart, thread: Thread) -> Bool {
+  if best_on_calendar(chart, thread) is not none { return true }  // This is only a shortcut.
+
   recent = thread.seen.last_items(most_daily_dates)
   for index, later in reverse recent {
     for earlier in reverse recent[..index] {
