@@ -146,13 +146,27 @@ fn proposals(chart: Chart) -> List<Proposal> {
 // that agrees with it changes nothing, so no amount of skipping can. It passes over the yarn's
 // first `start` dates.
 fn own_rhythm(chart: Chart, thread: Thread, start: Size) -> Proposal? {
+  require start == 0 or start < thread.seen.size
   claim if result is some(proposal) { is_own(proposal, thread) }
   claim every period: Gap {
     if is_steady(thread.seen, thread.written, period) { result is not none }
   }
 
   var standing: Proposal? = none, times = start
-  for day in thread.written_since(try thread.seen.get(start)) {
+  days = thread.written_since(try thread.seen.get(start))
+  spec seen = thread.seen
+  for done, day in days {
+    invariant if standing is some(held) { is_own(held, thread) }
+
+    // `times` counts the yarn's dates that have been passed.
+    invariant start <= times <= seen.size
+      and (if done == 0 { times == start } else { times > 0 and seen[times - 1] <= days[done - 1] })
+      and (times == seen.size or (done < days.size and days[done] <= seen[times]))
+
+    invariant every period: Gap {
+      if is_steady(seen, thread.written, period) and times == seen.size { standing is not none }
+    }
+
     came = thread.seen.get(times) == day
     times += Int(came)
     if standing is some(held) {
@@ -429,6 +443,11 @@ fn longest_stretch(chart: Chart, thread: Thread, rule: Rule, was_shown: Bool = f
   for at, day in reverse thread.written {
     invariant if found is some(proposal) { proposal.yarn == thread.yarn and proposal.rule == rule }
 
+    // `earlier_dates` counts the yarn's dates that haven't been passed.
+    invariant 0 <= earlier_dates <= seen.size
+      and (earlier_dates == 0 or (at > 0 and seen[earlier_dates - 1] <= days[at - 1]))
+      and (earlier_dates == seen.size or (at < days.size and days[at] <= seen[earlier_dates]))
+
     // Until a steady beat is found, the walk has met just its latest dates, and no exception.
     invariant if is_steady_beat(rule, thread) and found is none and rule is :repeat(period, _) {
       misses == 0
@@ -436,10 +455,8 @@ fn longest_stretch(chart: Chart, thread: Thread, rule: Rule, was_shown: Bool = f
         and tally.strays == 0
         and tally.clear >= 0
         and 0 <= tally.kept < dates_needed(period, seen.size)
-        and kept == seen[seen.size - tally.kept..]
-        and (tally.kept == 0 or (at < days.size and days[at] <= seen[seen.size - tally.kept]))
-        and at > 0
-        and seen[seen.size - 1 - tally.kept] <= days[at - 1]
+        and earlier_dates == seen.size - tally.kept
+        and kept == seen[earlier_dates..]
     }
 
     if day < first_seen

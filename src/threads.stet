@@ -18,6 +18,10 @@ pub fn Thread.new(chart: Chart, yarn: Size) -> Thread {
 }
 
 pub fn Thread.up_to(self, last: Day) -> Thread {
+  claim result.yarn == @yarn
+  claim every day in result.written { @written.has(day) }
+  claim if every day in @seen { day <= last } { result.seen == @seen }
+
   Thread {
     yarn: @yarn,
     written: @written[..@written.partition_point(day => day <= last)],
@@ -27,5 +31,8 @@ pub fn Thread.up_to(self, last: Day) -> Thread {
 
 // The written days from this one on.
 pub fn Thread.written_since(self, first: Day) -> [Day] {
+  claim dates.is_ascending(result)
+  claim every day: Day { result.has(day) == (day >= first and @written.has(day)) }
+
   @written[@written.partition_point(day => day < first)..]
 }
