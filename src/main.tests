@@ -39,6 +39,45 @@ test "a late entry headed Jan. 4 goes to its own row" with scenarios {
   })
 }
 
+test "a date on a line of its own heads the lines below it" with scenarios {
+  heading = each("Jan 4", "Monday, January 4", "Monday", "3 days ago")
+  with_tool(() => {
+    expect chat("/track swimming\n{heading}\nWent for a swim.").contains("Mon Jan 4 (VVV")
+    expect chat("/read Jan 4") == "Monday, Jan 4 Went for a swim."
+    expect chat("/read") == "Nothing is written for Thursday, Jan 7."
+  })
+}
+
+test "each date before a dash, or alone, begins an entry" with scenarios {
+  with_tool(() => {
+    expect chat("/track swimming\nJan 4 - swam\nJan 5 — rested\nJan 6\nSwam again.").count("?") == 3
+    expect run_command(on_thursday, input: "/scarf").stdout.ends_with("""
+        Mon Jan 4        (VVVVVVVVVVVVVVVVVV)  swimming
+        Tue Jan 5        (··················)
+        Wed Jan 6        (VVVVVVVVVVVVVVVVVV)  swimming
+
+
+      """)
+  })
+}
+
+test "a bad date with no colon is refused, with the line below it" with scenarios {
+  heading = each("Jan 20", "1/4", "Monday - Friday: work")
+  with_tool(() => {
+    expect chat("{heading}\nSwam.").contains("That line isn't kept. That line isn't kept either.")
+    expect read_file("diary") is none
+  })
+}
+
+test "a line that only begins like a date is kept whole, on today's row" with scenarios {
+  line =
+    each("Jan 4 was lovely", "Jan 4.", "Sun - bright and warm", "May", "No work - swam instead")
+  with_tool(() => {
+    _ = chat(line)
+    expect chat("/read") == "Thursday, Jan 7 {line}"
+  })
+}
+
 test "no line of an entry with a bad date lands on today" with scenarios {
   with_tool(() => {
     for heading in ["2027-02-30", "2027-01-08", "1/4"] {
