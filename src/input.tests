@@ -1,3 +1,4 @@
+import time
 import ./helpers { jan }
 
 test parse {
@@ -95,6 +96,89 @@ test "a line that opens with a time, or one word and a time, is kept whole" {
 
 test "a date with a time in place of its colon doesn't land on today" {
   expect parse("{each("Jan 4", "4th January,")} 6:15 swam", jan(7)) == :dated(jan(4), "6:15 swam")
+}
+
+// The day that a line is for, with its text, or else why it's refused.
+fn outcome(line: Str, today: Day = jan(7)) -> Text {
+  heard = parse(line, today) catch problem { return problem.explain(today) }
+  if heard is :dated(day, text) { "{dates.short(day, today)}: {text}" } else { "text" }
+}
+
+test "any date is read or refused alone, or before a dash, just as before a colon" (
+  days_ago: u16,
+  days_into_year: u8,
+) {
+  today = jan(1 + Int(days_into_year))
+  day = today + 20 - Int(days_ago) % 800
+  date = time.Date.from_day_number(day)
+  (weekday, month) = (dates.weekday_name(dates.weekday(day)), time.month_names[date.month - 1])
+  for heading in [
+    dates.short(day, today),
+    dates.long(day, today),
+    "{weekday}",
+    "last {weekday[..3]}",
+    "On {weekday}",
+    "{weekday[..3]} {date.day}",
+    "{weekday[..3]}. {month} {date.day}",
+    "the {date.day}th of {month.upper_ascii()}",
+    "{month} {date.day + 10}",
+    "{date.month}/{date.day}",
+    "{weekday[..3]} {date.month}/{date.day}",
+    "{days_ago} days ago",
+    "two days ago",
+    "yesterday",
+    "Today",
+  ] {
+    expect outcome("{heading}:", today) != "text"
+    for alone in [heading, " {heading} ", "{heading} - "] {
+      expect outcome(alone, today) == outcome("{heading}:", today)
+    }
+
+    for dash in [" - ", " – ", " — ", "  -  ", "\u{a0}–\t"] {
+      for text in ["swam.", "swam - twice", "6:15 swim", "lunch: soup", "sun", "10", "🙂"] {
+        expect outcome("{heading}{dash}{text}", today) == outcome("{heading}: {text}", today)
+      }
+    }
+  }
+}
+
+test outcome {
+  "Monday evening"        => "Jan 4: evening"
+  "Monday at 6:15 - swam" => "Jan 4: at 6:15 - swam"
+  "Jan. 4. - swam"        => "Jan 4: swam"
+  "Jan 4 - Monday"        => "Jan 4: Monday"
+  "Sun: bright"           => "Jan 3: bright"
+  "2027-01-04 - swam"     => "Jan 4: - swam"
+  "2027-01-04."           => "Jan 4: "
+}
+
+test "a weekday that's parted from its date by a dash never takes the entry to another week" {
+  line = "{each("Monday", "Mon")} - January 4{each("", " - swam")}"
+  expect outcome(line, jan(7)).starts_with("Jan 4: ")
+  expect parse(line, jan(14)) fails :not_on_calendar(_)
+}
+
+test "a shortened weekday with no more to its date needs its colon" {
+  weekday = each("Mon", "Tues", "Weds", "thu", "Sat", "Sun", "SUN")
+  for rest in [
+    "", ".", " evening", " at 10", " at last", ", sun", " - warm", ". - warm", " - today",
+  ] {
+    expect outcome("{weekday}{rest}") == "text"
+  }
+}
+
+test "a date is text if a period, or anything but a dash between spaces, follows it" {
+  date = each("Jan 4", "Monday", "yesterday", "Jan 20")
+  for rest in [
+    ".", "...", "!", " 🎉", " at last", " was lovely", ", swam", "-swam", " -swam", "- swam",
+    " was cold - swam",
+  ] {
+    expect outcome("{date}{rest}") == "text"
+  }
+
+  for line in ["June", "June: 4", "June 4:30", "June 4:30 - piano", "9 - 10 yoga", "- swam", "-"] {
+    expect outcome(line) == "text"
+  }
 }
 
 test "no line makes it panic" (line: Text, today: Day) {
