@@ -6,8 +6,6 @@
 - **Does a skipped date have a row?** We say yes, since each date has exactly one. It's knitted in
   gray, and a late entry reworks that same row.
 - **What does she ask before there's any pattern?** Still one question, drawn from the row itself.
-- **Is a date with no colon a heading?** We say no, since it may begin a sentence. So "Jan 4" on a
-  line of its own, or "Jan 4 - swam", goes on today's row. She could ask instead.
 - **How much English should she know?** Only the rules under Yarns, with `/mend` for the rest. She
   finds skiing in "blue skies" and book club in "my book. Club sandwich", and misses "travelled".
 - **Should a diary in a file that you name be private?** It gets the usual permissions, so others
@@ -21,15 +19,18 @@
 5. When I write a day on which a rhythm was due and didn't come, she notices.
 6. She answers each entry with its row and exactly one question.
 7. Skipping days never ends or changes a rhythm. Only what I write can.
+8. An entry under a date heading goes to that date or is refused, and never to another date.
 
 ## Entries
 - An entry ends at an empty line, a command, a line with another date, or the end of the input.
   A date on a line of its own waits for its first line, through any empty ones.
 - An entry with no date is for the local date on which its first line was typed.
-- A date is only read at the start of a line. "Yesterday I swam", with no colon, is about today.
+- A date is only read at the start of a line. "Yesterday I swam" is about today, and so are
+  "Friday!" and "Friday at last".
 - The colon in a time ends no date, so "June 4:30 piano" is about today.
 - A date like 2027-01-04 needs no colon, and nor does a month and day before a time like 10:30.
-- A time of day may come before the colon, as in "Monday evening:", and is kept with the text.
+- A time of day may end a heading in any form, as in "Monday evening:", and is kept with the text.
+- "Monday - Jan 4" is refused unless Jan 4 is the latest Monday, so that it can't go to another week.
 - A heading that only names a day, in a form that she can't read, such as "two days ago:", is refused.
   "Tomorrow:", "Next Monday:" and "Last night:" aren't dates, and stay in the entry.
 - A weekday means the latest one, which may be today. "Last Monday" is never today.

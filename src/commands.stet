@@ -233,7 +233,8 @@ fn day_or_today(text: Str, today: Day) -> Day {
 fn help() -> Text {
   about = paragraph(
     "Write a few lines about your day, then an empty line. For an earlier day, begin with its date "
-      + "and a colon, as in \"yesterday:\", \"Monday:\", \"Jan 4:\" or \"2027-01-04:\"."
+      + "and a colon, as in \"yesterday:\", \"Monday:\", \"Jan 4:\" or \"2027-01-04:\". A date may also have a line "
+      + "of its own, or come before a dash with a space on each side, as in \"Jan 4 - swam\"."
   )
   tips = paragraph(
     "To give a yarn other names, write \"/track swimming = pool, lake\". Leave with /quit or Ctrl-D."

@@ -150,6 +150,23 @@ fn likely_year(month: Int, today: Day) -> Int {
   if month > now.month + 1 { now.year - 1 } else { now.year }
 }
 
+pub fn is_weekday(text: Str) -> Bool {
+  words_of(text) is [word] and weekday_named(word) is not none
+}
+
+// True for "Sun", "Sat at 10", "Sat 6 pm" or "Sat and Sun", whose only sign of a date is a word
+// that may mean something else.
+pub fn is_only_short_weekdays(text: Str) -> Bool {
+  lower = text.lower_ascii()
+  words = runs_of(lower.cut_text(" at ").0, c => unicode.is_letter(c) or c.is_digit())
+  has_time = words.last() is some("am" | "pm")
+  words.all(
+    word => (weekday_named(word) is not none and not word.ends_with("day"))
+      or word is "on" | "and" | "am" | "pm"
+      or (has_time and word.to_int() is not none)
+  )
+}
+
 pub fn ends_in_month_and_day(text: Str) -> Bool {
   words = words_of(text)
   [first, second] = words.last_items(2) else return false

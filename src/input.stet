@@ -18,9 +18,67 @@ pub fn parse(typed: Str, today: Day) -> Input {
     return :command(name.lower_ascii(), unicode.trim(argument else ""))
   }
 
-  (heading, rest) = split_heading(line) else return :text(line)
-  day = dates.parse(heading, today) else return :text(line)
+  if split_heading(line) is some((heading, rest)) and dates.parse(heading, today) is some(day) {
+    return :dated(day, unicode.trim(rest))
+  }
+
+  (day, rest) = heading_without_colon(line, today) else return :text(line)
   :dated(day, unicode.trim(rest))
+}
+
+// Reads a date that's alone on its line or comes before a dash, and returns it with the text.
+fn heading_without_colon(line: Str, today: Day) -> (Day, Str)? {
+  claim if succeeds and result is some((day, _)) { day <= today }
+
+  (heading, after_dash) = cut_at_dash(line)
+  if is_prose(if after_dash is none { heading } else { heading.trim_suffix(".") }) { return none }
+  date = without_time_of_day(heading)
+  rest = if date.size < heading.size { line[date.size..] } else { after_dash else "" }
+
+  // In "Monday - Jan 4", the weekday by itself may mean a later Monday.
+  second = cut_at_dash(after_dash else "").0
+  if dates.is_weekday(date) and numbered_date(second, today) is some(meant) {
+    if dates.parse(date, today) is some(day) and day == meant { return (day, rest) }
+    fail dates.DateProblem.not_on_calendar("{heading} - {second}")
+  }
+
+  if dates.is_only_short_weekdays(date) { return none }
+  (try dates.parse(date, today), rest)
+}
+
+// Cuts at the first dash that's a word of its own.
+fn cut_at_dash(text: Str) -> (Str, Str?) {
+  var follows_space = false
+  for (at, c) in unicode.char_indices(text) {
+    after = text[at + c.utf8_size()..]
+    if c is '-' | '–' | '—'
+        and follows_space
+        and (after.chars.first() is not some(next) or next.is_space()) {
+      return (unicode.trim(text[..at]), unicode.trim(after))
+    }
+
+    follows_space = c.is_space()
+  }
+
+  (text, none)
+}
+
+// True for "Jan 4.", "Friday!", "Friday at last" and "June: 4", which only have a date's words.
+fn is_prose(text: Str) -> Bool {
+  not (text.bytes.last() is some(end) and (end.is_letter() or end.is_digit()))
+    or text.lower_ascii().ends_with(" at last")
+    or split_heading(text) is not none
+}
+
+// The day that text like "Jan 4" names, even if it hasn't come yet.
+fn numbered_date(text: Str, today: Day) -> Day? {
+  if not text.bytes.any(byte => byte.is_digit()) { return none }
+  dates.parse(text, today) catch problem {
+    match problem {
+      :in_future(day) => day
+      :not_on_calendar(_) => none
+    }
+  }
 }
 
 const digits = ascii_set("0123456789")

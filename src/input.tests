@@ -161,7 +161,8 @@ test "a weekday that's parted from its date by a dash never takes the entry to a
 test "a shortened weekday with no more to its date needs its colon" {
   weekday = each("Mon", "Tues", "Weds", "thu", "Sat", "Sun", "SUN")
   for rest in [
-    "", ".", " evening", " at 10", " at last", ", sun", " - warm", ". - warm", " - today",
+    "", ".", " evening", " at 10", " 6:15 pm", " at last", ", sun", " - warm", ". - warm",
+    " - today",
   ] {
     expect outcome("{weekday}{rest}") == "text"
   }

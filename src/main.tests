@@ -61,6 +61,13 @@ test "each date before a dash, or alone, begins an entry" with scenarios {
   })
 }
 
+test "/help gives each form of heading" with scenarios {
+  with_tool(() => {
+    help = chat("/help")
+    expect ["\"Jan 4:\"", "a line of its own", "\"Jan 4 - swam\""].all(form => help.contains(form))
+  })
+}
+
 test "a bad date with no colon is refused, with the line below it" with scenarios {
   heading = each("Jan 20", "1/4", "Monday - Friday: work")
   with_tool(() => {
