@@ -8,8 +8,6 @@
 - **What does she ask before there's any pattern?** Still one question, drawn from the row itself.
 - **How much English should she know?** Only the rules under Yarns, with `/mend` for the rest. She
   finds skiing in "blue skies" and book club in "my book. Club sandwich", and misses "travelled".
-- **Should a diary in a file that you name be private?** It gets the usual permissions, so others
-  on the machine can often read it. Only the default folder is private.
 
 ## Rules that must always hold
 1. Each date has exactly one row, however late or often I write about it.
@@ -20,6 +18,7 @@
 6. She answers each entry with its row and exactly one question.
 7. Skipping days never ends or changes a rhythm. Only what I write can.
 8. An entry under a date heading goes to that date or is refused, and never to another date.
+9. Nobody else can read a new diary, at any moment, unless I let them.
 
 ## Entries
 - An entry ends at an empty line, a command, a line with another date, or the end of the input.

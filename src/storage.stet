@@ -2,6 +2,7 @@
 import io
 import json
 import settings
+import system
 import ./diary { Diary }
 
 pub data Damaged { reason: Text }
@@ -21,6 +22,9 @@ pub fn load(path: Path) -> Diary {
 
 // Returns what `apply` did. If that fails, the file stays as it was.
 pub fn change<T: Owned, E>(path: Path, apply: readonly fn(edit Diary) -> T fails E) -> T {
+  // `io.update_private` would also take away permissions that the owner has given.
+  system.private_file_modes()
+
   var outcome: T? = none
   io.update(path, contents => {
     var diary = if contents is some(saved) { decode(saved) } else { Diary.new() }
