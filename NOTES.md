@@ -1,13 +1,12 @@
 # Notes
 
 ## Open questions about the spec
-- **Is a written day that doesn't mention a yarn evidence that it didn't happen?** We say yes, or
-  no rhythm could ever break. That holds for today too, although the day isn't over.
-- **Does a skipped date have a row?** We say yes, since each date has exactly one. It's knitted in
-  gray, and a late entry reworks that same row.
-- **What does she ask before there's any pattern?** Still one question, drawn from the row itself.
-- **How much English should she know?** Only the rules under Yarns, with `/mend` for the rest. She
-  finds skiing in "blue skies" and book club in "my book. Club sandwich", and misses "travelled".
+- **Should a refused date wait through empty lines, as a good one does?** We say no, since a refused
+  heading is to be treated as before, and an empty line is how you start afresh. So "Jan 20", an
+  empty line and "Swam." has the date refused and the swim on today's row, which comes close to
+  breaking rule 8.
+- **Is "Monday evening", alone or before a dash, a heading?** We say yes, as it is with a colon. The
+  ticket only speaks of a date.
 
 ## Rules that must always hold
 1. Each date has exactly one row, however late or often I write about it.
@@ -20,6 +19,11 @@
 8. An entry under a date heading goes to that date or is refused, and never to another date.
 9. Nobody else can read a new diary, at any moment, unless I let them.
 
+## Rows
+- A written day that doesn't mention a yarn is a day without it, today included.
+- A skipped date has a gray row, and a late entry reworks that same row.
+- With no pattern, her question comes from the row.
+
 ## Entries
 - An entry ends at an empty line, a command, a line with another date, or the end of the input.
   A date on a line of its own waits for its first line, through any empty ones.
@@ -28,7 +32,7 @@
   "Friday!" and "Friday at last".
 - The colon in a time ends no date, so "June 4:30 piano" is about today.
 - A date like 2027-01-04 needs no colon, and nor does a month and day before a time like 10:30.
-- A time of day may end a heading in any form, as in "Monday evening:", and is kept with the text.
+- A time of day may end a heading, as in "Monday evening:", and is kept with the text.
 - "Monday - Jan 4" is refused unless Jan 4 is the latest Monday, so that it can't go to another week.
 - A heading that only names a day, in a form that she can't read, such as "two days ago:", is refused.
   "Tomorrow:", "Next Monday:" and "Last night:" aren't dates, and stay in the entry.
@@ -42,6 +46,7 @@
   with exit code 1. A bad option or setting gives 2, and a refused line doesn't change the code.
 
 ## Yarns
+- She needs no more English than these rules, with `/mend` for the rest.
 - A yarn is matched as whole words, in any case. One that's tracked in lower case, or ends in -ing,
   also matches its usual English forms, such as "swam". Any other with a capital is a name, and doesn't.
 - A few names that are everyday words, such as Will and May, only match with their capital.
