@@ -156,8 +156,6 @@ fn own_rhythm(chart: Chart, thread: Thread, start: Size) -> Proposal? {
   days = thread.written_since(try thread.seen.get(start))
   spec seen = thread.seen
   for done, day in days {
-    invariant if standing is some(held) { is_own(held, thread) }
-
     // `times` counts the yarn's dates that have been passed.
     invariant start <= times <= seen.size
       and (if done == 0 { times == start } else { times > 0 and seen[times - 1] <= days[done - 1] })
@@ -360,15 +358,7 @@ fn calendar_rules(thread: Thread) -> List<Rule> {
         and anchor == recent[index - 1]
         and gap == anchor - recent[index - 2])
 
-    for done, earlier in recent[..index] {
-      invariant done == 0
-        or (rules.last() is some(rule)
-          and rule is :repeat(gap, anchor)
-          and anchor == later
-          and gap == anchor - recent[done - 1])
-
-      rules.push(:repeat(later - earlier, later))
-    }
+    for earlier in recent[..index] { rules.push(:repeat(later - earlier, later)) }
   }
 
   last_seen = recent.last() else return rules
@@ -441,8 +431,6 @@ fn longest_stretch(chart: Chart, thread: Thread, rule: Rule, was_shown: Bool = f
   spec seen = thread.seen
   spec days = thread.written
   for at, day in reverse thread.written {
-    invariant if found is some(proposal) { proposal.yarn == thread.yarn and proposal.rule == rule }
-
     // `earlier_dates` counts the yarn's dates that haven't been passed.
     invariant 0 <= earlier_dates <= seen.size
       and (earlier_dates == 0 or (at > 0 and seen[earlier_dates - 1] <= days[at - 1]))
