@@ -37,6 +37,12 @@ pub spec fn depends_on(row: Day, date: Day, rhythm: Pattern) -> Bool {
   date == row or (rhythm.rule is :after(_, lag) and date == row + lag)
 }
 
+// The row is off the rhythm's beat, or has a part in one of its dropped stitches.
+spec fn Topic.rests_on(self, row: Day) -> Bool {
+  if @occasion is :crowded_out { return @pattern.strays.has(row) }
+  any date in @pattern.dropped { depends_on(row, date, @pattern) }
+}
+
 // Returns every rhythm that the row breaks. If there are none, it's the one pattern that has most
 // to do with the row, and `turn` takes equals in rotation.
 pub fn choose(chart: Chart, day: Day, today: Day, turn: Int) -> List<Topic> {
@@ -51,6 +57,10 @@ pub fn choose(chart: Chart, day: Day, today: Day, turn: Int) -> List<Topic> {
         depends_on(day, date, topic.pattern) and chart.stitch(topic.pattern.yarn, date) == :absent
       }
     }
+  }
+
+  claim every topic in result {
+    if topic.occasion is :crowded_out { chart.stitch(topic.pattern.yarn, day) == :present }
   }
 
   // Nor does she call a follower off the beat unless its leader's day is written without the
@@ -91,8 +101,7 @@ fn breaks(chart: Chart, standing: [Pattern], day: Day, today: Day) -> List<Topic
   claim every topic in result {
     topic.pattern.is_borne_out(chart)
       and topic.pattern.hides_nothing(chart, chart.horizon(today))
-      and (topic.occasion is :crowded_out
-        or any date in topic.pattern.dropped { depends_on(day, date, topic.pattern) })
+      and topic.rests_on(day)
   }
 
   claim every expected in rhythms.find(chart.without(day), chart.horizon(today)) {
@@ -113,8 +122,7 @@ fn breaks(chart: Chart, standing: [Pattern], day: Day, today: Day) -> List<Topic
     invariant every topic in broken {
       topic.pattern.is_borne_out(chart)
         and topic.pattern.hides_nothing(chart, until)
-        and (topic.occasion is :crowded_out
-          or any date in topic.pattern.dropped { depends_on(day, date, topic.pattern) })
+        and topic.rests_on(day)
     }
 
     // No rhythm that has been looked at is passed over.
@@ -149,7 +157,7 @@ fn breaks(chart: Chart, standing: [Pattern], day: Day, today: Day) -> List<Topic
 }
 
 fn occasion_for(pattern: Pattern, chart: Chart, day: Day, today: Day) -> Occasion {
-  claim result is not :cast_off | :dropped
+  claim result is not :cast_off | :dropped | :crowded_out
   claim if result is :off_beat {
     pattern.strays.has(day) and not pattern.rule.may_have_been_due(chart, day)
   }
