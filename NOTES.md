@@ -33,7 +33,7 @@
 - The colon in a time ends no date, so "June 4:30 piano" is about today.
 - A date like 2027-01-04 needs no colon, and nor does a month and day before a time like 10:30.
 - A time of day may end a heading, as in "Monday evening:", and is kept with the text.
-- "Monday - Jan 4" is refused unless Jan 4 is the latest Monday, so that it can't go to another week.
+- "Monday - Jan 4" is refused unless Jan 4 is the latest Monday, or it would go to another week.
 - A heading that only names a day, in a form that she can't read, such as "two days ago:", is refused.
   "Tomorrow:", "Next Monday:" and "Last night:" aren't dates, and stay in the entry.
 - A weekday means the latest one, which may be today. "Last Monday" is never today.
@@ -80,7 +80,7 @@
   or too many exceptions, or if fewer than two of the yarn's last fourteen dates keep to it. An
   exception counts for no more because the days between the beats were skipped.
 - While a rhythm stands, a better one only takes its place once it fits three more of the written
-  dates.
+  dates. It has to be found afresh, so it doesn't inherit a weekday that has long been skipped.
 - A reply mentions every rhythm that its row breaks, or else the one with most to do with the row.
   A row also breaks a rhythm by having the leader of a follower whose day is written without it,
   or by a date off the beat that leaves its yarn with no rhythm of its own.
