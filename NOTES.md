@@ -1,12 +1,12 @@
 # Notes
 
 ## Open questions about the spec
-- **Should a refused date wait through empty lines, as a good one does?** We say no, since a refused
-  heading is to be treated as before, and an empty line is how you start afresh. So "Jan 20", an
-  empty line and "Swam." has the date refused and the swim on today's row, which comes close to
-  breaking rule 8.
-- **Is "Monday evening", alone or before a dash, a heading?** We say yes, as it is with a colon. The
-  ticket only speaks of a date.
+- **Does a monthly rhythm replace a loose one if only skipped days make it look monthly?** We say
+  no, by rule 7. If I swim every 6 to 8 days and only write on first Tuesdays, my last six dates keep
+  to a monthly rhythm. The loose one stays as long as skipped days bridge all five of their gaps.
+- **Should "Monday evening" on a line of its own wait through empty lines?** It doesn't, as before,
+  since "evening" is kept as its entry's first line. So a line after an empty one is about today,
+  which comes close to breaking rule 8. A refused one, such as "Jan 20 evening", does wait.
 
 ## Rules that must always hold
 1. Each date has exactly one row, however late or often I write about it.
@@ -15,9 +15,11 @@
 4. Every pattern that she mentions comes with its dates, and my diary bears out each of them.
 5. When I write a day on which a rhythm was due and didn't come, she notices.
 6. She answers each entry with its row and exactly one question.
-7. Skipping days never ends or changes a rhythm. Only what I write can.
+7. Skipping days, or writing them in another order, never ends or changes a rhythm of any kind. Only
+   what I write can.
 8. An entry under a date heading goes to that date or is refused, and never to another date.
 9. Nobody else can read a new diary, at any moment, unless I let them.
+10. She only drops a stitch in a loose rhythm when no skipped day could have kept it within its range.
 
 ## Rows
 - A written day that doesn't mention a yarn is a day without it, today included.
@@ -26,13 +28,15 @@
 
 ## Entries
 - An entry ends at an empty line, a command, a line with another date, or the end of the input.
-  A date on a line of its own waits for its first line, through any empty ones.
+  A date on a line of its own waits for its first line, through any empty ones. So does one that's
+  refused, and then that entry is refused too. She says that "today:" starts afresh.
 - An entry with no date is for the local date on which its first line was typed.
 - A date is only read at the start of a line. "Yesterday I swam" is about today, and so are
   "Friday!" and "Friday at last".
 - The colon in a time ends no date, so "June 4:30 piano" is about today.
 - A date like 2027-01-04 needs no colon, and nor does a month and day before a time like 10:30.
-- A time of day may end a heading, as in "Monday evening:", and is kept with the text.
+- A time of day may end a heading, as in "Monday evening", with a colon or without. It's kept with
+  the text.
 - "Monday - Jan 4" is refused unless Jan 4 is the latest Monday, or it would go to another week.
 - A heading that only names a day, in a form that she can't read, such as "two days ago:", is refused.
   "Tomorrow:", "Next Monday:" and "Last night:" aren't dates, and stay in the entry.
@@ -57,7 +61,8 @@
 - There are twelve colors, and further yarns share them. A name can't have `,`, `=` or `?` in it.
 
 ## Rhythms
-- Spacing is exact. Something that comes every eight to ten days, or monthly, isn't found.
+- A yarn's own rhythm is a repeat, days of the week, monthly or loose. These rules hold for all four,
+  except where the next two sections differ.
 - A rhythm takes three dates: four for every other day, five for daily, and three times the number
   of days for several days of the week. It takes one more if the yarn came three times before that.
 - A rhythm with exceptions has to be unlikely by chance, as any follower does (src/rhythms.stet).
@@ -83,4 +88,34 @@
   dates. It has to be found afresh, so it doesn't inherit a weekday that has long been skipped.
 - A reply mentions every rhythm that its row breaks, or else the one with most to do with the row.
   A row also breaks a rhythm by having the leader of a follower whose day is written without it,
-  or by a date off the beat that leaves its yarn with no rhythm of its own.
+  or by a date off the beat that ends it, unless a repeat or days of the week take its place.
+
+## Monthly rhythms
+- One is on a date up to the 30th, on the last day, on the first to fourth of a weekday, or on the
+  last of a weekday. In February, the 29th and 30th fall back to its last day.
+- It takes as many dates as "every ninth day" does, two of them in adjoining months. To be found, it
+  has to have two of the yarn's last five dates, and those five have to span more than four weeks.
+- Where several rhythms fit the same dates, she prefers a spacing of up to 28 days, then a monthly
+  one in the order above, then a longer spacing.
+- If a written date goes against her choice, and a monthly rhythm fits that date and every written
+  date that her choice has fitted, she casts hers off and takes that one.
+
+## Loose rhythms
+- A yarn's last five dates show one if their gaps differ, the shortest is at least six days, and the
+  longest is at most half as long again. More than half of the days from the first to the fifth must
+  be written, and the yarn must have no other rhythm of its own. If another is cast off after the
+  fifth, the loose one is found then, unless it has already dropped a stitch.
+- She gives its shortest and longest gap, and names dates that show both, even off-beat ones.
+- "Every 8 to 10 days" is due 8 to 10 days after the yarn's latest date, on the beat or off it. Until
+  the yarn next comes, it's also due 8 to 10 days after each skipped due day and each dropped stitch.
+- A due day that's written without the yarn is only a dropped stitch if no later due day is left.
+  She notices at whichever entry settles it, late or not.
+- If the yarn comes when it isn't due, and the range can take the gap from its latest date within
+  the limits above, the range widens. She says so, and her lists and her count go by the new range,
+  for earlier dates too. Otherwise the date is off the beat.
+- A range never narrows, though a late entry or a mend counts as if it had come on time.
+- She casts it off once three of its last eight knitted, dropped or off-beat dates aren't knitted.
+  She says so at the entry that does it, even if a repeat or days of the week take its place.
+- Once the yarn's last six dates are evenly spaced within the range, or keep to a monthly rhythm,
+  that rhythm takes its place. No other does while it stands.
+- As with a repeat, she doesn't say when it's next due on a day when it's due.
