@@ -26,6 +26,25 @@ pub fn parse(typed: Str, today: Day) -> Input {
   :dated(day, unicode.trim(rest))
 }
 
+// Of a line that `parse` refused: true if it's all heading, so that its entry is still to come.
+pub fn is_only_heading(typed: Str, today: Day) -> Bool {
+  line = unicode.trim(typed)
+  if split_heading(line) is some((heading, rest)) and is_refused(heading, today) {
+    return rest.is_empty() or without_time_of_day(line.trim_suffix(":")) == heading
+  }
+
+  (heading, after_dash) = cut_at_dash(line)
+  text = after_dash else ""
+
+  // A weekday is only refused along with the date after its dash.
+  (if dates.is_weekday(heading) { cut_at_dash(text).1 else "" } else { text }).is_empty()
+}
+
+fn is_refused(heading: Str, today: Day) -> Bool {
+  _ = dates.parse(heading, today) catch _ { return true }
+  false
+}
+
 // Reads a date that's alone on its line or comes before a dash, and returns it with the text.
 fn heading_without_colon(line: Str, today: Day) -> (Day, Str)? {
   claim if succeeds and result is some((day, _)) { day <= today }

@@ -182,6 +182,28 @@ test "a date is text if a period, or anything but a dash between spaces, follows
   }
 }
 
+test "a refused line is only a heading if it has none of its entry" {
+  date = each("Jan 20", "1/4", "Feb 30", "two days ago", "Jan 20 evening", "Monday - Jan 11")
+  (rest, is_alone) = each(
+    ("", true),
+    (": ", true),
+    (" -", true),
+    (": swam", false),
+    (": sun", false),
+    (" - swam", false),
+    (" - lunch:", false),
+  )
+  expect parse("{date}{rest}", jan(7)) fails _
+  expect is_only_heading("{date}{rest}", jan(7)) == is_alone
+}
+
+test is_only_heading {
+  "2027-01-20", jan(7)      => true
+  " 2027-02-30. ", jan(7)   => true
+  "2027-01-20 swam", jan(7) => false
+}
+
 test "no line makes it panic" (line: Text, today: Day) {
   _ = parse(line, today) catch _ { :blank }
+  _ = is_only_heading(line, today)
 }

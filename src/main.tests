@@ -76,6 +76,30 @@ test "a bad date with no colon is refused, with the line below it" with scenario
   })
 }
 
+test "a refused date on a line of its own waits through empty lines for its entry" with scenarios {
+  (heading, gap) = (each("Jan 20", "1/4", "Jan 20:"), each("\n\n", "\n\n \n\n"))
+  with_tool(() => {
+    expect chat(heading).contains("\"today:\" starts afresh")
+    expect chat("{heading}{gap}Swam.\n\nRested.").count("isn't kept") == 2
+    expect chat("/read") == "Thursday, Jan 7 Rested."
+  })
+}
+
+test "a date or a command ends the wait of a refused date" with scenarios {
+  afresh = each("today: ", "today\n\n", "/yarns\n")
+  with_tool(() => {
+    _ = chat("Jan 20\n\n{afresh}Swam.")
+    expect chat("/read") == "Thursday, Jan 7 Swam."
+  })
+}
+
+test "a refused date with its entry on the same line doesn't wait" with scenarios {
+  with_tool(() => {
+    _ = chat("Jan 20: Swam.\n\nRested.")
+    expect chat("/read") == "Thursday, Jan 7 Rested."
+  })
+}
+
 test "a line that only begins like a date is kept whole, on today's row" with scenarios {
   line =
     each("Jan 4 was lovely", "Jan 4.", "Sun - bright and warm", "May", "No work - swam instead")

@@ -14,6 +14,7 @@ type Entry =
   | closed
   | headed(Day)  // It has a date, and no lines yet.
   | open(day: Day, earlier_notes: Size)
+  | badly_headed  // Its date was no good, and it has no lines yet.
   | refused  // Its date was no good or unreadable, so the rest of its lines have nowhere to go.
 
 pub type Session {
@@ -44,14 +45,20 @@ pub fn Session.greet(self) {
 pub fn Session.hear(edit self, typed: [u8], today: Day) {
   line = typed.utf8() else return @refuse_entry("I can't read that, since it isn't UTF-8.", today)
   heard = input.parse(line, today) catch problem {
-    return @refuse_entry(problem.explain(today), today)
+    reason = problem.explain(today)
+    if input.is_only_heading(line, today) { return @refuse_heading(reason, today) }
+    return @refuse_entry(reason, today)
   }
 
   match heard {
-    :blank => if @entry is not :headed(_) { @end_entry(today) }
+    :blank => if @entry is not :headed(_) | :badly_headed { @end_entry(today) }
     :text(text) => match @entry {
       :closed => @write(today, text)
       :headed(day) | :open(day, _) => @write(day, text)
+      :badly_headed => {
+        @entry = :refused
+        say("That line isn't kept either. It's under a refused date, but \"today:\" starts afresh.")
+      }
       :refused => say("That line isn't kept either. Give a date, or an empty line to start afresh.")
     }
     :dated(day, text) => {
@@ -103,6 +110,12 @@ fn Session.refuse_entry(edit self, reason: Str, today: Day) {
   @end_entry(today)
   @entry = :refused
   say("{reason} That line isn't kept.")
+}
+
+fn Session.refuse_heading(edit self, reason: Str, today: Day) {
+  warning = "An entry below it will be refused too, but \"today:\" starts afresh."
+  @refuse_entry("{reason} {warning}", today)
+  @entry = :badly_headed
 }
 
 fn Session.write(edit self, day: Day, text: Str) {
