@@ -1,6 +1,7 @@
 // Puts a pattern into words. `mention` is the only way to do so, and it always gives the dates.
 import ./chart { Chart }
 import ./dates { Day }
+import ./monthly { Monthly }
 import ./patterns { Pattern }
 import ./prose
 
@@ -56,9 +57,27 @@ fn timing(pattern: Pattern, chart: Chart) -> Text {
     }
     :weekly([0, 1, 2, 3, 4]) => "every weekday"
     :weekly(weekdays) => "every {prose.series(weekdays.map(day => "{dates.weekday_name(day)}"))}"
+    :monthly(kind) => "on the {day_of_month(kind)} of each month"
     :after(leader, 1) => "the day after {chart.yarns[leader].name}"
     :after(leader, lag) => "{lag} days after {chart.yarns[leader].name}"
   }
+}
+
+fn day_of_month(kind: Monthly) -> Text {
+  match kind {
+    :on_date(number) => "{number}{ordinal_ending(number)}"
+    :last_day => "last day"
+    :nth_weekday(nth, weekday) =>
+      "{["first", "second", "third", "fourth"][nth - 1]} {dates.weekday_name(weekday)}"
+    :last_weekday(weekday) => "last {dates.weekday_name(weekday)}"
+  }
+}
+
+table ordinal_ending(number: monthly.DateInMonth) -> Str {
+  1 or 21 => "st"
+  2 or 22 => "nd"
+  3 or 23 => "rd"
+  else    => "th"
 }
 
 // True if only the due dates were written, so that the yarn may have come on all the others too.

@@ -122,6 +122,15 @@ test "the words for any period agree with the dates under them" {
   expect read_back(model.by_dice(edit rng, jan(-200), 300), 3, rules, jan(-200), jan(105)) == 154
 }
 
+test "the words for any day of the month agree with the dates under them" {
+  var rng = random.new(3), rules = List<Rule>()
+  for number in 1..=31 {
+    for kind in monthly.due_on(jan(number)) { _ = rules.push_unique(:monthly(kind)) }
+  }
+
+  expect read_back(model.by_dice(edit rng, jan(1), 600), 1, rules, jan(1), jan(605)) == 66
+}
+
 test "a follower's words name its own leader and delay, among five yarns" (seed: u64) {
   var rng = random.new(seed), rules = List<Rule>()
   start = model.drawn_start(edit rng)

@@ -32,6 +32,24 @@ pub fn diary_of(days: Str) -> Diary {
   made
 }
 
+// The marks of a diary that's written from January 1 to `last`, with swimming on some dates of 2027
+// and others skipped. Dates are given as in "01-09 02-05".
+pub fn marks_of(swims: Str, last: Str, skipped: Str = "") -> Text {
+  var days = ""
+  for number in 1..=day("2027-{last}") - jan(0) {
+    date = "{Date.from_day_number(jan(number))}"
+    days += if swims.contains(date[5..]) {
+      "s"
+    } else if skipped.contains(date[5..]) {
+      "_"
+    } else {
+      "."
+    }
+  }
+
+  days
+}
+
 pub fn chart_of(days: Str) -> Chart { Chart(diary_of(days)) }
 
 pub const swimming = 0

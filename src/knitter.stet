@@ -2,7 +2,7 @@
 import ./chart { Chart }
 import ./citing
 import ./dates { Day }
-import ./patterns
+import ./patterns { Rule }
 import ./picture { Ink }
 import ./prose { paragraph }
 import ./questions
@@ -129,13 +129,22 @@ fn remark(topic: Topic, chart: Chart, day: Day, today: Day) -> Text {
       "It's only three dates, so I hold it loosely."
     :kept => "This row keeps to it."
     :leading => "This row has the first half of that."
-    :standing => match pattern.rule {
-      :repeat(period, anchor)
-        if period > 1
-          and not pattern.rule.is_due(chart, today)
-          and Day.of(today + (anchor - today).floor_mod(period)) is some(next) =>
-            "By my count it's next due on {dates.long(next, today)}."
-      else => ""
+    :standing => if next_due(pattern.rule, chart, today) is some(when) {
+      "By my count it's next due {when}."
+    } else {
+      ""
     }
   }
+}
+
+// She doesn't say on a day when it's due.
+fn next_due(rule: Rule, chart: Chart, today: Day) -> Text? {
+  if rule.is_due(chart, today) { return none }
+  next = match rule {
+    :repeat(period, anchor) => try Day.of(today + (anchor - today).floor_mod(period))
+    :monthly(kind) => try kind.next_after(today)
+    :weekly(_) | :after(_, _) => return none
+  }
+
+  "on {dates.long(next, today)}"
 }

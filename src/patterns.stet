@@ -3,6 +3,7 @@
 import time { Date }
 import ./chart { Chart, Stitch }
 import ./dates { Day, Weekday }
+import ./monthly { Monthly }
 
 // No two dates are further apart than this.
 pub type Gap = Int where 1 <= it <= 3_652_424
@@ -11,6 +12,7 @@ pub type Gap = Int where 1 <= it <= 3_652_424
 pub type Rule =
   | repeat(period: Gap, anchor: Day)
   | weekly(List<Weekday>)
+  | monthly(Monthly)
   | after(leader: Size, lag: Gap)
 
 pub const fewest_dates = 3
@@ -34,6 +36,7 @@ pub spec fn Rule.falls_on(self, chart: Chart, day: Day) -> Bool {
   match self {
     :repeat(period, anchor) => any beats: Int { day == anchor + beats * period }
     :weekly(weekdays) => any named in weekdays { Date.from_day_number(day).weekday() == named + 1 }
+    :monthly(kind) => kind.falls_on(Date.from_day_number(day))
     :after(leader, lag) => any earlier: Day {
       earlier + lag == day and chart.stitch(leader, earlier) == :present
     }
@@ -51,6 +54,7 @@ pub fn Rule.is_due(self, chart: Chart, day: Day) -> Bool {
   match self {
     :repeat(period, anchor) => (day - anchor) % period == 0
     :weekly(weekdays) => weekdays.has(dates.weekday(day))
+    :monthly(kind) => kind.is_due(day)
     :after(leader, lag) =>
       Day.of(day - lag) is some(before) and chart.stitch(leader, before) == :present
   }
@@ -61,9 +65,9 @@ pub fn Rule.agrees_with(self, chart: Chart, yarn: Int, day: Day) -> Bool {
   @is_due(chart, day) == (chart.stitch(yarn, day) == :present)
 }
 
-// The latest of the kept dates that show the rule, oldest first. That's one for each weekday, or
-// both ends of two gaps of one period. If there aren't two, it's the first date as well, since the
-// stretch that showed the period begins there.
+// The latest of the kept dates that show the rule, oldest first. That's one for each weekday, two
+// in adjoining months, or both ends of two gaps of one period. If there aren't two such gaps, it's
+// the first date as well, since the stretch that showed the period begins there.
 pub fn Rule.showing_dates(self, kept: [Day]) -> List<Day> {
   var showing = List<Day>()
   match self {
@@ -78,6 +82,7 @@ pub fn Rule.showing_dates(self, kept: [Day]) -> List<Day> {
 
       if showing.size < 4 { showing.push(kept[0]) }
     }
+    :monthly(_) => if monthly.adjoining(kept) is some(pair) { showing.extend(pair) }
     :after(_, _) => {}
   }
 
@@ -205,6 +210,6 @@ pub fn Pattern.is_everyday(self) -> Bool {
   match @rule {
     :repeat(period, _) => period == 1
     :weekly(weekdays) => weekdays.size >= 4
-    :after(_, _) => false
+    :monthly(_) | :after(_, _) => false
   }
 }

@@ -66,10 +66,21 @@ fn dates_for(period: Int) -> Int {
   if period == 1 { 5 } else if period == 2 { 4 } else { 3 }
 }
 
+// The first day from `start` on which a repeat can begin without its first dates being monthly too.
+fn unmonthly(start: Day, period: Int) -> Day {
+  var first = start
+  while reader.monthly_names(first)
+      .any(name => [1, 2].all(beats => reader.monthly_names(first + beats * period).has(name))) {
+    first += 1
+  }
+
+  first
+}
+
 test "a repeat is found as soon as it has its dates, and its break is noticed" {
   period = each(1..=31)
   var rng = random.new(u64(period)), diary = Model {}
-  (start, name) = (model.drawn_start(edit rng), names[period % names.size])
+  (start, name) = (unmonthly(model.drawn_start(edit rng), period), names[period % names.size])
   last = start + (dates_for(period) - 1) * period
   for day in start..last {
     is_due = (day - start) % period == 0
@@ -106,8 +117,9 @@ test "a repeat outlasts extra dates since its last beat, and its break is still 
   seed: u64,
 ) {
   var rng = random.new(seed), diary = Model {}
-  (start, name) = (model.drawn_start(edit rng), names[rng.below(names.size)])
+  (drawn, name) = (model.drawn_start(edit rng), names[rng.below(names.size)])
   period = rng.between(5, 31)
+  start = unmonthly(drawn, period)
   last = start + rng.between(3, 9) * period
 
   // They come in one run, which is too short to be a daily rhythm.
@@ -244,14 +256,15 @@ fn Planting.write_in_part(edit self, edit rng: random.Rng) {
 
 fn Planting.own_rhythm(self) -> Mention? { listed(@diary, "swimming", @next).first() }
 
-// Any repeat or any days of the week, which is written out in full and then only in part.
+// Any repeat, days of the week or day of the month, written out in full and then only in part.
 fn half_written(edit rng: random.Rng) -> Planting {
   (start, period) = (model.drawn_start(edit rng), rng.between(1, 12))
   weekdays = rng.sample([1, 2, 3, 4, 5, 6, 7], rng.between(2, 6)).sorted()
-  (beat, cycle) = if rng.below(2) == 0 {
-    (repeat_from(start, period), period)
-  } else {
-    (Beat.on_weekdays(weekdays), 7)
+  monthly = reader.monthly_names(start)
+  (beat, cycle) = match rng.below(3) {
+    0 => (repeat_from(start, period), period)
+    1 => (Beat.on_weekdays(weekdays), 7)
+    else => (Beat.monthly(monthly[rng.below(monthly.size)]), 61)
   }
 
   var planting = Planting { diary: Model { tracked: ["swimming"] }, beat, start, next: start }

@@ -26,6 +26,7 @@ table days_in(ordinal: Str) -> Int? {
 pub type Beat =
   | every_so_many(days: Int)
   | on_weekdays(List<Int>)  // From 1 for Monday.
+  | monthly(Text)           // Such as "15th", "last day" or "first Tuesday".
   | following(leader: Text, lag: Int)
 
 pub data Mention {
@@ -43,8 +44,33 @@ pub fn Mention.is_due(self, model: Model, day: Day) -> Bool {
   match @beat {
     :every_so_many(days) => (day - @kept[0]).floor_mod(days) == 0
     :on_weekdays(named) => named.has(weekday_of(day))
+    :monthly(named) => monthly_names(day).has(named)
     :following(leader, lag) => model.has(leader, day - lag)
   }
+}
+
+pub fn month_of(day: Day) -> Int {
+  12 * Date.from_day_number(day).year + Date.from_day_number(day).month
+}
+
+// All that she may call this day of its month, in the order that she prefers.
+pub fn monthly_names(day: Day) -> List<Text> {
+  (found, weekday) = (Date.from_day_number(day), weekdays[weekday_of(day) - 1])
+  is_last = month_of(day + 1) != month_of(day)
+  var named = List<Text>()
+  for nth in found.day..=if is_last and found.month == 2 { 30 } else { min(found.day, 30) } {
+    ending = if nth / 10 == 1 { "th" } else { ["th", "st", "nd", "rd"].get(nth % 10) else "th" }
+    named.push("{nth}{ending}")
+  }
+
+  if is_last { named.push("last day") }
+  earlier = [7, 14, 21, 28].count(back => month_of(day - back) == month_of(day))
+  if ["first", "second", "third", "fourth"].get(earlier) is some(nth) {
+    named.push("{nth} {weekday}")
+  }
+
+  if month_of(day + 7) != month_of(day) { named.push("last {weekday}") }
+  named
 }
 
 // The row has the leader of a date that was dropped.
@@ -80,6 +106,10 @@ fn beat_of(timing: Str) -> Beat {
       leader,
       if delay == "the day" { 1 } else { number(delay.trim_suffix(" days")) },
     )
+  }
+
+  if timing.strip_suffix(" of each month") is some(named) {
+    return :monthly(named.trim_prefix("on the "))
   }
 
   match timing.trim_prefix("nearly ").trim_suffix(" that you write").words().list() {
@@ -193,13 +223,16 @@ fn check_wording(mention: Mention, statement: Str, timing: Str, model: Model) {
   }
 }
 
-// Skipped days fit any rhythm, so the dates that she names have to show its spacing, or each of its
-// weekdays.
+// Skipped days fit any rhythm, so the dates that she names have to show its spacing, each of its
+// weekdays, or adjoining months.
 pub fn check_shown(mention: Mention) {
   match mention.beat {
     :every_so_many(days) => expect mention.named.any(day => mention.named.has(day + days))
     :on_weekdays(named) =>
       expect named.all(weekday => mention.named.any(day => weekday_of(day) == weekday))
+    :monthly(_) => expect mention.named.any(
+      day => mention.named.any(other => month_of(other) == month_of(day) + 1)
+    )
     :following(_, _) => {}
   }
 }

@@ -5,6 +5,7 @@
 // followed from the start of the diary, and only judged again on a date that goes against it.
 import ./chart { Chart }
 import ./dates { Day, Weekday }
+import ./monthly
 import ./patterns { Gap, Pattern, Rule }
 import ./threads { Thread }
 
@@ -16,6 +17,9 @@ const most_daily_dates = 14
 
 // It takes this many written dates to show that one rhythm has turned into another.
 const telling_dates = 3
+
+// She prefers a spacing of up to this many days to a monthly rhythm, and that to a longer spacing.
+const four_weeks = 28
 
 // Looking for a clean slate costs about as much as following a yarn through this many of its dates.
 const slate_spacing = 32
@@ -59,7 +63,7 @@ fn standard_for(rule: Rule) -> Standard {
       odds: [1.0; 3],
     }
     :repeat(2, _) => Standard { fewest_kept: 4, most_cited: 10 }
-    :repeat(_, _) => Standard {}
+    :repeat(_, _) | :monthly(_) => Standard {}
     :weekly(days) => Standard {
       fewest_kept: 3 * days.size,
       most_cited: 4 * days.size,
@@ -191,7 +195,7 @@ fn clean_slate(chart: Chart, thread: Thread) -> Size {
   max(start, 0)
 }
 
-// Tries every rule that could stand. A repeat has to have two of the yarn's last dates.
+// Tries every rule that could stand. A repeat or a monthly one has two of the yarn's last dates.
 fn may_have_rhythm(chart: Chart, thread: Thread) -> Bool {
   if best_on_calendar(chart, thread) is not none { return true }  // This is only a shortcut.
 
@@ -207,6 +211,7 @@ fn may_have_rhythm(chart: Chart, thread: Thread) -> Bool {
   }
 
   weekday_sets.any(weekdays => may_stand(chart, thread, :weekly(weekdays)))
+    or monthly.shared_by(recent).any(kind => may_stand(chart, thread, :monthly(kind)))
 }
 
 // A rule that stands was convincing at its last exception, or on one of the yarn's dates since.
@@ -336,11 +341,21 @@ fn best(chart: Chart, thread: Thread, rules: [Rule]) -> Proposal? {
   try fitting.max_by(proposal => rank(proposal))
 }
 
-fn rank(proposal: Proposal) -> (F64, Int) {
-  (odds(proposal.rule, proposal.tally), proposal.tally.kept)
+// Rules that fit the same dates have the same odds, and only differ in the last part.
+fn rank(proposal: Proposal) -> (F64, Int, Int) {
+  (
+    odds(proposal.rule, proposal.tally),
+    proposal.tally.kept,
+    match proposal.rule {
+      :monthly(kind) => -kind.order()
+      :repeat(period, _) if period > four_weeks => Int.min_value()
+      else => 0
+    },
+  )
 }
 
-// Every gap among the yarn's last few dates, older gaps that those fit, and its usual weekdays.
+// Every gap among the yarn's last few dates, older gaps that those fit, the days of the month that
+// they share, and its usual weekdays.
 fn calendar_rules(thread: Thread) -> List<Rule> {
   claim every rule in result { rule is not :after(_, _) }
   claim every period: Gap {
@@ -363,6 +378,12 @@ fn calendar_rules(thread: Thread) -> List<Rule> {
 
   last_seen = recent.last() else return rules
   rules.append(hidden_repeats(thread.seen.last_items(most_daily_dates), recent, last_seen))
+
+  // Something that comes every Tuesday also comes on the first one of each month.
+  if last_seen - recent[0] > four_weeks {
+    for kind in monthly.shared_by(recent) { rules.push(:monthly(kind)) }
+  }
+
   weekdays = usual_weekdays(thread.up_to(last_seen))
   if 2 <= weekdays.size <= 6 { rules.push(:weekly(weekdays)) }
   rules
@@ -495,6 +516,7 @@ fn days_off(rule: Rule, first: Day, last: Day) -> Int {
     :repeat(period, _) => span / period + 1
     :weekly(weekdays) =>
       weekdays.sum(weekday => (span + 7 - (weekday - dates.weekday(first)).floor_mod(7)) / 7)
+    :monthly(_) => monthly.months_apart(first, last) + 1
     :after(_, _) => panic("a follower is judged afresh each time")
   }
 }
@@ -513,8 +535,8 @@ fn is_convincing(rule: Rule, tally: Tally, earlier_dates: Int) -> Bool {
     and (least_odds <= 1.0 or odds(rule, tally) >= least_odds)
 }
 
-// Skipped days fit any rhythm, so it has to have been seen at its own spacing, or on each of its
-// weekdays.
+// Skipped days fit any rhythm, so it has to have been seen at its own spacing, on each of its
+// weekdays, or in adjoining months.
 fn is_shown(rule: Rule, kept: [Day]) -> Bool {
   claim if rule is :repeat(period, _)
       and kept.size >= 3
@@ -527,6 +549,7 @@ fn is_shown(rule: Rule, kept: [Day]) -> Bool {
     return weekdays.all(weekday => kept.any(day => dates.weekday(day) == weekday))
   }
 
+  if rule is :monthly(_) { return monthly.adjoining(kept) is not none }
   :repeat(period, _) = rule else return true
   var exact_gaps = 0
   for i in 1..kept.size {
@@ -543,8 +566,8 @@ fn is_shown(rule: Rule, kept: [Day]) -> Bool {
 
 // The odds against this tally, if the yarn had fallen on the stretch's written days at random.
 fn odds(rule: Rule, tally: Tally) -> F64 {
-  // Any two dates make a repeat, so those two count for nothing.
-  kept = if rule is :repeat(_, _) { tally.kept - 2 } else { tally.kept }
+  // Any two dates make a repeat, so those two count for nothing. A monthly rule is judged alike.
+  kept = if rule is :repeat(_, _) | :monthly(_) { tally.kept - 2 } else { tally.kept }
   came = kept + tally.strays
   stayed_away = tally.dropped + tally.clear
   choose(came + stayed_away, kept + tally.dropped)

@@ -8,6 +8,7 @@ fn found_in(days: Str) -> Text {
       rule = match pattern.rule {
         :repeat(period, _) => "every {period}"
         :weekly(weekdays) => weekdays.map(day => dates.weekday_name(day)[..3]).join("+")
+        :monthly(kind) => "{kind}"
         :after(_, lag) => "{["swimming", "cake"][pattern.yarn]} {lag} after"
       }
 
@@ -193,7 +194,14 @@ test "where she sees a clean slate, following the diary from its first date find
 }
 
 test "days off are those on which the rule isn't due" (beats: u8) {
-  rule = each(Rule.repeat(1, jan(1)), :repeat(9, jan(1)), :weekly([0, 4]), :weekly([1, 2, 4, 6]))
+  rule = each(
+    Rule.repeat(1, jan(1)),
+    :repeat(9, jan(1)),
+    :weekly([0, 4]),
+    :weekly([1, 2, 4, 6]),
+    :monthly(:on_date(1)),
+    :monthly(:nth_weekday(1, 4)),
+  )
   chart = chart_of("")
   last = List
       .filled_by(Int(beats) + 1, at => jan(1 + at))
