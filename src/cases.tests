@@ -63,3 +63,41 @@ test "of two monthly rhythms that fit the same dates, she prefers the one that g
     skipped: "04-15 04-19 05-15 05-17 06-15 06-21 07-15 07-19 08-15 08-16 09-15 09-20 10-15 10-18",
   ) == "on the 15th of each month"
 }
+
+const four_weekly = "01-05 02-02 03-02"
+
+test "a dropped stitch that a monthly rhythm explains casts her choice off for that one" {
+  expect said(marks_of(four_weekly, "03-30"))
+    == "I had been finding swimming every 28 days. This row drops one stitch too many, so I'm "
+      + "casting that rhythm off. knitted: Jan 5, Feb 2, Mar 2 dropped: Mar 30"
+  expect listed(marks_of(four_weekly, "03-30"))
+    == "I find swimming on the first Tuesday of each month. knitted: Jan 5, Feb 2, Mar 2"
+  expect said(marks_of("{four_weekly} 04-06", "04-06"))
+    .ends_with("This row keeps to it. knitted: Jan 5, Feb 2, Mar 2, Apr 6")
+}
+
+test "so does a date off the beat" {
+  days = marks_of("{four_weekly} 04-06", "04-06", skipped: "03-30")
+  expect said(days).contains("every 28 days. This row has it off the beat once too often")
+  expect listed(days).starts_with("I find swimming on the first Tuesday of each month.")
+}
+
+test "one monthly rhythm gives way to another, and so does a longer spacing" {
+  expect timing("04-27 05-25 07-27", skipped: "06-22 06-29")
+    == "on the fourth Tuesday of each month"
+  expect listed(marks_of("04-27 05-25 07-27", "08-24", skipped: "06-22 06-29"))
+    .starts_with("I find swimming on the last Tuesday of each month.")
+
+  expect timing("03-15 05-15 07-15", skipped: "04-15 06-15") == "every 61 days"
+  expect timing("03-15 05-15 07-15 08-15", skipped: "04-15 06-15") == "on the 15th of each month"
+}
+
+test "her choice stays if the monthly rhythm misses one of its dates" {
+  // The last three of these are each their month's last Tuesday, and the first three aren't.
+  expect said(marks_of("{four_weekly} 03-30 04-27 05-25", "06-22"))
+    .contains("every 28 days. It was due in this row and isn't there")
+
+  // April's first Tuesday is written without it.
+  expect said(marks_of(four_weekly, "04-27", skipped: "03-30"))
+    .contains("every 28 days. It was due in this row and isn't there")
+}

@@ -4,6 +4,7 @@ import random
 import ./chart { Chart }
 import ./citing
 import ./dates { Day }
+import ./helpers
 import ./knitter
 import ./model { Model, names, weekday_of }
 import ./reader { Beat, Mention }
@@ -271,6 +272,22 @@ fn half_written(edit rng: random.Rng) -> Planting {
   for day in start..start + 6 * cycle { planting.jot(day, came: planting.is_due(day)) }
   planting.write_in_part(edit rng)
   planting
+}
+
+test "any day of the month is found by its sixth date, from any month on" {
+  (number, month) = (each(1..=31), each(0, 1, 5, 11))
+  for named in reader.monthly_names(helpers.jan(number)) {
+    start = helpers.jan(1 + 31 * month)
+    beat = Beat.monthly(named)
+    var planting = Planting { diary: Model { tracked: ["swimming"] }, beat, start, next: start }
+    var times = 0
+    while times < 6 {
+      times += Int(planting.is_due(planting.next))
+      planting.jot(planting.next, came: planting.is_due(planting.next))
+    }
+
+    expect planting.own_rhythm() is some(said) and said.beat == beat and said.kept.size == 6
+  }
 }
 
 test "a rhythm outlasts any skipping, with the dates that show it, and its break is noticed" (

@@ -240,6 +240,8 @@ fn after_exception(chart: Chart, thread: Thread, held: Proposal) -> Proposal? {
     if is_steady(thread.seen, thread.written, period) { result is not none }
   }
 
+  if monthly_instead(chart, thread, held) is some(proposal) { return proposal }
+
   is_crowded_out =
     thread.seen.last_items(most_daily_dates).count(day => held.rule.is_due(chart, day)) < 2
   judged: Proposal? = if is_crowded_out {
@@ -255,6 +257,28 @@ fn after_exception(chart: Chart, thread: Thread, held: Proposal) -> Proposal? {
   }
 
   if judged is none { best_unbroken(chart, thread) } else { held }
+}
+
+// A monthly rhythm that fits the thread's last date, and every date that `held` has fitted.
+fn monthly_instead(chart: Chart, thread: Thread, held: Proposal) -> Proposal? {
+  claim if result is some(proposal) { is_own(proposal, thread) }
+
+  days = thread.written_since(held.since)
+  for kind in monthly.due_on(held.since) {
+    rule = Rule.monthly(kind)
+    fits = rule.agrees_with(chart, thread.yarn, days[days.size - 1])
+      and days.all(
+        day => rule.agrees_with(chart, thread.yarn, day)
+          or not held.rule.agrees_with(chart, thread.yarn, day)
+      )
+    if fits
+        and is_shown(rule, thread.seen.filter(day => day >= held.since and kind.is_due(day)))
+        and longest_stretch(chart, thread, rule, was_shown: true) is not none {
+      return Proposal { ..held, yarn: thread.yarn, rule }
+    }
+  }
+
+  none
 }
 
 // A daily habit beats no odds, so an old repeat that it has swallowed would always win on those.

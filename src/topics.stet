@@ -8,7 +8,7 @@ import ./rhythms
 pub type Occasion =
   | cast_off     // The row broke the rhythm, which no longer stands.
   | dropped      // The row broke the rhythm.
-  | crowded_out  // The yarn came when it wasn't due, and has no rhythm of its own left.
+  | crowded_out  // The yarn came when it wasn't due, and that ended the rhythm.
   | picked_up    // The rhythm is back after a dropped stitch.
   | unwitnessed  // It was due in the skipped days just before the row.
   | off_beat     // The yarn came when it wasn't due.
@@ -148,12 +148,18 @@ fn breaks(chart: Chart, standing: [Pattern], day: Day, today: Day) -> List<Topic
       broken.push(Topic { occasion: if still_stands { :dropped } else { :cast_off }, pattern })
     } else if pattern.strays.has(day)
         and pattern.is_own()
-        and not standing.any(other => other.yarn == pattern.yarn and other.is_own()) {
+        and not standing.any(other => carries_on(other, pattern)) {
       broken.push(Topic { occasion: :crowded_out, pattern })
     }
   }
 
   broken
+}
+
+// It's the same rhythm, or one that takes its place without her casting it off.
+fn carries_on(later: Pattern, earlier: Pattern) -> Bool {
+  later.yarn == earlier.yarn
+    and (later.rule == earlier.rule or later.rule is :repeat(_, _) | :weekly(_))
 }
 
 fn occasion_for(pattern: Pattern, chart: Chart, day: Day, today: Day) -> Occasion {
