@@ -33,7 +33,7 @@ pub fn mention(pattern: Pattern, remark: Str, chart: Chart, today: Day) -> Text 
     listing("knitted", knitted_dates(pattern, today)),
     listing("dropped", due_dates(pattern, pattern.dropped, today)),
     listing("unknown", summed_up(pattern.unknown, today)),
-    listing("also on", summed_up(pattern.strays, today)),
+    listing("also on", summed_up_except(pattern.showing_dates(), pattern.strays, today)),
   ]
     .filter(line => not line.is_empty())
     .join("\n")
@@ -58,6 +58,7 @@ fn timing(pattern: Pattern, chart: Chart) -> Text {
     :weekly([0, 1, 2, 3, 4]) => "every weekday"
     :weekly(weekdays) => "every {prose.series(weekdays.map(day => "{dates.weekday_name(day)}"))}"
     :monthly(kind) => "on the {day_of_month(kind)} of each month"
+    :loose(rule) => "every {rule.range.shortest} to {rule.range.longest} days"
     :after(leader, 1) => "the day after {chart.yarns[leader].name}"
     :after(leader, lag) => "{lag} days after {chart.yarns[leader].name}"
   }
@@ -82,8 +83,9 @@ table ordinal_ending(number: monthly.DateInMonth) -> Str {
 
 // True if only the due dates were written, so that the yarn may have come on all the others too.
 fn is_blind_between(pattern: Pattern, chart: Chart) -> Bool {
+  due = Set.of(pattern.kept + pattern.dropped)
   pattern.rule is not :repeat(1, _) and every day in pattern.kept[0]..pattern.last_kept() {
-    not chart.is_written(day) or pattern.rule.is_due(chart, day)
+    not chart.is_written(day) or due.has(day)
   }
 }
 
@@ -92,12 +94,16 @@ fn knitted_dates(pattern: Pattern, today: Day) -> List<Text> {
   in_full = due_dates(pattern, kept, today)
   if in_full.size <= most_knitted or pattern.rule is :after(_, _) { return in_full }
 
-  named = pattern.rule.showing_dates(kept)
+  named = pattern.showing_dates()
     + kept.first_items(named_at_each_end)
     + kept.last_items(named_at_each_end)
-  kept
+  summed_up_except(named, kept, today)
+}
+
+fn summed_up_except(named: [Day], days: [Day], today: Day) -> List<Text> {
+  days
     .chunks_by(day => named.has(day))
-    .flat_map(days => if named.has(days[0]) { runs(days, today) } else { summed_up(days, today) })
+    .flat_map(part => if named.has(part[0]) { runs(part, today) } else { summed_up(part, today) })
 }
 
 // A follower's date is given with its leader's.

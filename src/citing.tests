@@ -1,5 +1,6 @@
 import random
 import ./helpers { chart_of, jan }
+import ./loose { Loose, Range }
 import ./model { Model, names }
 import ./patterns { Rule }
 import ./reader
@@ -129,6 +130,19 @@ test "the words for any day of the month agree with the dates under them" {
   }
 
   expect read_back(model.by_dice(edit rng, jan(1), 600), 1, rules, jan(1), jan(605)) == 66
+}
+
+test "the words for any range agree with the dates under them" (seed: u64) {
+  var rng = random.new(seed)
+  start = model.drawn_start(edit rng)
+  diary = model.loosely(edit rng, start, 30)
+  (chart, shortest) = (Chart(diary.diary()), rng.between(6, 12))
+  range = Range { shortest, longest: shortest + rng.between(1, shortest / 2) }
+  (first, today) = (chart.sightings[0][0], chart.horizon(start) + rng.below(50))
+  pattern =
+    patterns.gather(chart, 0, :loose(Loose { yarn: 0, range, first }), first, today) else return
+  said = reader.checked_mention(mention(pattern, "", chart, today), diary, today)
+  expect said.beat == :loosely(range.shortest, range.longest) and said.kept == pattern.kept
 }
 
 test "a follower's words name its own leader and delay, among five yarns" (seed: u64) {

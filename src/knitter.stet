@@ -143,6 +143,10 @@ fn next_due(rule: Rule, chart: Chart, today: Day) -> Text? {
   next = match rule {
     :repeat(period, anchor) => try Day.of(today + (anchor - today).floor_mod(period))
     :monthly(kind) => try kind.next_after(today)
+    :loose(loose) => {
+      (start, end) = try loose.next_run(chart, today)
+      return "between {dates.long(start, today)} and {dates.long(end, today)}"
+    }
     :weekly(_) | :after(_, _) => return none
   }
 

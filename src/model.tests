@@ -100,3 +100,58 @@ pub fn habits(edit rng: random.Rng, start: Day, size: Int) -> Map<Day, List<Text
 
   life
 }
+
+pub type Mark = knitted | dropped | unknown | off_beat
+
+// The dates of a loose rhythm from `first` on, and the days that are then still due.
+pub data Reckoning { marks: List<(Day, Mark)> = [], due: Set<Day> }
+
+pub fn Reckoning.days(self, wanted: Mark) -> List<Day> {
+  @marks.filter(((_, mark)) => mark == wanted).map(((day, _)) => day)
+}
+
+pub fn Model.reckon(self, name: Str, gaps: (Int, Int), first: Day, last: Day) -> Reckoning {
+  var so_far = Reckoning { due: Set.of([first]) }
+  for day in first..=last {
+    is_due = so_far.due.has(day)
+    _ = so_far.due.swap_remove(day)
+    if @has(name, day) {
+      so_far.marks.push((day, if is_due { :knitted } else { :off_beat }))
+      so_far.due = Set()
+    } else if is_due and not @is_written(day) {
+      so_far.marks.push((day, :unknown))
+    } else if is_due and so_far.due.is_empty() {
+      so_far.marks.push((day, :dropped))
+    } else {
+      continue
+    }
+
+    for gap in gaps.0..=gaps.1 { so_far.due.add(day + gap) }
+  }
+
+  so_far
+}
+
+// Swimming that mostly keeps to a range, and now and then slips, drifts or keeps exact time.
+pub fn loosely(edit rng: random.Rng, start: Day, size: Int) -> Model {
+  var model = Model { tracked: ["swimming"] }, next = start, gap = 0
+  shortest = [5, 6, 6, 7, 8, 8, 10, 13, 27][rng.below(9)]
+  (spread, slips) = (rng.between(1, shortest / 2), rng.between(3, 20))
+  (skips, is_settling) = ([0, 0, 1, 3, 8][rng.below(5)], rng.below(4) == 0)
+  for day in start..start + size * shortest {
+    if rng.below(20) >= skips {
+      model.jot(day, :line(if day == next { ["swimming"] } else { [] }))
+    }
+
+    if day < next { continue }
+    if rng.below(slips) == 0 {
+      gap = rng.between(1, 3 * shortest)
+    } else if not (is_settling and shortest <= gap <= shortest + spread and rng.below(3) > 0) {
+      gap = shortest + rng.between(0, spread)
+    }
+
+    next += gap
+  }
+
+  model
+}

@@ -3,6 +3,7 @@
 import time { Date }
 import ./chart { Chart, Stitch }
 import ./dates { Day, Weekday }
+import ./loose { Loose }
 import ./monthly { Monthly }
 
 // No two dates are further apart than this.
@@ -13,6 +14,7 @@ pub type Rule =
   | repeat(period: Gap, anchor: Day)
   | weekly(List<Weekday>)
   | monthly(Monthly)
+  | loose(Loose)
   | after(leader: Size, lag: Gap)
 
 pub const fewest_dates = 3
@@ -37,6 +39,7 @@ pub spec fn Rule.falls_on(self, chart: Chart, day: Day) -> Bool {
     :repeat(period, anchor) => any beats: Int { day == anchor + beats * period }
     :weekly(weekdays) => any named in weekdays { Date.from_day_number(day).weekday() == named + 1 }
     :monthly(kind) => kind.falls_on(Date.from_day_number(day))
+    :loose(rule) => rule.falls_on(chart, day)
     :after(leader, lag) => any earlier: Day {
       earlier + lag == day and chart.stitch(leader, earlier) == :present
     }
@@ -55,6 +58,7 @@ pub fn Rule.is_due(self, chart: Chart, day: Day) -> Bool {
     :repeat(period, anchor) => (day - anchor) % period == 0
     :weekly(weekdays) => weekdays.has(dates.weekday(day))
     :monthly(kind) => kind.is_due(day)
+    :loose(rule) => rule.due_days(chart, day).has(day)
     :after(leader, lag) =>
       Day.of(day - lag) is some(before) and chart.stitch(leader, before) == :present
   }
@@ -67,7 +71,8 @@ pub fn Rule.agrees_with(self, chart: Chart, yarn: Int, day: Day) -> Bool {
 
 // The latest of the kept dates that show the rule, oldest first. That's one for each weekday, two
 // in adjoining months, or both ends of two gaps of one period. If there aren't two such gaps, it's
-// the first date as well, since the stretch that showed the period begins there.
+// the first date as well, since the stretch that showed the period begins there. A loose rule has
+// to be given its off-beat dates too, as a gap may begin at one.
 pub fn Rule.showing_dates(self, kept: [Day]) -> List<Day> {
   var showing = List<Day>()
   match self {
@@ -83,6 +88,7 @@ pub fn Rule.showing_dates(self, kept: [Day]) -> List<Day> {
       if showing.size < 4 { showing.push(kept[0]) }
     }
     :monthly(_) => if monthly.adjoining(kept) is some(pair) { showing.extend(pair) }
+    :loose(rule) => return rule.range.showing_dates(kept)
     :after(_, _) => {}
   }
 
@@ -148,6 +154,8 @@ pub fn gather(chart: Chart, yarn: Size, rule: Rule, since: Day, until: Day) -> P
     }
   }
 
+  // Asking a loose rule about each day would start its count again each time.
+  counted: Set<Day>? = if rule is :loose(loose) { loose.due_days(chart, until) } else { none }
   var kept = List<Day>(), dropped = List<Day>(), unknown = List<Day>(), strays = List<Day>()
   for day in since..until + 1 {
     invariant dates.is_ascending(kept)
@@ -184,7 +192,8 @@ pub fn gather(chart: Chart, yarn: Size, rule: Rule, since: Day, until: Day) -> P
       }
     }
 
-    match (rule.is_due(chart, day), chart.stitch(yarn, day)) {
+    is_due = if counted is some(due) { due.has(day) } else { rule.is_due(chart, day) }
+    match (is_due, chart.stitch(yarn, day)) {
       (true, :present) => kept.push(day)
       (true, :absent) => dropped.push(day)
       (true, :unknown) => unknown.push(day)
@@ -199,6 +208,10 @@ pub fn gather(chart: Chart, yarn: Size, rule: Rule, since: Day, until: Day) -> P
 
 pub fn Pattern.last_kept(self) -> Day { @kept[@kept.size - 1] }
 
+pub fn Pattern.showing_dates(self) -> List<Day> {
+  @rule.showing_dates(if @rule is :loose(_) { (@kept + @strays).sorted() } else { @kept })
+}
+
 // The stitches that were dropped since the rhythm last held.
 pub fn Pattern.misses(self) -> List<Day> { @dropped.filter(day => day > @last_kept()) }
 
@@ -210,6 +223,6 @@ pub fn Pattern.is_everyday(self) -> Bool {
   match @rule {
     :repeat(period, _) => period == 1
     :weekly(weekdays) => weekdays.size >= 4
-    :monthly(_) | :after(_, _) => false
+    :monthly(_) | :loose(_) | :after(_, _) => false
   }
 }

@@ -2,7 +2,7 @@
 // dates from her words alone, and calls none of the program's code.
 import time { Date }
 import ./dates { Day }
-import ./model { Model, weekday_of }
+import ./model { Mark, Model, weekday_of }
 
 const months = ["Jan", "Feb", "Mar", "Apr", "May", "Jun", "Jul", "Aug", "Sep", "Oct", "Nov", "Dec"]
 const weekdays = ["Monday", "Tuesday", "Wednesday", "Thursday", "Friday", "Saturday", "Sunday"]
@@ -27,6 +27,7 @@ pub type Beat =
   | every_so_many(days: Int)
   | on_weekdays(List<Int>)  // From 1 for Monday.
   | monthly(Text)           // Such as "15th", "last day" or "first Tuesday".
+  | loosely(shortest: Int, longest: Int)
   | following(leader: Text, lag: Int)
 
 pub data Mention {
@@ -35,6 +36,7 @@ pub data Mention {
   remark: Text,
   kept: List<Day>,
   named: List<Day> = [],  // The knitted dates that aren't summed up.
+  named_strays: List<Day> = [],
   dropped: List<Day> = [],
   unknown: List<Day> = [],
   strays: List<Day> = [],
@@ -45,8 +47,28 @@ pub fn Mention.is_due(self, model: Model, day: Day) -> Bool {
     :every_so_many(days) => (day - @kept[0]).floor_mod(days) == 0
     :on_weekdays(named) => named.has(weekday_of(day))
     :monthly(named) => monthly_names(day).has(named)
+    :loosely(shortest, longest) =>
+      model.reckon(@name, (shortest, longest), @kept[0], day - 1).due.has(day)
     :following(leader, lag) => model.has(leader, day - lag)
   }
+}
+
+fn Mention.marks(self, model: Model, today: Day) -> List<(Day, Mark)> {
+  if @beat is :loosely(shortest, longest) {
+    return model.reckon(@name, (shortest, longest), @kept[0], today).marks
+  }
+
+  var marks = List<(Day, Mark)>()
+  for day in @kept[0]..=today {
+    is_due = @is_due(model, day)
+    if model.has(@name, day) {
+      marks.push((day, if is_due { :knitted } else { :off_beat }))
+    } else if is_due {
+      marks.push((day, if model.is_written(day) { :dropped } else { :unknown }))
+    }
+  }
+
+  marks
 }
 
 pub fn month_of(day: Day) -> Int {
@@ -116,6 +138,7 @@ fn beat_of(timing: Str) -> Beat {
     ["every", "day"] => :every_so_many(1)
     ["every", "weekday"] => :on_weekdays([1, 2, 3, 4, 5])
     ["every", count, "days"] => :every_so_many(number(count))
+    ["every", shortest, "to", longest, "days"] => :loosely(number(shortest), number(longest))
     ["every", nth, "day"] => :every_so_many(days_in(nth) else panic("not an ordinal: {nth}"))
     ["every", "other", _] => :every_so_many(14)
     else => :on_weekdays(
@@ -187,12 +210,12 @@ pub fn checked_mention(block: Str, model: Model, today: Day) -> Mention {
   first = listed_days(knitted[..1], lag, today)[0]
 
   var mention = Mention { name, beat, remark: remark.trim(), kept: [first] }, kept = List<Day>()
-  for day in first..=today {
-    is_due = mention.is_due(model, day)
-    if model.has(name, day) {
-      if is_due { kept.push(day) } else { mention.strays.push(day) }
-    } else if is_due {
-      if model.is_written(day) { mention.dropped.push(day) } else { mention.unknown.push(day) }
+  for (day, mark) in mention.marks(model, today) {
+    match mark {
+      :knitted => kept.push(day)
+      :dropped => mention.dropped.push(day)
+      :unknown => mention.unknown.push(day)
+      :off_beat => mention.strays.push(day)
     }
   }
 
@@ -202,7 +225,12 @@ pub fn checked_mention(block: Str, model: Model, today: Day) -> Mention {
   mention.kept = kept
   expect listed_days(items(said, "dropped"), lag, today) == mention.dropped
   check_list_or_sum(items(said, "unknown"), mention.unknown, today)
-  check_list_or_sum(items(said, "also on"), mention.strays, today)
+  if beat is :loosely(_, _) {
+    mention.named_strays = named_days(items(said, "also on"), mention.strays, none, today)
+  } else {
+    check_list_or_sum(items(said, "also on"), mention.strays, today)
+  }
+
   check_wording(mention, statement, timing, model)
   mention
 }
@@ -214,8 +242,9 @@ fn check_wording(mention: Mention, statement: Str, timing: Str, model: Model) {
     expect timing.starts_with("nearly") == mention.dropped.any(day => day < last)
     expect timing != "every day" or mention.unknown.is_empty()
   } else {
-    expect mention.remark.starts_with("I know nothing of the days in between.")
-      == model.pages.all((day, _) => day < first or day > last or mention.is_due(model, day))
+    expect mention.remark.starts_with("I know nothing of the days in between.") == model.pages.all(
+      (day, _) => day < first or day > last or mention.kept.has(day) or mention.dropped.has(day)
+    )
   }
 
   if timing.strip_prefix("every other ") is some(named) and named != "day" {
@@ -224,7 +253,7 @@ fn check_wording(mention: Mention, statement: Str, timing: Str, model: Model) {
 }
 
 // Skipped days fit any rhythm, so the dates that she names have to show its spacing, each of its
-// weekdays, or adjoining months.
+// weekdays, adjoining months, or both ends of its range.
 pub fn check_shown(mention: Mention) {
   match mention.beat {
     :every_so_many(days) => expect mention.named.any(day => mention.named.has(day + days))
@@ -233,6 +262,13 @@ pub fn check_shown(mention: Mention) {
     :monthly(_) => expect mention.named.any(
       day => mention.named.any(other => month_of(other) == month_of(day) + 1)
     )
+    :loosely(shortest, longest) => for gap in [shortest, longest] {
+      named = mention.named + mention.named_strays
+      expect named.any(
+        day => named.has(day + gap)
+          and (mention.kept + mention.strays).all(other => other <= day or other >= day + gap)
+      )
+    }
     :following(_, _) => {}
   }
 }

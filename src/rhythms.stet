@@ -63,7 +63,7 @@ fn standard_for(rule: Rule) -> Standard {
       odds: [1.0; 3],
     }
     :repeat(2, _) => Standard { fewest_kept: 4, most_cited: 10 }
-    :repeat(_, _) | :monthly(_) => Standard {}
+    :repeat(_, _) | :monthly(_) | :loose(_) => Standard {}
     :weekly(days) => Standard {
       fewest_kept: 3 * days.size,
       most_cited: 4 * days.size,
@@ -541,7 +541,7 @@ fn days_off(rule: Rule, first: Day, last: Day) -> Int {
     :weekly(weekdays) =>
       weekdays.sum(weekday => (span + 7 - (weekday - dates.weekday(first)).floor_mod(7)) / 7)
     :monthly(_) => monthly.months_apart(first, last) + 1
-    :after(_, _) => panic("a follower is judged afresh each time")
+    :loose(_) | :after(_, _) => panic("only a rule that goes by the calendar is judged again")
   }
 }
 

@@ -9,6 +9,7 @@ fn found_in(days: Str) -> Text {
         :repeat(period, _) => "every {period}"
         :weekly(weekdays) => weekdays.map(day => dates.weekday_name(day)[..3]).join("+")
         :monthly(kind) => "{kind}"
+        :loose(loose) => "every {loose.range.shortest} to {loose.range.longest}"
         :after(_, lag) => "{["swimming", "cake"][pattern.yarn]} {lag} after"
       }
 
