@@ -101,3 +101,81 @@ test "her choice stays if the monthly rhythm misses one of its dates" {
   expect said(marks_of(four_weekly, "04-27", skipped: "03-30"))
     .contains("every 28 days. It was due in this row and isn't there")
 }
+
+const five_swims = "01-01 01-09 01-19 01-28 02-05"
+const five_knitted = "knitted: Jan 1, Jan 9, Jan 19, Jan 28, Feb 5"
+
+test "a loose rhythm is found at its fifth date, and is next due on a run of days" {
+  expect listed(marks_of(five_swims, "02-04")) == ""
+  expect said(marks_of(five_swims, "02-05"))
+    == "I find swimming every 8 to 10 days. This row keeps to it. {five_knitted}"
+  expect said(marks_of(five_swims, "02-06"))
+    .contains("By my count it's next due between Saturday, Feb 13 and Monday, Feb 15.")
+}
+
+test "a loose rhythm drops a stitch on its last due day, and is cast off at the third" {
+  for last in ["02-13", "02-14"] {
+    expect said(marks_of(five_swims, last)) == "I find swimming every 8 to 10 days. {five_knitted}"
+  }
+
+  expect said(marks_of(five_swims, "02-15"))
+    .ends_with("isn't there: a dropped stitch. {five_knitted} dropped: Feb 15")
+  expect said(marks_of(five_swims, "02-25"))
+    .ends_with("That's another dropped stitch. {five_knitted} dropped: Feb 15, Feb 25")
+  expect listed(marks_of(five_swims, "03-06")).contains("every 8 to 10 days")
+  expect said(marks_of(five_swims, "03-07")).contains("casting that rhythm off")
+  expect listed(marks_of(five_swims, "03-07")) == ""
+}
+
+test "a skipped due day makes more days due" {
+  gray = said(marks_of(five_swims, "02-15", skipped: "02-14"))
+  expect gray.ends_with("{five_knitted} unknown: Feb 14") and not gray.contains("dropped")
+  for number in [22, 23, 24] {
+    expect said(marks_of("{five_swims} 02-{number}", "02-{number}", skipped: "02-14"))
+      .ends_with("keeps to it. {five_knitted}, Feb {number} unknown: Feb 14")
+  }
+
+  expect said(marks_of("{five_swims} 02-21", "02-21", skipped: "02-14"))
+    .ends_with("off the beat. {five_knitted} unknown: Feb 14 also on: Feb 21")
+  expect said(marks_of(five_swims, "02-24", skipped: "02-14"))
+    .ends_with("a dropped stitch. {five_knitted} dropped: Feb 24 unknown: Feb 14")
+}
+
+test "a loose rhythm is counted from a date off the beat too" {
+  expect said(marks_of("{five_swims} 02-18", "02-18")).ends_with(
+    "every 8 to 10 days. This row has it off the beat. {five_knitted} dropped: Feb 15 "
+      + "also on: Feb 18"
+  )
+  expect said(marks_of("{five_swims} 02-18", "02-19"))
+    .contains("next due between Friday, Feb 26 and Sunday, Feb 28.")
+}
+
+test "a loose rhythm outlasts months of skipped days" {
+  days = marks_of(five_swims, "02-05") + "_".repeat(115)
+  expect listed(days + "_")
+    .starts_with("I find swimming every 8 to 10 days. {five_knitted} unknown")
+  expect listed(days + "s").contains("{five_knitted}, Jun 1 unknown")
+}
+
+test "a loose rhythm takes more than half of its days written" {
+  days = marks_of(five_swims, "02-05")
+  expect listed(days.replace(".", "_")) == ""
+  for cut in 0..days.size {
+    part = days[..cut].replace(".", "_") + days[cut..]
+    expect listed(part).is_empty() == (part.count("_") >= 18)
+  }
+}
+
+test "a loose rhythm's gaps are six days or more, and differ by half at most" {
+  expect timing("01-01 01-07 01-16 01-23 01-31") == "every 6 to 9 days"
+  expect timing("01-01 01-06 01-13 01-19 01-26") == ""
+  expect timing("01-01 01-08 01-19 01-27 02-05") == ""
+}
+
+test "a loose rhythm waits until the yarn has no other" {
+  expect timing("01-01 01-10 01-19 01-29 02-06") == "every ninth day"
+  expect timing("01-01 01-10 01-19 01-29 02-06 02-14") == "every 8 to 10 days"
+
+  // Here the repeat is cast off on a day without the yarn.
+  expect listed(marks_of("01-01 01-10 01-19 01-29 02-06", "02-15")).contains("every 8 to 10 days")
+}

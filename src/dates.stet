@@ -12,6 +12,11 @@ pub spec fn is_ascending(days: [Day]) -> Bool {
   }
 }
 
+// The number of days from each of these to the next.
+pub fn gaps(days: [Day]) -> List<Int> {
+  List.filled_by(max(days.size - 1, 0), at => days[at + 1] - days[at])
+}
+
 pub type DateProblem = not_on_calendar(Text) | in_future(Day)
 
 pub fn DateProblem.explain(self, today: Day) -> Text {

@@ -212,6 +212,14 @@ pub fn Pattern.showing_dates(self) -> List<Day> {
   @rule.showing_dates(if @rule is :loose(_) { (@kept + @strays).sorted() } else { @kept })
 }
 
+// True if the two are one rhythm, wherever each is counted from.
+pub fn Pattern.is_same_rhythm(self, other: Pattern) -> Bool {
+  @yarn == other.yarn and match (@rule, other.rule) {
+    (:loose(mine), :loose(theirs)) => mine.range == theirs.range
+    else => @rule == other.rule
+  }
+}
+
 // The stitches that were dropped since the rhythm last held.
 pub fn Pattern.misses(self) -> List<Day> { @dropped.filter(day => day > @last_kept()) }
 

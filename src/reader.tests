@@ -383,6 +383,13 @@ fn check_remark(mention: Mention, model: Model, day: Day, today: Day) {
       next = date(named.trim_suffix("."), today)
       expect next > today and mention.is_due(model, next)
       expect every between in today..next { not mention.is_due(model, between) }
+    } else if remark.strip_prefix("By my count it's next due between ") is some(named) {
+      [start, end] = named.trim_suffix(".").split_text(" and ").map(text => date(text, today))
+        else panic("not two dates: {named}")
+      :loosely(shortest, longest) = mention.beat else panic("it isn't loose: {remark}")
+      due = model.reckon(mention.name, (shortest, longest), mention.kept[0], today).due
+      expect not mention.is_due(model, today) and due.keys().min() == start
+      expect not due.has(end + 1) and every between in start..=end { due.has(between) }
     } else {
       expect remark.starts_with("It was due on a gray row")
       expect mention.unknown.has(date(remark.cut('"').1?.cut(':').0 else "", today))

@@ -4,6 +4,7 @@
 // weaken it, and it's still there to be noticed on the day that it breaks. A yarn's own rhythm is
 // followed from the start of the diary, and only judged again on a date that goes against it.
 import ./chart { Chart }
+import ./courses { Course }
 import ./dates { Day, Weekday }
 import ./monthly
 import ./patterns { Gap, Pattern, Rule }
@@ -42,6 +43,9 @@ data Tally {
 }
 
 data Proposal { yarn: Size, rule: Rule, since: Day, tally: Tally }
+
+// A yarn's own rhythm, as far as the diary has been followed.
+type Standing = nothing | exact(Proposal) | loose(Course)
 
 // How much evidence a rule needs.
 data Standard {
@@ -134,7 +138,7 @@ fn proposals(chart: Chart) -> List<Proposal> {
   for yarn in 0..chart.yarns.size {
     thread = Thread(chart, yarn)
     own = own_rhythm(chart, thread, clean_slate(chart, thread))
-    if own is some(proposal) { chosen.push(as_cited(chart, thread, proposal)) }
+    if own is some(proposal) { chosen.push(proposal) }
 
     for leader in 0..chart.yarns.size {
       if leader == yarn { continue }
@@ -146,9 +150,9 @@ fn proposals(chart: Chart) -> List<Proposal> {
   chosen
 }
 
-// The rhythm that stands at the end of the thread, with the stretch that first showed it. A date
-// that agrees with it changes nothing, so no amount of skipping can. It passes over the yarn's
-// first `start` dates.
+// The rhythm that stands at the end of the thread, with the stretch that she cites. A date that
+// agrees with it changes nothing, so no amount of skipping can. It passes over the yarn's first
+// `start` dates.
 fn own_rhythm(chart: Chart, thread: Thread, start: Size) -> Proposal? {
   require start == 0 or start < thread.seen.size
   claim if result is some(proposal) { is_own(proposal, thread) }
@@ -156,7 +160,7 @@ fn own_rhythm(chart: Chart, thread: Thread, start: Size) -> Proposal? {
     if is_steady(thread.seen, thread.written, period) { result is not none }
   }
 
-  var standing: Proposal? = none, times = start
+  var standing = Standing.nothing, times = start
   days = thread.written_since(try thread.seen.get(start))
   spec seen = thread.seen
   for done, day in days {
@@ -166,21 +170,42 @@ fn own_rhythm(chart: Chart, thread: Thread, start: Size) -> Proposal? {
       and (times == seen.size or (done < days.size and days[done] <= seen[times]))
 
     invariant every period: Gap {
-      if is_steady(seen, thread.written, period) and times == seen.size { standing is not none }
+      if is_steady(seen, thread.written, period) and times == seen.size { standing is not :nothing }
     }
 
     came = thread.seen.get(times) == day
     times += Int(came)
-    if standing is some(held) {
-      if came != held.rule.is_due(chart, day) {
+    match edit standing {
+      :nothing => if came { standing = afresh(chart, thread.up_to(day)) }
+      :exact(held) => if came != held.rule.is_due(chart, day) {
         standing = after_exception(chart, thread.up_to(day), held)
       }
-    } else if came {
-      standing = best_unbroken(chart, thread.up_to(day))
+      :loose(course) => {
+        course.follow(chart, day)
+        if course.is_cast_off() { standing = afresh(chart, thread.up_to(day)) }
+      }
     }
   }
 
-  standing
+  match standing {
+    :nothing => none
+    :exact(held) => as_cited(chart, thread, held)
+    :loose(course) => {
+      rule = course.as_cited(thread)
+      Proposal { yarn: thread.yarn, rule: :loose(rule), since: rule.first, tally: Tally {} }
+    }
+  }
+}
+
+// What she finds at the end of the thread, when no rhythm stands.
+fn afresh(chart: Chart, thread: Thread) -> Standing {
+  claim if result is :exact(proposal) { is_own(proposal, thread) }
+  claim every period: Gap {
+    if is_steady(thread.seen, thread.written, period) { result is not :nothing }
+  }
+
+  if best_unbroken(chart, thread) is some(proposal) { return :exact(proposal) }
+  :loose(courses.begin(chart, thread) else return :nothing)
 }
 
 // The position of one of the yarn's dates on which no rhythm can have stood, or else 0. Starting
@@ -198,6 +223,7 @@ fn clean_slate(chart: Chart, thread: Thread) -> Size {
 // Tries every rule that could stand. A repeat or a monthly one has two of the yarn's last dates.
 fn may_have_rhythm(chart: Chart, thread: Thread) -> Bool {
   if best_on_calendar(chart, thread) is not none { return true }  // This is only a shortcut.
+  if courses.may_stand(thread) { return true }
 
   recent = thread.seen.last_items(most_daily_dates)
   for index, later in reverse recent {
@@ -234,13 +260,13 @@ spec fn is_own(proposal: Proposal, thread: Thread) -> Bool {
 }
 
 // The rhythm that stands once the thread's last date has gone against `held`.
-fn after_exception(chart: Chart, thread: Thread, held: Proposal) -> Proposal? {
-  claim if is_own(held, thread) and result is some(proposal) { is_own(proposal, thread) }
+fn after_exception(chart: Chart, thread: Thread, take held: Proposal) -> Standing {
+  claim if is_own(held, thread) and result is :exact(proposal) { is_own(proposal, thread) }
   claim every period: Gap {
-    if is_steady(thread.seen, thread.written, period) { result is not none }
+    if is_steady(thread.seen, thread.written, period) { result is not :nothing }
   }
 
-  if monthly_instead(chart, thread, held) is some(proposal) { return proposal }
+  if monthly_instead(chart, thread, held) is some(proposal) { return :exact(proposal) }
 
   is_crowded_out =
     thread.seen.last_items(most_daily_dates).count(day => held.rule.is_due(chart, day)) < 2
@@ -253,10 +279,10 @@ fn after_exception(chart: Chart, thread: Thread, held: Proposal) -> Proposal? {
   if best_on_calendar(chart, thread) is some(rival)
       and (judged is not some(still) or outranks(rival, still))
       and is_told_apart(chart, thread, rival, held.rule) {
-    return rival
+    return :exact(rival)
   }
 
-  if judged is none { best_unbroken(chart, thread) } else { held }
+  if judged is none { afresh(chart, thread) } else { :exact(held) }
 }
 
 // A monthly rhythm that fits the thread's last date, and every date that `held` has fitted.

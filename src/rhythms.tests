@@ -1,5 +1,6 @@
 import random
 import ./helpers { chart_of, jan, swimming, unsteady_days }
+import ./model
 
 // Each pattern as its rule, and its counts of kept, dropped and unknown dates.
 fn found_in(days: Str) -> Text {
@@ -151,8 +152,8 @@ test "of two weekly things, only the one that's close behind follows" {
   expect found_in("sc.....".repeat(4)) == "every 7: 4/0/0, every 7: 4/0/0, cake 1 after: 4/0/0"
 }
 
-test "at most one in ten diaries that are filled in by dice has a pattern" {
-  var rng = random.new(1), found = 0
+test "at most one in ten diaries that are filled in by dice has a pattern, and few a loose one" {
+  var rng = random.new(1), found = 0, found_loose = 0
   for _ in 0..200 {
     var days = ""
     for _ in 0..60 {
@@ -164,10 +165,13 @@ test "at most one in ten diaries that are filled in by dice has a pattern" {
       }
     }
 
-    if not find(chart_of(days), jan(60)).is_empty() { found += 1 }
+    // Any five dates with close gaps are a loose rhythm, which has no odds to beat.
+    rules = find(chart_of(days), jan(60)).map(pattern => pattern.rule)
+    found += Int(rules.any(rule => rule is not :loose(_)))
+    found_loose += Int(rules.any(rule => rule is :loose(_)))
   }
 
-  expect found <= 20
+  expect found <= 20 and found_loose <= 4
 }
 
 test "where she sees a clean slate, following the diary from its first date finds no rhythm" (
@@ -184,7 +188,25 @@ test "where she sees a clean slate, following the diary from its first date find
     }
   }
 
-  chart = chart_of(days)
+  check_slates(chart_of(days))
+}
+
+test "so it does among loose and monthly dates" (seed: u64) {
+  var rng = random.new(seed), diary = model.loosely(edit rng, jan(1), 60)
+  (start, skips) = (diary.pages.keys().max() else jan(1), rng.below(4))
+  kinds = monthly.due_on(start)
+  kind = kinds[rng.below(kinds.size)]
+  for day in start + 1..start + 400 {
+    came = if kind.is_due(day) { rng.below(5) > 0 } else { rng.below(60) == 0 }
+    if rng.below(8) >= skips {
+      diary.jot(day, :line(if came { ["swimming"] } else { [] }))
+    }
+  }
+
+  check_slates(Chart(diary.diary()))
+}
+
+fn check_slates(chart: Chart) {
   whole = Thread(chart, swimming)
   for day in whole.seen {
     thread = whole.up_to(day)

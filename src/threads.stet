@@ -36,3 +36,8 @@ pub fn Thread.written_since(self, first: Day) -> [Day] {
 
   @written[@written.partition_point(day => day < first)..]
 }
+
+// How many of the days from `first` to `last` are written.
+pub fn Thread.count_written(self, first: Day, last: Day) -> Int {
+  @written.partition_point(day => day <= last) - @written.partition_point(day => day < first)
+}

@@ -143,8 +143,7 @@ fn breaks(chart: Chart, standing: [Pattern], day: Day, today: Day) -> List<Topic
 
     delay = if pattern.rule is :after(_, lag) { lag } else { 0 }
     if pattern.dropped.any(date => date == day or date == day + delay) {
-      still_stands =
-        standing.any(other => other.yarn == pattern.yarn and other.rule == pattern.rule)
+      still_stands = standing.any(other => other.is_same_rhythm(pattern))
       broken.push(Topic { occasion: if still_stands { :dropped } else { :cast_off }, pattern })
     } else if pattern.strays.has(day)
         and pattern.is_own()
@@ -158,8 +157,13 @@ fn breaks(chart: Chart, standing: [Pattern], day: Day, today: Day) -> List<Topic
 
 // It's the same rhythm, or one that takes its place without her casting it off.
 fn carries_on(later: Pattern, earlier: Pattern) -> Bool {
+  if later.is_same_rhythm(earlier) { return true }
   later.yarn == earlier.yarn
-    and (later.rule == earlier.rule or later.rule is :repeat(_, _) | :weekly(_))
+    and if earlier.rule is :loose(_) {
+      later.rule is :monthly(_)
+    } else {
+      later.rule is :repeat(_, _) | :weekly(_)
+    }
 }
 
 fn occasion_for(pattern: Pattern, chart: Chart, day: Day, today: Day) -> Occasion {

@@ -1,0 +1,94 @@
+// The life of a loose rhythm, from the five dates that show it until it's cast off.
+import ./chart { Chart }
+import ./dates { Day }
+import ./loose { Count, Loose, Range }
+import ./threads { Thread }
+
+const first_dates = 5
+const least_gap = 6
+
+// It's cast off once `too_many_slips` of its last `judged_marks` aren't knitted.
+const judged_marks = 8
+const too_many_slips = 3
+
+// A knitted, dropped or off-beat date.
+data Mark { day: Day, is_knitted: Bool }
+
+pub type Course { count: Count, next_day: Int, marks: List<Mark> = [] }
+
+fn Course.new(rule: Loose) -> Course { Course { count: Count(rule), next_day: rule.first } }
+
+fn is_close(shortest: Int, longest: Int) -> Bool {
+  shortest >= least_gap and 2 * longest <= 3 * shortest
+}
+
+// The rule that the last five of these dates show.
+fn shown_by(seen: [Day], thread: Thread) -> Loose? {
+  if seen.size < first_dates { return none }
+  (first, fifth) = (seen[seen.size - first_dates], seen[seen.size - 1])
+  gaps = dates.gaps(seen.last_items(first_dates))
+  (shortest, longest) = (try gaps.min(), try gaps.max())
+  if shortest == longest or not is_close(shortest, longest) { return none }
+  if 2 * thread.count_written(first, fifth) <= fifth - first + 1 { return none }
+  Loose { yarn: thread.yarn, range: Range { shortest, longest }, first }
+}
+
+// The rhythm that the thread's last dates show, unless it has dropped a stitch since.
+pub fn begin(chart: Chart, thread: Thread) -> Course? {
+  var course = Course(try shown_by(thread.seen, thread))
+  course.follow(chart, try thread.written.last())
+  if course.marks.all(mark => mark.is_knitted) { course } else { none }
+}
+
+// Goes on to the next written day.
+pub fn Course.follow(edit self, chart: Chart, until: Day) {
+  for day in @next_day..until + 1 {
+    stitch = chart.stitch(@count.rule.yarn, day)
+    is_due = @count.pass(day, stitch)
+    if stitch == :present or (is_due and stitch == :absent) {
+      @marks.push(Mark { day, is_knitted: is_due and stitch == :present })
+    }
+  }
+
+  @next_day = until + 1
+}
+
+pub fn Course.is_cast_off(self) -> Bool {
+  @marks.last_items(judged_marks).count(mark => not mark.is_knitted) >= too_many_slips
+}
+
+// The rule, counted from far enough back to give the dates that it's judged by and that show it.
+pub fn Course.as_cited(self, thread: Thread) -> Loose {
+  rule = @count.rule
+  oldest = min(@marks.last_items(judged_marks)[0].day, rule.range.showing_dates(thread.seen)[0])
+  first = @marks.last_where(mark => mark.is_knitted and mark.day <= oldest)
+    else panic("it has shown its range since its first date, which is knitted")
+  Loose { ..rule, first: first.day }
+}
+
+// False only if no loose rhythm can stand at the yarn's last date. One would have been shown since
+// the last run of dates that's too ragged for any range.
+pub fn may_stand(thread: Thread) -> Bool {
+  for size in reverse first_dates..thread.seen.size + 1 {
+    seen = thread.seen[..size]
+    if shown_by(seen, thread) is not none { return true }
+    if size > first_dates and is_ragged(seen.last_items(first_dates + 1), thread) { return false }
+  }
+
+  false
+}
+
+// Whatever the range, too many of these dates' gaps have a slip. A gap that's outside the range has
+// one, unless it's at least twice the shortest and has a skipped day.
+fn is_ragged(seen: [Day], thread: Thread) -> Bool {
+  var plain = List<Int>()
+  for at, gap in dates.gaps(seen) {
+    if gap < 2 * least_gap or thread.count_written(seen[at], seen[at + 1]) > gap { plain.push(gap) }
+  }
+
+  plain.size >= too_many_slips
+    and plain.all(
+      shortest => plain.count(gap => gap < shortest or not is_close(shortest, gap))
+        >= too_many_slips
+    )
+}
