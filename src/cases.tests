@@ -179,3 +179,27 @@ test "a loose rhythm waits until the yarn has no other" {
   // Here the repeat is cast off on a day without the yarn.
   expect listed(marks_of("01-01 01-10 01-19 01-29 02-06", "02-15")).contains("every 8 to 10 days")
 }
+
+test "a range widens to take a gap that's close enough, and her lists go by the new one" {
+  widened = "This row makes a gap that I hadn't allowed for, so I've widened the range."
+  expect said(marks_of("{five_swims} 02-16", "02-16"))
+    == "I find swimming every 8 to 11 days. {widened} {five_knitted}, Feb 16"
+  expect said(marks_of("{five_swims} 02-12", "02-12")).contains("every 7 to 10 days. {widened}")
+  expect said(marks_of("{five_swims} 02-16", "02-20"), late: "02-16").contains(widened)
+  expect not said(marks_of("{five_swims} 02-16 02-27", "02-27")).contains(widened)
+
+  // Seven days and eleven are too far apart.
+  expect timing("{five_swims} 02-16 02-23") == "every 8 to 11 days"
+
+  // The stitch of February 15 is now dropped a day later, or not at all if that day is skipped.
+  later = "{five_swims} 02-23 03-06"
+  expect listed(marks_of(later, "03-06")).ends_with("Mar 6 dropped: Feb 16 also on: Feb 23")
+  expect listed(marks_of(later, "03-06", skipped: "02-16"))
+    .ends_with("Mar 6 unknown: Feb 16 also on: Feb 23")
+}
+
+test "a range never narrows, and she goes back for the dates that show it" {
+  days = marks_of(five_swims, "02-05") + ("........s" + ".......s").repeat(30)
+  expect listed(days)
+    .starts_with("I find swimming every 8 to 10 days. knitted: Jan 9 2027, Jan 19 2027,")
+}

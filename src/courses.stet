@@ -40,6 +40,16 @@ pub fn begin(chart: Chart, thread: Thread) -> Course? {
   if course.marks.all(mark => mark.is_knitted) { course } else { none }
 }
 
+// Takes in the gap before the thread's last date, if the range can. All of its dates are then
+// counted again, by the next `follow`.
+pub fn Course.widen(edit self, thread: Thread) {
+  (rule, gap) = (@count.rule, dates.gaps(thread.seen.last_items(2))[0])
+  (shortest, longest) = (min(rule.range.shortest, gap), max(rule.range.longest, gap))
+  if not rule.range.has(gap) and is_close(shortest, longest) {
+    self = Course(Loose { ..rule, range: Range { shortest, longest } })
+  }
+}
+
 // Goes on to the next written day.
 pub fn Course.follow(edit self, chart: Chart, until: Day) {
   for day in @next_day..until + 1 {

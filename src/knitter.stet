@@ -118,6 +118,7 @@ fn remark(topic: Topic, chart: Chart, day: Day, today: Day) -> Text {
     :dropped if pattern.misses().size > 1 => "That's another dropped stitch."
     :dropped => "It was due in this row and isn't there: a dropped stitch."
     :crowded_out => "This row has it off the beat once too often, so I'm casting that rhythm off."
+    :widened => "This row makes a gap that I hadn't allowed for, so I've widened the range."
     :picked_up => "This row picks up the stitch that was dropped."
     :unwitnessed => {
       due = topics.unwitnessed_date(pattern, chart, day) else panic("that's why it came up")

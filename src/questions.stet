@@ -41,6 +41,10 @@ pub fn about_topic(topic: Topic, chart: Chart, day: Day, today: Day, turn: Int) 
       "What brought {name} into a day when I wasn't expecting it?",
       "How is it different to have {name} off the usual beat?",
     ]
+    :widened => [
+      "What moved {name} a little this time?",
+      "How far could {name} drift and still feel like the same rhythm?",
+    ]
     :leading => [
       "Can you feel {name} coming this time?",
       "What would it take for {name} not to follow this time?",

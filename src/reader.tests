@@ -322,6 +322,7 @@ pub fn checked_reply(
       mention => mention.dropped.has(day)
         or mention.leads_to_drop(day)
         or mention.remark.contains("once too often")
+        or mention.remark.contains("widened")
     )
   mentions
 }
@@ -372,6 +373,8 @@ fn check_remark(mention: Mention, model: Model, day: Day, today: Day) {
     }
     "This row has it off the beat once too often, so I'm casting that rhythm off." =>
       expect mention.strays.has(day) and mention.beat is not :following(_, _)
+    "This row makes a gap that I hadn't allowed for, so I've widened the range." =>
+      expect mention.beat is :loosely(_, _) and model.has(mention.name, day)
     "This row picks up the stitch that was dropped." => {
       previous = (mention.kept + mention.dropped).filter(due => due < day).max()
       expect mention.kept.has(day) and previous is some(due) and mention.dropped.has(due)

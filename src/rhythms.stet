@@ -181,6 +181,7 @@ fn own_rhythm(chart: Chart, thread: Thread, start: Size) -> Proposal? {
         standing = after_exception(chart, thread.up_to(day), held)
       }
       :loose(course) => {
+        if came { course.widen(thread.up_to(day)) }
         course.follow(chart, day)
         if course.is_cast_off() { standing = afresh(chart, thread.up_to(day)) }
       }

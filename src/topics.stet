@@ -9,6 +9,7 @@ pub type Occasion =
   | cast_off     // The row broke the rhythm, which no longer stands.
   | dropped      // The row broke the rhythm.
   | crowded_out  // The yarn came when it wasn't due, and that ended the rhythm.
+  | widened      // The yarn came when it wasn't due, and its loose rhythm took that gap in.
   | picked_up    // The rhythm is back after a dropped stitch.
   | unwitnessed  // It was due in the skipped days just before the row.
   | off_beat     // The yarn came when it wasn't due.
@@ -43,8 +44,8 @@ spec fn Topic.rests_on(self, row: Day) -> Bool {
   any date in @pattern.dropped { depends_on(row, date, @pattern) }
 }
 
-// Returns every rhythm that the row breaks. If there are none, it's the one pattern that has most
-// to do with the row, and `turn` takes equals in rotation.
+// Returns every rhythm that the row breaks or widens. If there are none, it's the one pattern that
+// has most to do with the row, and `turn` takes equals in rotation.
 pub fn choose(chart: Chart, day: Day, today: Day, turn: Int) -> List<Topic> {
   claim every topic in result {
     topic.pattern.is_borne_out(chart) and topic.pattern.hides_nothing(chart, chart.horizon(today))
@@ -134,6 +135,13 @@ fn breaks(chart: Chart, standing: [Pattern], day: Day, today: Day) -> List<Topic
       }
     }
 
+    // What the old range would have dropped no longer counts.
+    if chart.stitch(expected.yarn, day) == :present
+        and standing.first_where(other => other.is_wider_than(expected)) is some(pattern) {
+      broken.push(Topic { occasion: :widened, pattern })
+      continue
+    }
+
     since = expected.kept[0]
     pattern = patterns.gather(chart, expected.yarn, expected.rule, since, until)
       else panic("a row takes none of a rhythm's dates away")
@@ -167,7 +175,7 @@ fn carries_on(later: Pattern, earlier: Pattern) -> Bool {
 }
 
 fn occasion_for(pattern: Pattern, chart: Chart, day: Day, today: Day) -> Occasion {
-  claim result is not :cast_off | :dropped | :crowded_out
+  claim result is not :cast_off | :dropped | :crowded_out | :widened
   claim if result is :off_beat {
     pattern.strays.has(day) and not pattern.rule.may_have_been_due(chart, day)
   }
