@@ -203,3 +203,28 @@ test "a range never narrows, and she goes back for the dates that show it" {
   expect listed(days)
     .starts_with("I find swimming every 8 to 10 days. knitted: Jan 9 2027, Jan 19 2027,")
 }
+
+test "six evenly spaced dates take a loose rhythm's place" {
+  days = marks_of("01-05 01-13 01-19 01-26 02-03 02-09 02-16 02-23 03-02 03-09 03-16", "03-16")
+  for last in day("2027-02-03")..=day("2027-03-15") {
+    expect listed(days[..last - jan(0)]).starts_with("I find swimming every 6 to 8 days.")
+  }
+
+  expect said(days).starts_with("I find swimming every Tuesday. This row keeps to it.")
+}
+
+test "so do six that are monthly, even with a month skipped" {
+  drifting = "01-10 02-11 03-12 04-14 05-17"
+  expect timing("{drifting} 06-15 07-15 08-15 09-15 10-15") == "every 29 to 33 days"
+  expect said(marks_of("{drifting} 06-15 07-15 08-15 09-15 10-15 11-15", "11-15"))
+    .starts_with("I find swimming on the 15th of each month. This row keeps to it.")
+  expect timing("{drifting} 06-15 07-15 09-15 10-15 11-15 12-15", skipped: "08-15")
+    == "on the 15th of each month"
+}
+
+test "writing only every so often doesn't make a loose rhythm exact" {
+  shown = marks_of("01-05 01-13 01-19 01-26 02-03", "02-03")
+  first_tuesdays = marks_of("03-02 04-06 05-04 06-01 07-06 08-03 09-07", "09-07")[shown.size..]
+  days = shown + each(first_tuesdays.replace(".", "_"), ("_".repeat(13) + "s").repeat(9))
+  expect listed(days).starts_with("I find swimming every 6 to 8 days.")
+}

@@ -2,10 +2,15 @@
 import ./chart { Chart }
 import ./dates { Day }
 import ./loose { Count, Loose, Range }
+import ./monthly
+import ./patterns { Rule }
 import ./threads { Thread }
 
 const first_dates = 5
 const least_gap = 6
+
+// An exact rhythm takes its place once it has this many of the yarn's dates in a row.
+const settled_dates = 6
 
 // It's cast off once `too_many_slips` of its last `judged_marks` aren't knitted.
 const judged_marks = 8
@@ -65,6 +70,26 @@ pub fn Course.follow(edit self, chart: Chart, until: Day) {
 
 pub fn Course.is_cast_off(self) -> Bool {
   @marks.last_items(judged_marks).count(mark => not mark.is_knitted) >= too_many_slips
+}
+
+// The exact rules that the thread's last dates keep to, and that may take its place.
+pub fn Course.successors(self, thread: Thread) -> List<Rule> {
+  claim every rule in result { rule is not :after(_, _) }
+
+  if thread.seen.size < settled_dates { return [] }
+  recent = thread.seen.last_items(settled_dates)
+  (range, gaps) = (@count.rule.range, dates.gaps(recent))
+  if range.has(gaps[0]) and gaps.all(gap => gap == gaps[0]) {
+    return [:repeat(gaps[0], recent[settled_dates - 1])]
+  }
+
+  // Writing only once a month makes anything look monthly, and skipping mustn't change a rhythm.
+  is_bridged = gaps.all(gap => gap > range.longest)
+    and @marks.last_items(gaps.size).all(mark => mark.is_knitted)
+  if is_bridged or monthly.adjoining(recent) is none { return [] }
+  monthly.due_on(recent[0])
+    .filter(kind => recent.all(day => kind.is_due(day)))
+    .map(kind => Rule.monthly(kind))
 }
 
 // The rule, counted from far enough back to give the dates that it's judged by and that show it.

@@ -183,7 +183,11 @@ fn own_rhythm(chart: Chart, thread: Thread, start: Size) -> Proposal? {
       :loose(course) => {
         if came { course.widen(thread.up_to(day)) }
         course.follow(chart, day)
-        if course.is_cast_off() { standing = afresh(chart, thread.up_to(day)) }
+        if came and settled(chart, thread.up_to(day), course) is some(proposal) {
+          standing = :exact(proposal)
+        } else if course.is_cast_off() {
+          standing = afresh(chart, thread.up_to(day))
+        }
       }
     }
   }
@@ -196,6 +200,13 @@ fn own_rhythm(chart: Chart, thread: Thread, start: Size) -> Proposal? {
       Proposal { yarn: thread.yarn, rule: :loose(rule), since: rule.first, tally: Tally {} }
     }
   }
+}
+
+// The exact rhythm that a loose one has settled into, as of the thread's last date.
+fn settled(chart: Chart, thread: Thread, course: Course) -> Proposal? {
+  claim if result is some(proposal) { is_own(proposal, thread) }
+
+  best(chart, thread, course.successors(thread))
 }
 
 // What she finds at the end of the thread, when no rhythm stands.
