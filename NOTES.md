@@ -113,9 +113,11 @@
 - If the yarn comes when it isn't due, and the range can take the gap from its latest date within
   the limits above, the range widens. She says so, and her lists and her count go by the new range,
   for earlier dates too. Otherwise the date is off the beat.
-- A range never narrows, though a late entry or a mend counts as if it had come on time.
+- A range never narrows as the days go on. But a late entry or a mend counts as if it had come on
+  time, by rule 7. If it parts a gap that set the range, she counts again, and says so.
 - She casts it off once three of its last eight knitted, dropped or off-beat dates aren't knitted.
-  She says so at the entry that does it, even if a repeat or days of the week take its place.
+  She says so at the entry that does it, even if a repeat or days of the week take its place. A late
+  entry can also end it by changing the count of later dates, and she says so if it leaves none.
 - Once the yarn's last six dates are evenly spaced within the range, or keep to a monthly rhythm,
   that rhythm takes its place. No other does while it stands.
 - As with a repeat, she doesn't say when it's next due on a day when it's due.

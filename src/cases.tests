@@ -228,3 +228,39 @@ test "writing only every so often doesn't make a loose rhythm exact" {
   days = shown + each(first_tuesdays.replace(".", "_"), ("_".repeat(13) + "s").repeat(9))
   expect listed(days).starts_with("I find swimming every 6 to 8 days.")
 }
+
+test "she notices a dropped stitch at the late entry that settles it, and at no other" {
+  settled = "That settles it: a dropped stitch on Monday, Feb 15."
+  expect said(marks_of(five_swims, "02-15") + "_", late: "02-14")
+    == "I had been finding swimming every 8 to 10 days. {settled} {five_knitted} dropped: Feb 15"
+  expect not said(marks_of(five_swims, "02-16"), late: "02-10").contains("dropped stitch")
+
+  // A late swim can settle one too, whether or not it widens the range.
+  expect said(marks_of("{five_swims} 02-07", "02-17"), late: "02-07")
+    .contains("a dropped stitch on Wednesday, Feb 17.")
+  expect said(marks_of("{five_swims} 02-16", "02-27"), late: "02-16")
+    .contains("widened the range. That settles it: a dropped stitch on Saturday, Feb 27.")
+}
+
+test "she says when a late entry ends a loose rhythm by putting a later date off the beat" {
+  swims = "{five_swims} 02-06 02-07 02-23"
+  expect listed(marks_of(swims, "02-23", skipped: "02-15 02-17")).contains("every 8 to 10 days")
+  expect listed(marks_of(swims, "02-23", skipped: "02-17")) == ""
+  expect said(marks_of(swims, "02-23", skipped: "02-17"), late: "02-15")
+    .contains("This row changes my count of the ones after it, so I'm casting that rhythm off.")
+}
+
+test "a late date in the gap that widened a range counts as if it had come on time" {
+  expect timing("{five_swims} 02-16", skipped: "02-13") == "every 8 to 11 days"
+  expect said(marks_of("{five_swims} 02-13 02-16", "02-16"), late: "02-13")
+    == "I find swimming every 8 to 10 days. This row parts a gap that I had been going by, so I've "
+      + "counted again. {five_knitted}, Feb 13 also on: Feb 16"
+}
+
+test "she says when a late entry ends a loose rhythm by changing which came first" {
+  // A repeat is cast off on March 11, when the last five dates are loose without the late one.
+  (swims, skipped) = ("01-07 01-14 01-21 01-28 02-04 02-11 02-19 03-12", "02-26 03-04 03-05")
+  expect timing(swims, skipped) == "every 7 to 8 days"
+  expect said(marks_of("{swims} 03-05", "03-12", skipped), late: "03-05")
+    .contains("every 7 to 8 days. This row changes my count of the ones after it")
+}

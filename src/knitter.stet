@@ -111,14 +111,24 @@ fn far_end(row_number: Int) -> List<Text> {
 
 fn remark(topic: Topic, chart: Chart, day: Day, today: Day) -> Text {
   pattern = topic.pattern
+  settled = if topics.settled_date(pattern, day) is some(date) {
+    "That settles it: a dropped stitch on {dates.long(date, today)}."
+  } else {
+    ""
+  }
+
   match topic.occasion {
     :cast_off => "This row drops one stitch too many, so I'm casting that rhythm off."
+    :dropped if not settled.is_empty() => settled
     :dropped if not pattern.dropped.has(day) =>
       "This row has the first half of that, and the second didn't follow: a dropped stitch."
     :dropped if pattern.misses().size > 1 => "That's another dropped stitch."
     :dropped => "It was due in this row and isn't there: a dropped stitch."
     :crowded_out => "This row has it off the beat once too often, so I'm casting that rhythm off."
-    :widened => "This row makes a gap that I hadn't allowed for, so I've widened the range."
+    :unraveled => "This row changes my count of the ones after it, so I'm casting that rhythm off."
+    :widened =>
+      "This row makes a gap that I hadn't allowed for, so I've widened the range. {settled}"
+    :recounted => "This row parts a gap that I had been going by, so I've counted again. {settled}"
     :picked_up => "This row picks up the stitch that was dropped."
     :unwitnessed => {
       due = topics.unwitnessed_date(pattern, chart, day) else panic("that's why it came up")

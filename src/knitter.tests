@@ -2,6 +2,7 @@ import random
 import ./helpers { chart_of, jan, unsteady_days }
 import ./model { Model }
 import ./reader
+import ./rhythms
 
 fn reply_to(days: Str, number: Int, earlier_notes: Size = 0) -> Text {
   reply(chart_of(days), jan(number), jan(days.size), earlier_notes, :plain)
@@ -90,4 +91,41 @@ test "her question about an old row of an unbroken rhythm takes no absence for g
   said = reply(Chart(diary.diary()), jan(1), today, earlier_notes, :plain).text()
   blocks = said.split_text("\n\n").map(block => "{block}")
   expect reader.checked_reply(blocks, earlier_notes > 0, diary, jan(1), today).size == 1
+}
+
+test "whichever entry comes last, she says what it does to a loose rhythm, and truly" (seed: u64) {
+  var rng = random.new(seed)
+  start = model.drawn_start(edit rng)
+  diary = model.loosely(edit rng, start, rng.between(7, 16))
+  chart = Chart(diary.diary())
+  today = chart.horizon(start) + rng.below(3)
+  standing = rhythms.find(chart, today)
+  for day in chart.written_days.last_items(25) {
+    text = reply(chart, day, today, 0, :plain).text()
+    blocks = text.split_text("\n\n").map(block => "{block}")
+    mentions = reader.checked_reply(blocks, false, diary, day, today)
+    before = rhythms.find(chart.without(day), today).first() else continue
+    :loose(rule) = before.rule else continue
+    if day < rule.first { continue }
+
+    said = mentions.first() else panic("she said nothing of {rule}")
+    gaps = (rule.range.shortest, rule.range.longest)
+    dropped = diary.reckon("swimming", gaps, rule.first, today).days(:dropped)
+    is_wider = standing.first()?.rule is some(:loose(now))
+      and now.range != rule.range
+      and now.range.shortest <= gaps.0
+      and now.range.longest >= gaps.1
+    if is_wider and diary.has("swimming", day) {
+      expect said.remark.contains("widened")
+    } else if said.remark.contains("counted again") {
+      expect said.kept == standing[0].kept and said.beat != :loosely(gaps.0, gaps.1)
+    } else if standing.is_empty() {
+      expect said.remark.contains("casting that rhythm off")
+    } else if dropped.any(date => not before.dropped.has(date)) {
+      expect said.dropped == dropped
+      expect said.remark.contains("dropped stitch") or said.remark.contains("one stitch too many")
+    } else {
+      expect not said.remark.contains("dropped stitch") and not said.remark.contains("too many")
+    }
+  }
 }

@@ -8,6 +8,8 @@ pub data Range { shortest: Gap, longest: Gap } where shortest < longest
 
 pub fn Range.has(self, gap: Int) -> Bool { @shortest <= gap <= @longest }
 
+pub fn Range.covers(self, other: Range) -> Bool { @has(other.shortest) and @has(other.longest) }
+
 // Both ends of the latest gap at each end of the range, among a yarn's dates.
 pub fn Range.showing_dates(self, seen: [Day]) -> List<Day> {
   var showing = List<Day>()

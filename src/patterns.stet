@@ -220,15 +220,6 @@ pub fn Pattern.is_same_rhythm(self, other: Pattern) -> Bool {
   }
 }
 
-// True if it's the other's loose rhythm, with a wider range.
-pub fn Pattern.is_wider_than(self, other: Pattern) -> Bool {
-  (:loose(mine), :loose(theirs)) = (@rule, other.rule) else return false
-  @yarn == other.yarn
-    and mine.range != theirs.range
-    and mine.range.has(theirs.range.shortest)
-    and mine.range.has(theirs.range.longest)
-}
-
 // The stitches that were dropped since the rhythm last held.
 pub fn Pattern.misses(self) -> List<Day> { @dropped.filter(day => day > @last_kept()) }
 

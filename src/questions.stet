@@ -16,7 +16,7 @@ pub fn about_topic(topic: Topic, chart: Chart, day: Day, today: Day, turn: Int) 
   mixed = if is_on_beat { turn - day + chart.sightings[pattern.yarn].size } else { turn }
 
   pick(mixed, match topic.occasion {
-    :cast_off => [
+    :cast_off | :unraveled => [
       "What has grown into the space that {name} used to have?",
       "Was it time for that rhythm with {name} to end?",
       "Are you glad or sorry to see that rhythm with {name} come off the needles?",
@@ -26,6 +26,8 @@ pub fn about_topic(topic: Topic, chart: Chart, day: Day, today: Day, turn: Int) 
       "What do you make of the gap where I was expecting {name}?",
       "What has been different since {name} on {dates.short(pattern.last_kept(), today)}?",
     ]
+    :dropped if topics.settled_date(pattern, day) is some(date) =>
+      about_drop(pattern, chart, "on {dates.short(date, today)}")
     :dropped => about_drop(pattern, chart, when)
     :standing if pattern.dropped.has(day) => about_drop(pattern, chart, when)
     :standing | :kept => about_rhythm(pattern, chart, day, today)
@@ -41,7 +43,7 @@ pub fn about_topic(topic: Topic, chart: Chart, day: Day, today: Day, turn: Int) 
       "What brought {name} into a day when I wasn't expecting it?",
       "How is it different to have {name} off the usual beat?",
     ]
-    :widened => [
+    :widened | :recounted => [
       "What moved {name} a little this time?",
       "How far could {name} drift and still feel like the same rhythm?",
     ]

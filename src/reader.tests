@@ -95,8 +95,9 @@ pub fn monthly_names(day: Day) -> List<Text> {
   named
 }
 
-// The row has the leader of a date that was dropped.
+// The row has the leader of a date that was dropped, or a loose rhythm drops one after it.
 fn Mention.leads_to_drop(self, day: Day) -> Bool {
+  if @beat is :loosely(_, _) { return @dropped.any(dropped => dropped > day) }
   @beat is :following(_, lag) and @dropped.has(day + lag)
 }
 
@@ -253,8 +254,9 @@ fn check_wording(mention: Mention, statement: Str, timing: Str, model: Model) {
 }
 
 // Skipped days fit any rhythm, so the dates that she names have to show its spacing, each of its
-// weekdays, adjoining months, or both ends of its range.
-pub fn check_shown(mention: Mention) {
+// weekdays, adjoining months, or both ends of its range. A gap that showed a range may since have
+// been parted by `late_row`.
+pub fn check_shown(mention: Mention, late_row: Day? = none) {
   match mention.beat {
     :every_so_many(days) => expect mention.named.any(day => mention.named.has(day + days))
     :on_weekdays(named) =>
@@ -266,7 +268,9 @@ pub fn check_shown(mention: Mention) {
       named = mention.named + mention.named_strays
       expect named.any(
         day => named.has(day + gap)
-          and (mention.kept + mention.strays).all(other => other <= day or other >= day + gap)
+          and (mention.kept + mention.strays).all(
+            other => other <= day or other >= day + gap or other == late_row
+          )
       )
     }
     :following(_, _) => {}
@@ -305,7 +309,7 @@ pub fn checked_reply(
   check_description(flat(blocks[1]), is_reworked, model, day, today)
   mentions = blocks[2..blocks.size - 1].map(block => checked_mention(block, model, today))
   for mention in mentions {
-    check_shown(mention)
+    check_shown(mention, if mention.remark.contains("casting") { day } else { none })
     check_remark(mention, model, day, today)
   }
 
@@ -322,7 +326,9 @@ pub fn checked_reply(
       mention => mention.dropped.has(day)
         or mention.leads_to_drop(day)
         or mention.remark.contains("once too often")
+        or mention.remark.contains("changes my count")
         or mention.remark.contains("widened")
+        or mention.remark.contains("counted again")
     )
   mentions
 }
@@ -357,7 +363,13 @@ fn check_description(said: Str, is_reworked: Bool, model: Model, day: Day, today
 
 // What she says of a pattern and the row has to agree with the pattern's dates.
 fn check_remark(mention: Mention, model: Model, day: Day, today: Day) {
-  match mention.remark.trim_prefix("I know nothing of the days in between.").trim() {
+  (opening, settled) = mention.remark.cut_text("That settles it: a dropped stitch on ")
+  if settled is some(named) {
+    expect mention.beat is :loosely(_, _)
+    expect date(named.trim_suffix("."), today) == mention.dropped.first_where(other => other > day)
+  }
+
+  match opening.trim_prefix("I know nothing of the days in between.").trim() {
     "" => {}
     "It was due in this row and isn't there: a dropped stitch." => expect mention.dropped.has(day)
     "This row drops one stitch too many, so I'm casting that rhythm off." =>
@@ -373,8 +385,11 @@ fn check_remark(mention: Mention, model: Model, day: Day, today: Day) {
     }
     "This row has it off the beat once too often, so I'm casting that rhythm off." =>
       expect mention.strays.has(day) and mention.beat is not :following(_, _)
-    "This row makes a gap that I hadn't allowed for, so I've widened the range." =>
-      expect mention.beat is :loosely(_, _) and model.has(mention.name, day)
+    "This row changes my count of the ones after it, so I'm casting that rhythm off." =>
+      expect mention.beat is :loosely(_, _) and mention.kept[0] < day < today
+    "This row makes a gap that I hadn't allowed for, so I've widened the range."
+      | "This row parts a gap that I had been going by, so I've counted again." =>
+        expect mention.beat is :loosely(_, _) and model.has(mention.name, day)
     "This row picks up the stitch that was dropped." => {
       previous = (mention.kept + mention.dropped).filter(due => due < day).max()
       expect mention.kept.has(day) and previous is some(due) and mention.dropped.has(due)

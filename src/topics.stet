@@ -9,7 +9,9 @@ pub type Occasion =
   | cast_off     // The row broke the rhythm, which no longer stands.
   | dropped      // The row broke the rhythm.
   | crowded_out  // The yarn came when it wasn't due, and that ended the rhythm.
+  | unraveled    // The row came late, and changed a loose rhythm's count so that it's gone.
   | widened      // The yarn came when it wasn't due, and its loose rhythm took that gap in.
+  | recounted    // The row came late, and parted a gap that had set a loose rhythm's range.
   | picked_up    // The rhythm is back after a dropped stitch.
   | unwitnessed  // It was due in the skipped days just before the row.
   | off_beat     // The yarn came when it wasn't due.
@@ -44,8 +46,8 @@ spec fn Topic.rests_on(self, row: Day) -> Bool {
   any date in @pattern.dropped { depends_on(row, date, @pattern) }
 }
 
-// Returns every rhythm that the row breaks or widens. If there are none, it's the one pattern that
-// has most to do with the row, and `turn` takes equals in rotation.
+// Returns every rhythm that the row breaks or gives a new range. If there are none, it's the one
+// pattern that has most to do with the row, and `turn` takes equals in rotation.
 pub fn choose(chart: Chart, day: Day, today: Day, turn: Int) -> List<Topic> {
   claim every topic in result {
     topic.pattern.is_borne_out(chart) and topic.pattern.hides_nothing(chart, chart.horizon(today))
@@ -136,9 +138,8 @@ fn breaks(chart: Chart, standing: [Pattern], day: Day, today: Day) -> List<Topic
     }
 
     // What the old range would have dropped no longer counts.
-    if chart.stitch(expected.yarn, day) == :present
-        and standing.first_where(other => other.is_wider_than(expected)) is some(pattern) {
-      broken.push(Topic { occasion: :widened, pattern })
+    if with_new_range(chart, standing, expected, day) is some(topic) {
+      broken.push(topic)
       continue
     }
 
@@ -149,18 +150,59 @@ fn breaks(chart: Chart, standing: [Pattern], day: Day, today: Day) -> List<Topic
       if is_broken_on(date, expected, chart) { pattern.dropped.has(date) }
     }
 
-    delay = if pattern.rule is :after(_, lag) { lag } else { 0 }
-    if pattern.dropped.any(date => date == day or date == day + delay) {
+    if pattern.dropped.any(date => is_settled_by(day, date, expected)) {
       still_stands = standing.any(other => other.is_same_rhythm(pattern))
       broken.push(Topic { occasion: if still_stands { :dropped } else { :cast_off }, pattern })
-    } else if pattern.strays.has(day)
-        and pattern.is_own()
-        and not standing.any(other => carries_on(other, pattern)) {
-      broken.push(Topic { occasion: :crowded_out, pattern })
+    } else if pattern.is_own() and not standing.any(other => carries_on(other, pattern)) {
+      if pattern.strays.has(day) {
+        broken.push(Topic { occasion: :crowded_out, pattern })
+      } else if pattern.rule is :loose(_)
+          and day > since
+          and chart.is_written(day)
+          and own_rhythm(standing, pattern.yarn) is none {
+        broken.push(Topic { occasion: :unraveled, pattern })
+      }
     }
   }
 
   broken
+}
+
+fn own_rhythm(standing: [Pattern], yarn: Int) -> read Pattern? {
+  standing.first_where(pattern => pattern.yarn == yarn and pattern.is_own())
+}
+
+// The loose rhythm as it now stands, if a row with its yarn has changed its range.
+fn with_new_range(chart: Chart, standing: [Pattern], expected: Pattern, day: Day) -> Topic? {
+  :loose(before) = expected.rule else return none
+  pattern = try own_rhythm(standing, expected.yarn)
+  :loose(now) = pattern.rule else return none
+  if chart.stitch(expected.yarn, day) != :present or now.range == before.range { return none }
+  if now.range.covers(before.range) { return Topic { occasion: :widened, pattern } }
+
+  // A late date counts as if it had come on time, when the gap that it parts would never have been.
+  showing = expected.showing_dates()
+  if showing.chunks(2).any(gap => gap[0] < day < gap[1]) {
+    return Topic { occasion: :recounted, pattern }
+  }
+
+  none
+}
+
+// The row has a part in the stitch that's dropped on this date. `expected` is without the row.
+fn is_settled_by(row: Day, date: Day, expected: Pattern) -> Bool {
+  date == row or match expected.rule {
+    :after(_, lag) => date == row + lag
+    :loose(_) => date > row and not expected.dropped.has(date)
+    :repeat(_, _) | :weekly(_) | :monthly(_) => false
+  }
+}
+
+// The later stitch that a loose rhythm drops when it's counted on from this row.
+pub fn settled_date(pattern: Pattern, row: Day) -> Day? {
+  if pattern.rule is not :loose(_) or pattern.dropped.has(row) { return none }
+  date = try pattern.dropped.first_where(dropped => dropped > row)
+  if (pattern.kept + pattern.strays).any(came => row < came < date) { none } else { date }
 }
 
 // It's the same rhythm, or one that takes its place without her casting it off.
@@ -175,7 +217,7 @@ fn carries_on(later: Pattern, earlier: Pattern) -> Bool {
 }
 
 fn occasion_for(pattern: Pattern, chart: Chart, day: Day, today: Day) -> Occasion {
-  claim result is not :cast_off | :dropped | :crowded_out | :widened
+  claim result is not :cast_off | :dropped | :crowded_out | :unraveled | :widened | :recounted
   claim if result is :off_beat {
     pattern.strays.has(day) and not pattern.rule.may_have_been_due(chart, day)
   }
