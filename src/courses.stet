@@ -101,13 +101,18 @@ pub fn Course.as_cited(self, thread: Thread) -> Loose {
   Loose { ..rule, first: first.day }
 }
 
+// Too many slips in this many gaps always fall within `judged_marks`, even if each is a dropped
+// stitch before a knitted date. There are still too few gaps to have both those and a first
+// showing.
+const telling_gaps = 6
+
 // False only if no loose rhythm can stand at the yarn's last date. One would have been shown since
 // the last run of dates that's too ragged for any range.
 pub fn may_stand(thread: Thread) -> Bool {
   for size in reverse first_dates..thread.seen.size + 1 {
     seen = thread.seen[..size]
     if shown_by(seen, thread) is not none { return true }
-    if size > first_dates and is_ragged(seen.last_items(first_dates + 1), thread) { return false }
+    if size > telling_gaps and is_ragged(seen.last_items(telling_gaps + 1), thread) { return false }
   }
 
   false
@@ -116,14 +121,15 @@ pub fn may_stand(thread: Thread) -> Bool {
 // Whatever the range, too many of these dates' gaps have a slip. A gap that's outside the range has
 // one, unless it's at least twice the shortest and has a skipped day.
 fn is_ragged(seen: [Day], thread: Thread) -> Bool {
-  var plain = List<Int>()
+  var gaps = List<(Int, Bool)>()
   for at, gap in dates.gaps(seen) {
-    if gap < 2 * least_gap or thread.count_written(seen[at], seen[at + 1]) > gap { plain.push(gap) }
+    gaps.push((gap, thread.count_written(seen[at], seen[at + 1]) > gap))
   }
 
-  plain.size >= too_many_slips
-    and plain.all(
-      shortest => plain.count(gap => gap < shortest or not is_close(shortest, gap))
-        >= too_many_slips
-    )
+  every shortest in least_gap..seen[seen.size - 1] - seen[0] {
+    gaps.count(
+      ((gap, is_written)) => gap < shortest
+        or (not is_close(shortest, gap) and (is_written or gap < 2 * shortest))
+    ) >= too_many_slips
+  }
 }
