@@ -94,7 +94,8 @@
 - One is on a date up to the 30th, on the last day, on the first to fourth of a weekday, or on the
   last of a weekday. In February, the 29th and 30th fall back to its last day.
 - It takes as many dates as "every ninth day" does, two of them in adjoining months. To be found, it
-  has to have two of the yarn's last five dates, and those five have to span more than four weeks.
+  has to have two of the yarn's last five dates. One that goes by a weekday isn't found or taken up
+  if two of those five are other dates on that weekday, so a ragged weekly habit isn't called monthly.
 - Where several rhythms fit the same dates, she prefers a spacing of up to 28 days, then a monthly
   one in the order above, then a longer spacing.
 - If a written date goes against her choice, and a monthly rhythm fits that date and every written

@@ -83,6 +83,8 @@ pub fn Course.successors(self, thread: Thread) -> List<Rule> {
     return [:repeat(gaps[0], recent[settled_dates - 1])]
   }
 
+  if gaps.any(gap => gap < monthly.least_gap) { return [] }
+
   // Writing only once a month makes anything look monthly, and skipping mustn't change a rhythm.
   is_bridged = gaps.all(gap => gap > range.longest)
     and @marks.last_items(gaps.size).all(mark => mark.is_knitted)

@@ -6,6 +6,9 @@ import ./dates { Day, Weekday }
 pub type DateInMonth = Int where 1 <= it <= 30
 pub type Nth = Int where 1 <= it <= 4
 
+// None comes round sooner than this.
+pub const least_gap = 28
+
 pub type Monthly =
   | on_date(DateInMonth)
   | last_day
@@ -45,6 +48,12 @@ pub table Monthly.order(self) -> Int {
   :last_weekday(_)   => 4
 }
 
+// Something that comes on most Tuesdays also comes on the first one of each month.
+pub fn Monthly.is_part_of_weekly(self, seen: [Day]) -> Bool {
+  self is :nth_weekday(_, named) | :last_weekday(named)
+    and seen.count(day => dates.weekday(day) == named and not @is_due(day)) >= 2
+}
+
 pub fn Monthly.next_after(self, day: Day) -> Day? {
   var next = try Day.of(day + 1)
   while not @is_due(next) { next = try Day.of(next + 1) }
@@ -62,8 +71,10 @@ pub fn due_on(day: Day) -> List<Monthly> {
   kinds.filter(kind => kind.is_due(day))
 }
 
-// Those that are due on two or more of these days.
+// Those that are due on two or more of these days, which are in order.
 pub fn shared_by(days: [Day]) -> List<Monthly> {
+  if days.is_empty() or days[days.size - 1] - days[0] < least_gap { return [] }
+
   var met = List<Monthly>(), shared = List<Monthly>()
   for day in days {
     for kind in due_on(day) {

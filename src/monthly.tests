@@ -19,6 +19,7 @@ test "each kind is due exactly once in every month" (kind: Monthly, start: u16) 
   for _ in 0..50 {
     next = kind.next_after(previous) else panic("the calendar goes on")
     expect months_apart(previous, next) == 1 and due_on(next).has(kind)
+    expect next - previous >= least_gap
     previous = next
   }
 }

@@ -94,6 +94,20 @@ test "an old repeat doesn't keep a new habit out until its next beat" {
   expect found_in(yearly + "s" + ".s.....".repeat(13)) == "every 7: 8/0/0"
 }
 
+test "a weekly habit with slips isn't taken for one of its weeks in each month" (seed: u64) {
+  var rng = random.new(seed), days = ""
+  for week in 0..60 {
+    days += if week % 3 == 0 and rng.below(2) == 0 { "......." } else { "s......" }
+    expect week < 8 or not found_in(days).contains("weekday")
+  }
+}
+
+test "nor does such a rhythm take over from every 28 days, if the yarn has turned weekly" {
+  four_weekly = "....s" + (".".repeat(27) + "s").repeat(2)
+  expect found_in(four_weekly + ".".repeat(28)).contains("weekday")
+  expect found_in(four_weekly + "......s".repeat(2) + ".".repeat(14)) == "every 28: 3/1/0"
+}
+
 test "days of the week" {
   expect found_in("s..s...".repeat(3)) == "Mon+Fri: 6/0/0"
   expect found_in("s..ssss".repeat(4) + ".") == "Mon+Tue+Wed+Thu+Fri: 20/1/0"
