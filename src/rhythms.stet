@@ -359,11 +359,29 @@ fn best_on_calendar(chart: Chart, thread: Thread) -> Proposal? {
   rules = calendar_rules(thread)
 
   // A daily habit beats no odds, so an old rhythm that it has swallowed would outrank it.
-  if best(chart, thread, rules) is some(proposal) and proposal.rule is :repeat(1, _) {
+  if rules.any(rule => rule is :repeat(1, _))
+      and best(chart, thread, rules) is some(proposal)
+      and proposal.rule is :repeat(1, _) {
     return proposal
   }
 
-  best(chart, thread, rules + older_repeats(thread.seen.last_items(most_daily_dates)))
+  best(chart, thread, distinct(rules + older_repeats(thread.seen.last_items(most_daily_dates))))
+}
+
+// Leaves out each repeat that's an earlier one, counted from another of its dates.
+fn distinct(rules: [Rule]) -> List<Rule> {
+  claim every rule in result { rules.has(rule) }
+
+  var kept = List<Rule>()
+  for rule in rules {
+    is_known = rule is :repeat(period, anchor)
+      and kept.any(
+        other => other is :repeat(gap, date) and gap == period and (date - anchor) % period == 0
+      )
+    if not is_known { kept.push(rule) }
+  }
+
+  kept
 }
 
 // The rhythm with its latest convincing stretch, or else one that goes back far enough to show it.
