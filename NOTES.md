@@ -95,7 +95,8 @@
   last of a weekday. In February, the 29th and 30th fall back to its last day.
 - It takes as many dates as "every ninth day" does, two of them in adjoining months. To be found, it
   has to have two of the yarn's last five dates. One that goes by a weekday isn't found or taken up
-  if two of those five are other dates on that weekday, so a ragged weekly habit isn't called monthly.
+  if the yarn came on that weekday off the beat more than half as often as on it, so a ragged weekly
+  habit isn't called monthly.
 - Where several rhythms fit the same dates, she prefers a spacing of up to 28 days, then a monthly
   one in the order above, then a longer spacing.
 - If a written date goes against her choice, and a monthly rhythm fits that date and every written

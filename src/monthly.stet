@@ -50,8 +50,9 @@ pub table Monthly.order(self) -> Int {
 
 // Something that comes on most Tuesdays also comes on the first one of each month.
 pub fn Monthly.is_part_of_weekly(self, seen: [Day]) -> Bool {
-  self is :nth_weekday(_, named) | :last_weekday(named)
-    and seen.count(day => dates.weekday(day) == named and not @is_due(day)) >= 2
+  :nth_weekday(_, named) | :last_weekday(named) = self else return false
+  own = seen.count(day => @is_due(day))
+  2 * (seen.count(day => dates.weekday(day) == named) - own) > own
 }
 
 pub fn Monthly.next_after(self, day: Day) -> Day? {

@@ -16,9 +16,6 @@ const most_misses = 2
 // She looks back over this many written days for a daily rhythm, and fewer dates for other repeats.
 const most_daily_dates = 14
 
-// A new rule is looked for among this many of the yarn's last dates.
-const recent_dates = 5
-
 // It takes this many written dates to show that one rhythm has turned into another.
 const telling_dates = 3
 
@@ -313,7 +310,7 @@ fn monthly_instead(chart: Chart, thread: Thread, held: Proposal) -> Proposal? {
           or not held.rule.agrees_with(chart, thread.yarn, day)
       )
     if fits
-        and not kind.is_part_of_weekly(thread.seen.last_items(recent_dates))
+        and not kind.is_part_of_weekly(thread.seen.filter(day => day >= held.since))
         and is_shown(rule, thread.seen.filter(day => day >= held.since and kind.is_due(day)))
         and longest_stretch(chart, thread, rule, was_shown: true) is not none {
       return Proposal { ..held, yarn: thread.yarn, rule }
@@ -448,7 +445,7 @@ fn calendar_rules(thread: Thread) -> List<Rule> {
     }
   }
 
-  recent = thread.seen.last_items(recent_dates)
+  recent = thread.seen.last_items(5)
   var rules = List<Rule>()
   for index, later in recent {
     invariant index < 2
@@ -462,10 +459,7 @@ fn calendar_rules(thread: Thread) -> List<Rule> {
 
   last_seen = recent.last() else return rules
   rules.append(hidden_repeats(thread.seen.last_items(most_daily_dates), recent, last_seen))
-  for kind in monthly.shared_by(recent) {
-    if not kind.is_part_of_weekly(recent) { rules.push(:monthly(kind)) }
-  }
-
+  for kind in monthly.shared_by(recent) { rules.push(:monthly(kind)) }
   weekdays = usual_weekdays(thread.up_to(last_seen))
   if 2 <= weekdays.size <= 6 { rules.push(:weekly(weekdays)) }
   rules
@@ -575,9 +569,10 @@ fn longest_stretch(chart: Chart, thread: Thread, rule: Rule, was_shown: Bool = f
         tally
       }
 
+      is_fragment = rule is :monthly(kind) and kind.is_part_of_weekly(thread.seen[earlier_dates..])
       if misses <= misses_allowed(tally.kept)
           and is_convincing(rule, counted, earlier_dates)
-          and (was_shown or is_shown(rule, kept)) {
+          and (was_shown or (is_shown(rule, kept) and not is_fragment)) {
         found = Proposal { yarn: thread.yarn, rule, since: day, tally }
       }
     } else if tally.kept == 0 {
