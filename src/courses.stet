@@ -120,18 +120,23 @@ pub fn may_stand(thread: Thread) -> Bool {
   false
 }
 
-// Whatever the range, too many of these dates' gaps have a slip. A gap that's outside the range has
-// one, unless it's at least twice the shortest and has a skipped day.
+// Whatever the range, too many of these dates' gaps have a slip.
 fn is_ragged(seen: [Day], thread: Thread) -> Bool {
-  var gaps = List<(Int, Bool)>()
-  for at, gap in dates.gaps(seen) {
-    gaps.push((gap, thread.count_written(seen[at], seen[at + 1]) > gap))
+  for shortest in least_gap..seen[seen.size - 1] - seen[0] {
+    var slips = 0
+    for at in 1..seen.size {
+      slips += Int(has_slip(seen[at - 1], seen[at], shortest, thread))
+    }
+
+    if slips < too_many_slips { return false }
   }
 
-  every shortest in least_gap..seen[seen.size - 1] - seen[0] {
-    gaps.count(
-      ((gap, is_written)) => gap < shortest
-        or (not is_close(shortest, gap) and (is_written or gap < 2 * shortest))
-    ) >= too_many_slips
-  }
+  true
+}
+
+// No range that begins at `shortest` leads from one date to the next, even by a skipped day.
+fn has_slip(earlier: Day, later: Day, shortest: Int, thread: Thread) -> Bool {
+  gap = later - earlier
+  if gap < 2 * shortest { return gap < shortest or not is_close(shortest, gap) }
+  thread.count_written(earlier + shortest, later - shortest) > gap - 2 * shortest
 }
