@@ -1,5 +1,5 @@
 import random
-import ./helpers { chart_of, jan, marks_of, swimming, unsteady_days }
+import ./helpers { chart_of, jan, swimming, unsteady_days }
 import ./model
 
 // Each pattern as its rule, and its counts of kept, dropped and unknown dates.
@@ -102,10 +102,17 @@ test "a weekly habit with slips isn't taken for one of its weeks in each month" 
   }
 }
 
-test "nor is it when other dates have crowded its weeks out of the last few" {
-  days = marks_of("09-02 09-06 09-10 09-20 09-25 10-04", "10-04")
-  mondays = "...s...".repeat(36)[..helpers.day("2027-09-01") - jan(0)]
-  expect not found_in(mondays + days[mondays.size..]).contains("weekday")
+test "nor is it when other dates crowd its weeks out of the last few" {
+  var rng = random.new(1)
+  for _ in 0..200 {
+    var days = ""
+    for index in 0..400 {
+      came = if index % 7 == 0 { rng.below(6) > 0 } else { rng.below(25) == 0 }
+      days += if came { "s" } else { "." }
+    }
+
+    expect not found_in(days).contains("weekday")
+  }
 }
 
 test "nor does such a rhythm take over from every 28 days, if the yarn has turned weekly" {
