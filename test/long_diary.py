@@ -46,11 +46,42 @@ with open("fridays.json", "w") as file:
 said = sit("fridays.json", "/track swimming\nJan 1: A quiet day.")
 assert "every Monday and Friday" in said and "dropped: Jan 1 " in said and len(said) < 1000, said
 
+# Thirty yarns that keep loose or monthly time for eighty years, with a slip now and then and one day
+# in ten skipped. Swimming and rent never slip, and each drops a stitch today.
+days = [TODAY - datetime.timedelta(days_ago) for days_ago in range(1, 80 * 365)]
+names = {day: ["rent"] if day.day == 7 else [] for day in days}
+for rank, name in enumerate(["swimming"] + friends[:28]):
+    at, shortest = 9, 8 + rank
+    while at < len(days):
+        names[days[at]].append(name)
+        slips = rank > 0 and dice.random() < 0.05
+        at += dice.randint(1, 60) if slips else dice.randint(shortest, shortest * 5 // 4)
+pages = {
+    str(day): [{"line": f"Saw {', '.join(names[day])}."}]
+    for at, day in enumerate(days)
+    if at < 100 or dice.random() < 0.9
+}
+with open("loose.json", "w") as file:
+    json.dump({"pages": pages}, file)
+
+sit("loose.json", f"/track swimming, rent, {', '.join(friends[:28])}")
+said = sit("loose.json", "A quiet day.")
+for rhythm in ["swimming every 8 to 10 days", "rent on the 7th of each month"]:
+    assert f"{rhythm}. It was due in this row and isn't there" in said, said
+
 # A mistyped year makes two thousand years of unknown rows.
 entries = "".join(f"0001-01-0{day}: Tea.\n" for day in range(1, 6))
 said = sit("ancient.json", f"/track tea\n{entries}today: Tea.")
 assert "Row 739,988" in said and "dropped" not in said, said
 assert sit("ancient.json", "/scarf all").count("(unknown)") == 739_988 - 6
+
+# A loose rhythm is counted through all of them.
+swims = [datetime.date(1, 1, 1) + datetime.timedelta(days) for days in (0, 8, 18, 27, 35)]
+days = [swims[0] + datetime.timedelta(days) for days in range(36)]
+entries = "".join(f"{day}: {'Swam.' if day in swims else 'Quiet.'}\n" for day in days)
+sit("lake.json", f"{entries}/track swimming")
+said = sit("lake.json", "Swam.")
+assert "every 8 to 10 days" in said and "Feb 5 1, Jan 7 unknown:" in said, said
 
 # One very long line.
 assert "blue for tea" in sit("wordy.json", "/track tea\n" + "no tea, " * 200_000 + "tea")
