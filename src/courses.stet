@@ -58,8 +58,7 @@ pub fn Course.widen(edit self, thread: Thread) {
 // Goes on to the next written day.
 pub fn Course.follow(edit self, chart: Chart, until: Day) {
   for day in @next_day..until + 1 {
-    stitch = chart.stitch(@count.rule.yarn, day)
-    is_due = @count.pass(day, stitch)
+    (is_due, stitch) = (@count.pass(day, chart), chart.stitch(@count.rule.yarn, day))
     if stitch == :present or (is_due and stitch == :absent) {
       @marks.push(Mark { day, is_knitted: is_due and stitch == :present })
     }

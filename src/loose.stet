@@ -1,6 +1,6 @@
 // When a rhythm like "every 8 to 10 days" is due. That depends on the days before, so it's counted
 // forward a day at a time.
-import ./chart { Chart, Stitch }
+import ./chart { Chart }
 import ./dates { Day }
 import ./patterns { Gap }
 
@@ -45,6 +45,33 @@ pub spec fn Loose.falls_on(self, chart: Chart, day: Day) -> Bool {
   }
 }
 
+// Say that the yarn came on `path[0]` or dropped a stitch there, and then came on any skipped days
+// that keep the range. If a stitch is dropped before its next written date, the range had run out.
+pub proof fn no_skipped_day_could_keep_it(rule: Loose, chart: Chart, path: [Day], dropped: Day) {
+  require path.size > 0 and rule.first <= path[0] and path[path.size - 1] < dropped
+  require chart.stitch(rule.yarn, path[0]) == :present or rule.falls_on(chart, path[0])
+  require every at in 1..path.size {
+    rule.range.has(path[at] - path[at - 1]) and not chart.is_written(path[at])
+  }
+
+  require every day in path[0] + 1..dropped { chart.stitch(rule.yarn, day) != :present }
+  require chart.stitch(rule.yarn, dropped) == :absent and rule.falls_on(chart, dropped)
+  claim path[path.size - 1] + rule.range.longest <= dropped
+
+  if path.size > 1 {
+    prove path[1] <= path[path.size - 1] by { climbs(path[1..]) }
+    prove rule.falls_on(chart, path[1])
+    no_skipped_day_could_keep_it(rule, chart, path[1..], dropped)
+  }
+}
+
+proof fn climbs(path: [Day]) {
+  require path.size > 0 and every at in 1..path.size { path[at - 1] < path[at] }
+  claim path[0] <= path[path.size - 1]
+
+  if path.size > 1 { climbs(path[1..]) }
+}
+
 // Where the count stands, after each day from the rule's first has been passed in turn.
 pub type Count {
   pub readonly rule: Loose,
@@ -56,15 +83,37 @@ pub type Count {
 
 pub fn Count.new(rule: Loose) -> Count { Count { rule } }
 
+// Just the days before this one have been passed.
+spec fn Count.has_reached(self, day: Int, chart: Chart) -> Bool {
+  dates.is_ascending(@starts) and every start: Day {
+    @starts.has(start)
+      == (@rule.first <= start < day
+        and (chart.stitch(@rule.yarn, start) == :present or @rule.falls_on(chart, start))
+        and every between: Day {
+          if start < between < day { chart.stitch(@rule.yarn, between) != :present }
+        })
+  }
+}
+
 // The yarn would be knitted if it came on this day.
-fn Count.is_open(self, day: Int) -> Bool {
+fn Count.is_open(self, day: Day) -> Bool {
+  claim if dates.is_ascending(@starts) {
+    result == any start in @starts { @rule.range.has(day - start) }
+  }
+
   at = @starts.partition_point(start => day - start > @rule.range.longest)
   @starts.get(at) is some(start) and @rule.range.has(day - start)
 }
 
 // Returns whether the day counts as due. One that's written without the yarn only does if no later
 // due day is left.
-pub fn Count.pass(edit self, day: Day, stitch: Stitch) -> Bool {
+pub fn Count.pass(edit self, day: Day, chart: Chart) -> Bool {
+  claim @rule == old @rule
+  claim if @rule.first <= day and (old self).has_reached(day, chart) {
+    result == @rule.falls_on(chart, day) and @has_reached(day + 1, chart)
+  }
+
+  stitch = chart.stitch(@rule.yarn, day)
   is_due = day == @rule.first
     or if stitch == :absent {
       @starts.last() is some(start) and day - start == @rule.range.longest
@@ -79,9 +128,16 @@ pub fn Count.pass(edit self, day: Day, stitch: Stitch) -> Bool {
 
 // The days up to `until` that count as due.
 pub fn Loose.due_days(self, chart: Chart, until: Day) -> Set<Day> {
+  claim every day: Day { result.has(day) == (day <= until and @falls_on(chart, day)) }
+
   var count = Count(self), due = Set<Day>()
   for day in @first..until + 1 {
-    if count.pass(day, chart.stitch(@yarn, day)) { due.add(day) }
+    invariant count.rule == self and count.has_reached(day, chart)
+    invariant every earlier: Day {
+      due.has(earlier) == (earlier < day and earlier <= until and @falls_on(chart, earlier))
+    }
+
+    if count.pass(day, chart) { due.add(day) }
   }
 
   due
@@ -90,13 +146,13 @@ pub fn Loose.due_days(self, chart: Chart, until: Day) -> Set<Day> {
 // The ends of the next run of due days, or none if it's due today.
 pub fn Loose.next_run(self, chart: Chart, today: Day) -> (Day, Day)? {
   var count = Count(self)
-  for day in @first..today { _ = count.pass(day, chart.stitch(@yarn, day)) }
+  for day in @first..today { _ = count.pass(day, chart) }
   if count.is_open(today) { return none }
-  _ = count.pass(today, chart.stitch(@yarn, today))
+  _ = count.pass(today, chart)
 
-  var start = today + 1
+  var start = try Day.of(today + 1)
   while not count.is_open(start) { start = try Day.of(start + 1) }
   var end = start
-  while count.is_open(end + 1) { end += 1 }
-  (try Day.of(start), try Day.of(end))
+  while Day.of(end + 1) is some(next) and count.is_open(next) { end = next }
+  (start, end)
 }

@@ -173,6 +173,8 @@ fn own_rhythm(chart: Chart, thread: Thread, start: Size) -> Proposal? {
       if is_steady(seen, thread.written, period) and times == seen.size { standing is not :nothing }
     }
 
+    invariant if standing is :exact(held) { is_own(held, thread) }
+
     came = thread.seen.get(times) == day
     times += Int(came)
     match edit standing {

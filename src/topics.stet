@@ -35,15 +35,46 @@ pub spec fn Topic.tells_of_break(self, day: Day, rhythm: Pattern) -> Bool {
     and @pattern.dropped.has(day)
 }
 
-// Whether a rhythm holds on a date depends on that date's row, and on its leader's.
-pub spec fn depends_on(row: Day, date: Day, rhythm: Pattern) -> Bool {
-  date == row or (rhythm.rule is :after(_, lag) and date == row + lag)
+// The row has a loose rhythm's yarn, and she gives its lists by a new range.
+pub spec fn Topic.tells_of_new_range(self, row: Day, rhythm: Pattern, chart: Chart) -> Bool {
+  (@occasion is :widened | :recounted)
+    and @pattern.yarn == rhythm.yarn
+    and chart.stitch(rhythm.yarn, row) == :present
+    and rhythm.rule is :loose(before)
+    and @pattern.rule is :loose(now)
+    and now.range != before.range
 }
 
-// The row is off the rhythm's beat, or has a part in one of its dropped stitches.
-spec fn Topic.rests_on(self, row: Day) -> Bool {
-  if @occasion is :crowded_out { return @pattern.strays.has(row) }
-  any date in @pattern.dropped { depends_on(row, date, @pattern) }
+// Whether a rhythm holds on a date depends on that date's row, and on its leader's. A loose one
+// depends on the rows before it too.
+pub spec fn depends_on(row: Day, date: Day, rhythm: Pattern) -> Bool {
+  date == row
+    or (rhythm.rule is :after(_, lag) and date == row + lag)
+    or (rhythm.rule is :loose(_) and date > row)
+}
+
+// She tells of each stitch that the rhythm drops with the row, and didn't drop without it.
+pub spec fn tell_of_breaks(topics: [Topic], row: Day, rhythm: Pattern, chart: Chart) -> Bool {
+  every date: Day {
+    if depends_on(row, date, rhythm)
+        and is_broken_on(date, rhythm, chart)
+        and (rhythm.rule is not :loose(_)
+          or (chart.is_written(row) and not rhythm.dropped.has(date))) {
+      any topic in topics {
+        topic.tells_of_break(date, rhythm) or topic.tells_of_new_range(row, rhythm, chart)
+      }
+    }
+  }
+}
+
+// The row is written, and has its yarn or a part in a dropped stitch, as the occasion needs.
+spec fn Topic.rests_on(self, row: Day, chart: Chart) -> Bool {
+  chart.is_written(row) and match @occasion {
+    :cast_off | :dropped => any date in @pattern.dropped { depends_on(row, date, @pattern) }
+    :crowded_out => @pattern.strays.has(row)
+    :unraveled | :widened | :recounted => true
+    else => false
+  }
 }
 
 // Returns every rhythm that the row breaks or gives a new range. If there are none, it's the one
@@ -63,6 +94,10 @@ pub fn choose(chart: Chart, day: Day, today: Day, turn: Int) -> List<Topic> {
   }
 
   claim every topic in result {
+    if topic.occasion is :cast_off | :dropped | :unraveled { chart.is_written(day) }
+  }
+
+  claim every topic in result {
     if topic.occasion is :crowded_out { chart.stitch(topic.pattern.yarn, day) == :present }
   }
 
@@ -77,11 +112,7 @@ pub fn choose(chart: Chart, day: Day, today: Day, turn: Int) -> List<Topic> {
   // She brings up every rhythm that would stand without this row, if the row breaks it. A
   // late row can do that by having the leader of a follower that didn't come.
   claim every expected in rhythms.find(chart.without(day), chart.horizon(today)) {
-    every date: Day {
-      if depends_on(day, date, expected) and is_broken_on(date, expected, chart) {
-        any topic in result { topic.tells_of_break(date, expected) }
-      }
-    }
+    tell_of_breaks(result, day, expected, chart)
   }
 
   // While there's any rhythm, she has something to bring up.
@@ -101,19 +132,21 @@ pub fn choose(chart: Chart, day: Day, today: Day, turn: Int) -> List<Topic> {
 // A row can break a rhythm so badly that it's no longer found, so this starts from the rhythms that
 // would stand if the row were unknown.
 fn breaks(chart: Chart, standing: [Pattern], day: Day, today: Day) -> List<Topic> {
+  proved require every pattern in standing {
+    pattern.is_borne_out(chart) and pattern.hides_nothing(chart, chart.horizon(today))
+  }
+
   claim every topic in result {
     topic.pattern.is_borne_out(chart)
       and topic.pattern.hides_nothing(chart, chart.horizon(today))
-      and topic.rests_on(day)
+      and topic.rests_on(day, chart)
   }
 
   claim every expected in rhythms.find(chart.without(day), chart.horizon(today)) {
-    every date: Day {
-      if depends_on(day, date, expected) and is_broken_on(date, expected, chart) {
-        any topic in result { topic.tells_of_break(date, expected) }
-      }
-    }
+    tell_of_breaks(result, day, expected, chart)
   }
+
+  if not chart.is_written(day) { return [] }
 
   // The row is after today if the clock went back while its entry was open.
   until = chart.horizon(today)
@@ -125,16 +158,12 @@ fn breaks(chart: Chart, standing: [Pattern], day: Day, today: Day) -> List<Topic
     invariant every topic in broken {
       topic.pattern.is_borne_out(chart)
         and topic.pattern.hides_nothing(chart, until)
-        and topic.rests_on(day)
+        and topic.rests_on(day, chart)
     }
 
     // No rhythm that has been looked at is passed over.
     invariant every earlier in standing_before[..done] {
-      every date: Day {
-        if depends_on(day, date, earlier) and is_broken_on(date, earlier, chart) {
-          any topic in broken { topic.tells_of_break(date, earlier) }
-        }
-      }
+      tell_of_breaks(broken, day, earlier, chart)
     }
 
     // What the old range would have dropped no longer counts.
@@ -158,7 +187,6 @@ fn breaks(chart: Chart, standing: [Pattern], day: Day, today: Day) -> List<Topic
         broken.push(Topic { occasion: :crowded_out, pattern })
       } else if pattern.rule is :loose(_)
           and day > since
-          and chart.is_written(day)
           and own_rhythm(standing, pattern.yarn) is none {
         broken.push(Topic { occasion: :unraveled, pattern })
       }
@@ -174,6 +202,10 @@ fn own_rhythm(standing: [Pattern], yarn: Int) -> read Pattern? {
 
 // The loose rhythm as it now stands, if a row with its yarn has changed its range.
 fn with_new_range(chart: Chart, standing: [Pattern], expected: Pattern, day: Day) -> Topic? {
+  claim if result is some(topic) {
+    standing.has(topic.pattern) and topic.tells_of_new_range(day, expected, chart)
+  }
+
   :loose(before) = expected.rule else return none
   pattern = try own_rhythm(standing, expected.yarn)
   :loose(now) = pattern.rule else return none
