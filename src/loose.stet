@@ -59,17 +59,8 @@ pub proof fn no_skipped_day_could_keep_it(rule: Loose, chart: Chart, path: [Day]
   claim path[path.size - 1] + rule.range.longest <= dropped
 
   if path.size > 1 {
-    prove path[1] <= path[path.size - 1] by { climbs(path[1..]) }
-    prove rule.falls_on(chart, path[1])
     no_skipped_day_could_keep_it(rule, chart, path[1..], dropped)
   }
-}
-
-proof fn climbs(path: [Day]) {
-  require path.size > 0 and every at in 1..path.size { path[at - 1] < path[at] }
-  claim path[0] <= path[path.size - 1]
-
-  if path.size > 1 { climbs(path[1..]) }
 }
 
 // Where the count stands, after each day from the rule's first has been passed in turn.
