@@ -121,5 +121,5 @@
   She says so at the entry that does it, even if a repeat or days of the week take its place. A late
   entry can also end it by changing the count of later dates, and she says so if it leaves none.
 - Once the yarn's last six dates are evenly spaced within the range, or keep to a monthly rhythm,
-  that rhythm takes its place. No other does while it stands.
+  that rhythm takes its place, and she cites it from those six on. No other does while it stands.
 - As with a repeat, she doesn't say when it's next due on a day when it's due.

@@ -210,7 +210,10 @@ test "six evenly spaced dates take a loose rhythm's place" {
     expect listed(days[..last - jan(0)]).starts_with("I find swimming every 6 to 8 days.")
   }
 
-  expect said(days).starts_with("I find swimming every Tuesday. This row keeps to it.")
+  // Tuesday, February 2 was no dropped stitch at the time, and doesn't become one.
+  expect said(days)
+    == "I find swimming every Tuesday. This row keeps to it. "
+      + "knitted: Feb 9, Feb 16, Feb 23, Mar 2, Mar 9, Mar 16"
 }
 
 test "so do six that are monthly, even with a month skipped" {

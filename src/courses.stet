@@ -10,7 +10,7 @@ const first_dates = 5
 const least_gap = 6
 
 // An exact rhythm takes its place once it has this many of the yarn's dates in a row.
-const settled_dates = 6
+pub const settled_dates = 6
 
 // It's cast off once `too_many_slips` of its last `judged_marks` aren't knitted.
 const judged_marks = 8

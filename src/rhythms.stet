@@ -42,7 +42,13 @@ data Tally {
   clear: Int = 0,   // Days on which it wasn't due and didn't come.
 }
 
-data Proposal { yarn: Size, rule: Rule, since: Day, tally: Tally }
+data Proposal {
+  yarn: Size,
+  rule: Rule,
+  since: Day,
+  tally: Tally,
+  was_loose: Bool = false,  // The dates before `since` belonged to a loose rhythm.
+}
 
 // A yarn's own rhythm, as far as the diary has been followed.
 type Standing = nothing | exact(Proposal) | loose(Course)
@@ -208,7 +214,8 @@ fn own_rhythm(chart: Chart, thread: Thread, start: Size) -> Proposal? {
 fn settled(chart: Chart, thread: Thread, course: Course) -> Proposal? {
   claim if result is some(proposal) { is_own(proposal, thread) }
 
-  best(chart, thread, course.successors(thread))
+  proposal = try best(chart, thread, course.successors(thread))
+  Proposal { ..proposal, since: thread.seen.last_items(courses.settled_dates)[0], was_loose: true }
 }
 
 // What she finds at the end of the thread, when no rhythm stands.
@@ -396,7 +403,15 @@ fn as_cited(chart: Chart, thread: Thread, held: Proposal) -> Proposal {
     held.rule
   }
 
-  longest_stretch(chart, thread, rule) else Proposal {
+  if longest_stretch(chart, thread, rule) is some(latest) {
+    return if held.was_loose and latest.since < held.since {
+      Proposal { ..held, rule }
+    } else {
+      latest
+    }
+  }
+
+  Proposal {
     ..held,
     rule,
     since: min(kept.last_items(standard_for(rule).most_cited)[0], rule.showing_dates(kept)[0]),
