@@ -2,8 +2,12 @@
 
 ## Open questions about the spec
 - **Does a monthly rhythm replace a loose one if only skipped days make it look monthly?** We say
-  no, by rule 7. If I swim every 6 to 8 days and only write on first Tuesdays, my last six dates keep
-  to a monthly rhythm. The loose one stays as long as skipped days bridge all five of their gaps.
+  no, by rule 7. If I swim every 6 to 8 days and only write on first Tuesdays, my last six dates
+  keep to a monthly rhythm. The loose one stays as long as skipped days bridge all five of their
+  gaps.
+- **May a late entry narrow a range?** We say yes, since by rule 7 the order of entries can't
+  matter. If swims on Feb 5 and Feb 16 widened "8 to 10" to "8 to 11", and I then fill in a swim on
+  Feb 13, there never was a gap of 11, and she goes back to "8 to 10".
 - **Should "Monday evening" on a line of its own wait through empty lines?** It doesn't, as before,
   since "evening" is kept as its entry's first line. So a line after an empty one is about today,
   which comes close to breaking rule 8. A refused one, such as "Jan 20 evening", does wait.
@@ -19,7 +23,8 @@
    what I write can.
 8. An entry under a date heading goes to that date or is refused, and never to another date.
 9. Nobody else can read a new diary, at any moment, unless I let them.
-10. She only drops a stitch in a loose rhythm when no skipped day could have kept it within its range.
+10. She only drops a stitch in a loose rhythm when no skipped day could have kept it within its
+    range.
 
 ## Rows
 - A written day that doesn't mention a yarn is a day without it, today included.
@@ -61,8 +66,8 @@
 - There are twelve colors, and further yarns share them. A name can't have `,`, `=` or `?` in it.
 
 ## Rhythms
-- A yarn's own rhythm is a repeat, days of the week, monthly or loose. These rules hold for all four,
-  except where the next two sections differ.
+- A yarn's own rhythm is a repeat, days of the week, monthly or loose. These rules hold for all
+  four, except where the next two sections differ.
 - A rhythm takes three dates: four for every other day, five for daily, and three times the number
   of days for several days of the week. It takes one more if the yarn came three times before that.
 - A rhythm with exceptions has to be unlikely by chance, as any follower does (src/rhythms.stet).
@@ -108,15 +113,16 @@
   be written, and the yarn must have no other rhythm of its own. If another is cast off after the
   fifth, the loose one is found then, unless it has already dropped a stitch.
 - She gives its shortest and longest gap, and names dates that show both, even off-beat ones.
-- "Every 8 to 10 days" is due 8 to 10 days after the yarn's latest date, on the beat or off it. Until
-  the yarn next comes, it's also due 8 to 10 days after each skipped due day and each dropped stitch.
+- "Every 8 to 10 days" is due 8 to 10 days after the yarn's latest date, on the beat or off it.
+  Until the yarn next comes, it's also due 8 to 10 days after each skipped due day and each dropped
+  stitch.
 - A due day that's written without the yarn is only a dropped stitch if no later due day is left.
   She notices at whichever entry settles it, late or not.
 - If the yarn comes when it isn't due, and the range can take the gap from its latest date within
   the limits above, the range widens. She says so, and her lists and her count go by the new range,
   for earlier dates too. Otherwise the date is off the beat.
-- A range never narrows as the days go on. But a late entry or a mend counts as if it had come on
-  time, by rule 7. If it parts a gap that set the range, she counts again, and says so.
+- A range never narrows as the days go on. If a late entry or a mend parts a gap that set the range,
+  she counts again, and says so.
 - She casts it off once three of its last eight knitted, dropped or off-beat dates aren't knitted.
   She says so at the entry that does it, even if a repeat or days of the week take its place. A late
   entry can also end it by changing the count of later dates, and she says so if it leaves none.
