@@ -542,9 +542,20 @@ fn Diarist.enter(edit self, day: Day, named: [Text], answers: Bool) {
   @model.jot(day, :line(copy named))
   mentions = reader.checked_reply(said, is_reworked, @model, day, @today)
   for rhythm in listed {
-    if rhythm.unknown.has(day) and not named.has(rhythm.name) {
+    if not rhythm.unknown.has(day) or named.has(rhythm.name) { continue }
+
+    // A loose rhythm drops its stitch on the last due day, which may be a later one or none yet.
+    dropped: List<Day> = if rhythm.beat is :loosely(shortest, longest) {
+      @model.reckon(rhythm.name, (shortest, longest), rhythm.kept[0], @today)
+        .days(:dropped)
+        .filter(date => not rhythm.dropped.has(date))
+    } else {
+      [day]
+    }
+
+    for date in dropped {
       expect mentions.any(
-        other => other.name == rhythm.name and other.beat == rhythm.beat and other.dropped.has(day)
+        other => other.name == rhythm.name and other.beat == rhythm.beat and other.dropped.has(date)
       )
     }
   }

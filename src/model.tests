@@ -132,10 +132,11 @@ pub fn Model.reckon(self, name: Str, gaps: (Int, Int), first: Day, last: Day) ->
   so_far
 }
 
-// Swimming that mostly keeps to a range, and now and then slips, drifts or keeps exact time.
+// Swimming that mostly keeps to a range, and now and then slips, drifts or keeps exact time, which
+// may be monthly.
 pub fn loosely(edit rng: random.Rng, start: Day, size: Int) -> Model {
   var model = Model { tracked: ["swimming"] }, next = start, gap = 0
-  shortest = [5, 6, 6, 7, 8, 8, 10, 13, 27][rng.below(9)]
+  shortest = [5, 6, 6, 7, 8, 8, 10, 13, 27, 27][rng.below(10)]
   (spread, slips) = (rng.between(1, shortest / 2), rng.between(3, 20))
   (skips, is_settling) = ([0, 0, 1, 3, 8][rng.below(5)], rng.below(4) == 0)
   for day in start..start + size * shortest {
@@ -146,6 +147,8 @@ pub fn loosely(edit rng: random.Rng, start: Day, size: Int) -> Model {
     if day < next { continue }
     if rng.below(slips) == 0 {
       gap = rng.between(1, 3 * shortest)
+    } else if is_settling and shortest == 27 and day > start + 5 * shortest {
+      gap = time.days_in_month(Date.from_day_number(day).year, Date.from_day_number(day).month)
     } else if not (is_settling and shortest <= gap <= shortest + spread and rng.below(3) > 0) {
       gap = shortest + rng.between(0, spread)
     }

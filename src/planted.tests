@@ -309,8 +309,10 @@ test "a rhythm that skipped days hide is cast off at its third drop, and no part
     expect noticed(planting.diary, "swimming", planting.beat, due, due).remark.ends_with(remark)
   }
 
-  // Some of its beats may still be a rhythm, if none of the drops was among them.
-  expect planting.own_rhythm() is not some(rest) or rest.dropped.is_empty()
+  // Some of its beats may still be a rhythm, if none of the drops was among them. A spacing like 61
+  // days strays from a monthly rhythm's beats, so it may have dropped a stitch on some other day.
+  rest = planting.own_rhythm() else return
+  expect rest.dropped.all(day => planting.beat is :monthly(_) and not planting.is_due(day))
 }
 
 test "a rhythm that skipped days hide outlasts a slip now and then" (seed: u64) {
@@ -340,12 +342,18 @@ test "whatever rhythm she finds in any diary stands while the later dates agree 
     diary.jot(day, :line(named))
     shown = listed(diary, "swimming", day).first() else continue
     var planting = Planting { diary, beat: shown.beat, start: shown.kept[0], next: day + 1 }
-    if rng.below(12) == 0 {
+
+    // Coming on its first due day each time would make a loose rhythm exact, as a sixth evenly
+    // spaced date does. courses.tests follows those for longer.
+    is_loose = shown.beat is :loosely(_, _)
+    if rng.below(12) == 0 and not is_loose {
       planting.write_in_part(edit rng)
     } else {
       planting.jot(day + 1, came: planting.is_due(day + 1))
     }
 
+    gaps = dates.gaps(Chart(planting.diary.diary()).sightings[0].last_items(6))
+    if is_loose and gaps.size == 5 and gaps.min() == gaps.max() { continue }
     expect planting.own_rhythm() is some(later)
       and later.beat == shown.beat
       and planting.is_due(later.kept[0])

@@ -52,6 +52,9 @@ test "writing a due date without its yarn is always noticed, however late" (seed
     for due in pattern.unknown {
       index = due - jan(1)
       filled = chart_of("{days[..index]}.{days[index + 1..]}")
+
+      // A loose rhythm drops nothing while a later due day is left, and knitter.tests tries those.
+      if pattern.rule is :loose(_) and not pattern.rule.is_due(filled, due) { continue }
       expect choose(filled, due, jan(days.size), 0).any(
         topic => topic.occasion is :dropped | :cast_off
           and topic.pattern.rule == pattern.rule
