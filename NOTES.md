@@ -1,16 +1,10 @@
 # Notes
 
 ## Open questions about the spec
-- **Does a monthly rhythm replace a loose one if only skipped days make it look monthly?** We say
-  no, by rule 7. If I swim every 6 to 8 days and only write on first Tuesdays, my last six dates
-  keep to a monthly rhythm. The loose one stays as long as skipped days bridge all five of their
-  gaps.
-- **May a late entry narrow a range?** We say yes, since by rule 7 the order of entries can't
-  matter. If swims on Feb 5 and Feb 16 widened "8 to 10" to "8 to 11", and I then fill in a swim on
-  Feb 13, there never was a gap of 11, and she goes back to "8 to 10".
-- **Should "Monday evening" on a line of its own wait through empty lines?** It doesn't, as before,
-  since "evening" is kept as its entry's first line. So a line after an empty one is about today,
-  which comes close to breaking rule 8. A refused one, such as "Jan 20 evening", does wait.
+- **Does a stretch run through a skipped day?** We say no, by rule 3, though the ticket has the
+  present one run from the day after the yarn's latest date through today. With wine on Jan 10 and
+  Jan 13 skipped, on Jan 16 I've gone 3 days without it, Jan 14 to Jan 16, and she adds that 1 of
+  the 6 from Jan 11 to Jan 16 is unknown. Today is unknown too, until I write it.
 
 ## Rules that must always hold
 1. Each date has exactly one row, however late or often I write about it.
@@ -25,6 +19,9 @@
 9. Nobody else can read a new diary, at any moment, unless I let them.
 10. She only drops a stitch in a loose rhythm when no skipped day could have kept it within its
     range.
+11. `/since` changes nothing in my diary, nor which question `/answer` answers.
+12. The last date that `/since` gives is that of the latest row with the yarn, after any late
+    entries, mends and unpicks.
 
 ## Rows
 - A written day that doesn't mention a yarn is a day without it, today included.
@@ -41,7 +38,9 @@
 - The colon in a time ends no date, so "June 4:30 piano" is about today.
 - A date like 2027-01-04 needs no colon, and nor does a month and day before a time like 10:30.
 - A time of day may end a heading, as in "Monday evening", with a colon or without. It's kept with
-  the text.
+  the text. If that heading is alone on its line, it waits as a date does, and the time is only
+  written, as a line of its own, when a line of that entry comes. In "Monday: evening" and
+  "Monday - evening", the word is the entry itself.
 - "Monday - Jan 4" is refused unless Jan 4 is the latest Monday, or it would go to another week.
 - A heading that only names a day, in a form that she can't read, such as "two days ago:", is refused.
   "Tomorrow:", "Next Monday:" and "Last night:" aren't dates, and stay in the entry.
@@ -64,6 +63,15 @@
   clause, and the mark in "6:15" doesn't. Nor does one after "Tomorrow" at the start of a line.
 - Where a date's lines and mends disagree, the later one wins, but a denial in a line removes nothing.
 - There are twelve colors, and further yarns share them. A name can't have `,`, `=` or `?` in it.
+
+## Stretches
+- A stretch is a run of written days without the yarn, so a skipped day ends one.
+- The present one ends today, or yesterday if today isn't written yet. If that day has the yarn or
+  was skipped, there's none. Of equally long stretches, the longest is the latest.
+- She adds how many days are unknown since the yarn's latest date, or if none of those are, since
+  the diary's first date. If every day is written, she adds nothing.
+- If the clock has gone back, the yarn's latest row may be after today. She still gives it, and
+  counts stretches up to it.
 
 ## Rhythms
 - A yarn's own rhythm is a repeat, days of the week, monthly or loose. These rules hold for all
@@ -128,4 +136,6 @@
   entry can also end it by changing the count of later dates, and she says so if it leaves none.
 - Once the yarn's last six dates are evenly spaced within the range, or keep to a monthly rhythm,
   that rhythm takes its place, and she cites it from those six on. No other does while it stands.
+  Nor does a monthly one while skipped days bridge all five of its gaps, as when I swim every 6 to 8
+  days and only write on first Tuesdays.
 - As with a repeat, she doesn't say when it's next due on a day when it's due.
