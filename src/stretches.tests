@@ -1,0 +1,40 @@
+import ./helpers { chart_of, jan, swimming }
+
+// The latest date, the present stretch and the longest, as days of January.
+fn measured(days: Str, today: Int) -> Text {
+  found = measure(chart_of(days), swimming, jan(today))
+  latest = found.latest_date.map(day => "{day - jan(0)}") else "never"
+  "{latest}, {ends(found.present)}, {ends(found.longest)}"
+}
+
+fn ends(stretch: Stretch?) -> Text {
+  stretch.map(run => "{run.first - jan(0)}-{run.last - jan(0)}") else "none"
+}
+
+test measured {
+  ".s...s..", 8 => "6, 7-8, 3-5"
+  ".s...s", 6   => "6, none, 3-5"
+  "...s.", 5    => "4, 5-5, 1-3"
+  "s..s..", 6   => "4, 5-6, 5-6"
+  "..s..s.", 7  => "6, 7-7, 4-5"
+  "__...", 5    => "never, 3-5, 3-5"
+  "sss", 3      => "3, none, none"
+  "", 1         => "never, none, none"
+}
+
+test "a skipped day is in no stretch" {
+  expect measured("s..._..", 7) == "1, 6-7, 2-4"
+  expect measured("s____s.", 7) == "6, 7-7, 7-7"
+  expect measured("s", 30) == "1, none, none"
+}
+
+test "until today is written, the present stretch ends yesterday" {
+  expect measured("s...", 5) == "1, 2-4, 2-4"
+  expect measured("s...", 6) == "1, none, 2-4"
+}
+
+test "if the clock has gone back, the latest date is still that of the latest row" {
+  expect measured("s...s.", 3) == "5, none, 2-4"
+  expect measured("s.....", 3) == "1, 2-3, 2-3"
+  expect measured("____..", 3) == "never, none, none"
+}
