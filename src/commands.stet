@@ -8,6 +8,7 @@ import ./picture { Ink }
 import ./prose { paragraph }
 import ./rhythms
 import ./storage
+import ./stretches
 import ./words
 import ./yarns { Yarn }
 
@@ -17,6 +18,7 @@ table Command | usage: Str                | purpose: Str {
   yarns       | "/yarns"                  | "list the yarns"
   scarf       | "/scarf [ROWS or all]"    | "look at the last rows"
   patterns    | "/patterns"               | "hear every rhythm, with its dates"
+  since       | "/since NAME"             | "hear how long it has been since a yarn came"
   read        | "/read [DATE]"            | "read back what you wrote"
   answer      | "/answer WORDS"           | "answer my question without changing any row"
   mend        | "/mend [DATE:] [no] NAME" | "put a yarn in a row or take it out, if I misread"
@@ -25,6 +27,7 @@ table Command | usage: Str                | purpose: Str {
 }
 
 const usual_rows = 21
+const no_rows = "There are no rows of yours yet."
 
 // Something that she can't do, in her words.
 data Refusal { message: Text }
@@ -54,6 +57,7 @@ pub fn obey(
       :yarns => list_yarns(storage.load(path), ink)
       :scarf => show_scarf(Chart(storage.load(path)), argument, today, ink)
       :patterns => list_patterns(Chart(storage.load(path)), today)
+      :since => tell_since(storage.load(path), argument, today)
       :read => read_back(storage.load(path), day_or_today(argument, today), today)
       :answer => storage.change(path, (edit diary) => answer(edit diary, asked, argument, today))
       :mend => return storage.change(path, (edit diary) => mend(edit diary, argument, today))
@@ -133,7 +137,7 @@ fn show_scarf(chart: Chart, argument: Str, today: Day, ink: Ink) -> Text {
     }
   }
 
-  if rows.is_empty() { return "There are no rows of yours yet." }
+  if rows.is_empty() { return no_rows }
   drawn = rows.last_items(wanted).map(day => picture.row(chart, day, today, ink)).join("\n")
   if wanted >= rows.size { return drawn }
   "({(rows.size - wanted).with_noun("row", "rows")} above, on the way to the street)\n{drawn}"
@@ -146,6 +150,13 @@ fn list_patterns(chart: Chart, today: Day) -> Text {
   }
 
   found.map(pattern => citing.mention(pattern, "", chart, today)).join("\n\n")
+}
+
+fn tell_since(diary: Diary, name: Str, today: Day) -> Text {
+  if name.is_empty() { fail Refusal { message: "Name a yarn, as in /since wine" } }
+  yarn = diary.find_yarn(name) else fail no_such_yarn(name)
+  if diary.pages.is_empty() { return no_rows }
+  stretches.tell(Chart(diary), yarn, today)
 }
 
 fn read_back(diary: Diary, day: Day, today: Day) -> Text {

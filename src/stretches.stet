@@ -1,6 +1,7 @@
 // How long it has been since a yarn came, and the longest that the diarist has gone without it.
 import ./chart { Chart }
 import ./dates { Day }
+import ./prose
 
 // A run of days that are written without a yarn. A skipped day may have had it, so it's in none.
 pub data Stretch { first: Day, last: Day }
@@ -32,4 +33,50 @@ pub fn measure(chart: Chart, yarn: Size, today: Day) -> Absences {
 fn last_counted(chart: Chart, latest_date: Day?, today: Day) -> Int {
   last = if chart.is_written(today) { today } else { today - 1 }
   max(last, latest_date else last)
+}
+
+// What she says to /since, in a diary that has rows.
+pub fn tell(chart: Chart, yarn: Size, today: Day) -> Text {
+  name = chart.yarns[yarn].name
+  found = measure(chart, yarn, today)
+  var lines: List<Text> = [
+    if found.latest_date is some(day) {
+      "I last knitted {name} on {dates.long(day, today)}."
+    } else {
+      "I haven't knitted {name} yet."
+    },
+  ]
+  if found.present is some(run) {
+    lines.push("You've gone {run.days().with_noun("day")} without {name}: {run.ends(today)}.")
+  }
+
+  if found.longest is some(run) {
+    lines.push("Your longest stretch is {run.days().with_noun("day")}: {run.ends(today)}.")
+  }
+
+  // Skipped days since the yarn came matter most, but earlier ones may hide a longer stretch.
+  eve = chart.written_days[0] - 1
+  unknown =
+    unknown_after(found.latest_date else eve, chart, today) else unknown_after(eve, chart, today)
+  if unknown is some(clause) {
+    lines.push("I only count days that you wrote, and {clause}.")
+  }
+
+  lines.map(line => prose.paragraph(line)).join("\n")
+}
+
+fn Stretch.ends(self, today: Day) -> Text {
+  if @first == @last { return dates.short(@first, today) }
+  "{dates.short(@first, today)} to {dates.short(@last, today)}"
+}
+
+// Says how many of the days after this one, through today, are unknown, if any are.
+fn unknown_after(day: Int, chart: Chart, today: Day) -> Text? {
+  days = today - day
+  unknown = days - chart.written_days.count(written => day < written <= today)
+  if unknown <= 0 { return none }
+  (first, last) = (dates.short(day + 1, today), dates.short(today, today))
+  if days == 1 { return "{last} is unknown" }
+  verb = if unknown == 1 { "is" } else { "are" }
+  "{unknown.with_commas()} of the {days.with_commas()} from {first} to {last} {verb} unknown"
 }

@@ -1,4 +1,5 @@
 import ./helpers { chart_of, jan, swimming }
+import ./reader { flat }
 
 // The latest date, the present stretch and the longest, as days of January.
 fn measured(days: Str, today: Int) -> Text {
@@ -37,4 +38,28 @@ test "if the clock has gone back, the latest date is still that of the latest ro
   expect measured("s...s.", 3) == "5, none, 2-4"
   expect measured("s.....", 3) == "1, 2-3, 2-3"
   expect measured("____..", 3) == "never, none, none"
+}
+
+fn told(days: Str, today: Int) -> Text { flat(tell(chart_of(days), swimming, jan(today))) }
+
+test "a date in another year has its year" {
+  expect told("_".repeat(362) + "s...", 366)
+    == "I last knitted swimming on Wednesday, Dec 29 2027. "
+      + "You've gone 3 days without swimming: Dec 30 2027 to Jan 1. "
+      + "Your longest stretch is 3 days: Dec 30 2027 to Jan 1."
+}
+
+fn caveat(days: Str, today: Int) -> Text {
+  said = told(days, today)
+  said.cut_text("I only count days that you wrote, and ").1 else ""
+}
+
+test caveat {
+  "__.s..", 6  => ""
+  "s", 2       => "Jan 2 is unknown."
+  "s..", 4     => "1 of the 3 from Jan 2 to Jan 4 is unknown."
+  "._s_._.", 7 => "2 of the 4 from Jan 4 to Jan 7 are unknown."
+  ".__s.", 5   => "2 of the 5 from Jan 1 to Jan 5 are unknown."
+  "_._.", 4    => "1 of the 3 from Jan 2 to Jan 4 is unknown."
+  "____s", 2   => ""
 }
