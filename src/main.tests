@@ -715,6 +715,15 @@ fn Diarist.check_file(self) {
     and saved.yarns.map(yarn => yarn.name) == @model.tracked
 }
 
+fn Diarist.check_since(self, name: Str) {
+  [said] = @sit("/since {name}") else panic("it isn't one paragraph")
+  if @model.tracked.any(other => other == name) {
+    reader.check_since(said, name, @model, @today)
+  } else {
+    expect said.starts_with("I have no yarn")
+  }
+}
+
 fn Diarist.check_scarf(self) {
   written = @model.pages.keys().sorted()
   rows = @sit("/scarf all")[0].lines()
@@ -750,6 +759,7 @@ test "through entries, mends, answers and changes of yarn, all that she says and
         else => diarist.change_yarn(name)
       }
 
+      diarist.check_since(name)
       diarist.check_file()
     }
 

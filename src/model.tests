@@ -39,6 +39,14 @@ pub fn Model.has(self, name: Str, day: Day) -> Bool {
   came
 }
 
+// The first and last day of each run of written days without the name, oldest first.
+pub fn Model.stretches(self, name: Str) -> List<(Day, Day)> {
+  without = Set.of(@pages.keys().filter(day => not @has(name, day)))
+  firsts = without.keys().filter(day => not without.has(day - 1)).sorted()
+  lasts = without.keys().filter(day => not without.has(day + 1)).sorted()
+  List.filled_by(firsts.size, at => (firsts[at], lasts[at]))
+}
+
 // Each line also denies a yarn, which must neither add it nor take it away.
 pub fn line_naming(named: [Text]) -> Text {
   if named.is_empty() { "No tea." } else { "No tea, but {named.join(", ")}." }

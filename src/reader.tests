@@ -438,3 +438,51 @@ pub fn check_question(question: Str, mention: Mention, model: Model, day: Day, t
     expect mention.unknown.has(date(rest.cut_text(" had ").0, today))
   }
 }
+
+// Checks each sentence that she says to /since, and that there's no other.
+pub fn check_since(block: Str, name: Str, model: Model, today: Day) {
+  var left = flat(block).trim_suffix(".").split_text(". ").map(sentence => "{sentence}")
+  latest = model.pages.keys().filter(day => model.has(name, day)).max()
+  if latest is none {
+    expect left.remove(0) == "I haven't knitted {name} yet"
+  } else {
+    expect date(left.remove(0).trim_prefix("I last knitted {name} on "), today) == latest
+  }
+
+  runs = model.stretches(name)
+  end = if model.is_written(today) { today } else { today - 1 }
+  if runs.last() is some(run) and run.1 == end {
+    check_stretch(left.remove(0), "You've gone # without {name}", run, today)
+  }
+
+  if runs.max_by(((first, last)) => (last - first, last)) is some(run) {
+    check_stretch(left.remove(0), "Your longest stretch is #", run, today)
+  }
+
+  start = model.pages.keys().min() else panic("there are no rows")
+  for first in [latest.map(day => day + 1) else start, start] {
+    days = List.filled_by(today - first + 1, at => first + at)
+    skipped = days.count(day => not model.is_written(day))
+    if skipped == 0 { continue }
+    clause = left.remove(0).trim_prefix("I only count days that you wrote, and ")
+    span = clause.trim_suffix(if skipped == 1 { " is unknown" } else { " are unknown" })
+    count = if days.size == 1 { "" } else { "{skipped} of the {days.size} from " }
+    expect span.starts_with(count)
+    check_ends(span.trim_prefix(count), (first, today), today)
+    break
+  }
+
+  expect left.is_empty()
+}
+
+// `wording` has a # where the count of days goes.
+fn check_stretch(sentence: Str, wording: Str, run: (Day, Day), today: Day) {
+  (opening, some(ends)) = sentence.cut_text(": ") else panic("no dates: {sentence}")
+  expect opening == wording.replace("#", (run.1 - run.0 + 1).with_noun("day"))
+  check_ends(ends, run, today)
+}
+
+fn check_ends(said: Str, run: (Day, Day), today: Day) {
+  ends: List<Day> = if run.0 == run.1 { [run.0] } else { [run.0, run.1] }
+  expect said.split_text(" to ").map(text => date(text, today)) == ends
+}

@@ -1,4 +1,6 @@
+import random
 import ./helpers { chart_of, jan, swimming }
+import ./model
 import ./reader { flat }
 
 // The latest date, the present stretch and the longest, as days of January.
@@ -62,4 +64,19 @@ test caveat {
   ".__s.", 5   => "2 of the 5 from Jan 1 to Jan 5 are unknown."
   "_._.", 4    => "1 of the 3 from Jan 2 to Jan 4 is unknown."
   "____s", 2   => ""
+}
+
+test "all that she says of a drawn diary is what a plain model gives" (seed: u64) {
+  var rng = random.new(seed)
+  (start, size) = (model.drawn_start(edit rng), rng.between(1, 90))
+  var drawn = model.Model {}
+  skips = rng.below(3)
+  for day, named in model.habits(edit rng, start, size) {
+    if day == start or rng.below(8) >= skips { drawn.jot(day, :line(named)) }
+  }
+
+  (chart, today) = (Chart(drawn.diary()), start + size - 1 + rng.below(3))
+  for yarn, name in drawn.tracked {
+    reader.check_since(tell(chart, yarn, today), name, drawn, today)
+  }
 }
