@@ -5,11 +5,12 @@ import ./dates { Day }
 pub type Input =
   | blank
   | text(Text)
-  | dated(Day, Text)  // The text may be empty, with the entry on the lines below.
+  | dated(Day, Text)        // The text may be empty, with the entry on the lines below.
+  | timed(Day, time: Text)  // A heading like "Monday evening", with the entry on the lines below.
   | command(name: Text, argument: Text)
 
 pub fn parse(typed: Str, today: Day) -> Input {
-  claim if succeeds and result is :dated(day, _) { day <= today }
+  claim if succeeds and result is :dated(day, _) | :timed(day, _) { day <= today }
 
   line = unicode.trim(typed)
   if line.is_empty() { return :blank }
@@ -19,18 +20,26 @@ pub fn parse(typed: Str, today: Day) -> Input {
   }
 
   if split_heading(line) is some((heading, rest)) and dates.parse(heading, today) is some(day) {
-    return :dated(day, unicode.trim(rest))
+    return headed(day, line, rest)
   }
 
   (day, rest) = heading_without_colon(line, today) else return :text(line)
-  :dated(day, unicode.trim(rest))
+  headed(day, line, rest)
+}
+
+// `rest` is the end of the line, after its date.
+fn headed(day: Day, line: Str, rest: Str) -> Input {
+  text = unicode.trim(rest)
+  if is_only_time(line, rest) { :timed(day, text) } else { :dated(day, text) }
 }
 
 // Of a line that `parse` refused: true if it's all heading, so that its entry is still to come.
 pub fn is_only_heading(typed: Str, today: Day) -> Bool {
   line = unicode.trim(typed)
   if split_heading(line) is some((heading, rest)) and is_refused(heading, today) {
-    return rest.is_empty() or without_time_of_day(line.trim_suffix(":")) == heading
+    return rest.is_empty()
+      or is_only_time(line, rest)
+      or without_time_of_day(line.trim_suffix(":")) == heading
   }
 
   (heading, after_dash) = cut_at_dash(line)
@@ -141,14 +150,30 @@ fn year_first_size(line: Str) -> Int? {
 // "Monday at 6pm" and "Monday evening" are both "Monday".
 fn without_time_of_day(heading: Str) -> Str {
   (date, some(last)) = heading.cut_last(' ') else return heading
-  word = last.lower_ascii()
+  if is_time_of_day(last.lower_ascii()) { date.trim_suffix(" at") } else { heading }
+}
+
+fn is_time_of_day(word: Str) -> Bool {
   is_on_clock = word.get(0) is some('0'..='9')
     and (word.has(':') or word.ends_with("am") or word.ends_with("pm"))
-  if is_on_clock or word is "morning" | "afternoon" | "evening" | "night" {
-    date.trim_suffix(" at")
-  } else {
-    heading
+  is_on_clock or word is "morning" | "afternoon" | "evening" | "night"
+}
+
+// True if the rest of the line is its heading's time of day, and has none of the entry. A time is
+// dropped if no entry comes, so "6:15-swam" mustn't pass for one.
+fn is_only_time(line: Str, rest: Str) -> Bool {
+  date = unicode.trim(line.trim_suffix(rest))
+  (time, after_dash) = cut_at_dash(unicode.trim(rest.trim_suffix(":")))
+  if [":", "-", "–", "—"].any(mark => date.ends_with(mark)) or not (after_dash else "").is_empty() {
+    return false
   }
+
+  word =
+    time.lower_ascii().trim_prefix("at ").replace(".", "").replace(" am", "am").replace(" pm", "pm")
+  is_time_of_day(word)
+    and unicode
+      .split_where(word, c => c.is_digit() or c is ':' | '-' | '–')
+      .all(part => part is "" | "am" | "pm" | "ish" or is_time_of_day(part))
 }
 
 // Where the hour begins, if this colon is part of a time.

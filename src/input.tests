@@ -101,7 +101,11 @@ test "a date with a time in place of its colon doesn't land on today" {
 // The day that a line is for, with its text, or else why it's refused.
 fn outcome(line: Str, today: Day = jan(7)) -> Text {
   heard = parse(line, today) catch problem { return problem.explain(today) }
-  if heard is :dated(day, text) { "{dates.short(day, today)}: {text}" } else { "text" }
+  match heard {
+    :dated(day, text) => "{dates.short(day, today)}: {text}"
+    :timed(day, when) => "{dates.short(day, today)}, waiting with {when}"
+    else => "text"
+  }
 }
 
 test "any date is read or refused alone, or before a dash, just as before a colon" (
@@ -143,13 +147,41 @@ test "any date is read or refused alone, or before a dash, just as before a colo
 }
 
 test outcome {
-  "Monday evening"        => "Jan 4: evening"
+  "Monday evening"        => "Jan 4, waiting with evening"
   "Monday at 6:15 - swam" => "Jan 4: at 6:15 - swam"
   "Jan. 4. - swam"        => "Jan 4: swam"
   "Jan 4 - Monday"        => "Jan 4: Monday"
   "Sun: bright"           => "Jan 3: bright"
   "2027-01-04 - swam"     => "Jan 4: - swam"
   "2027-01-04."           => "Jan 4: "
+}
+
+test "a heading with a time of day and nothing more has its entry still to come" {
+  when = each("evening", "Night", "6pm", "at 6:15", "6.30am", "6:15-7:30", "6:15ish")
+  for closing in ["", ":", " -"] {
+    for date in ["Monday", "Jan 4,", "3 days ago", "2027-01-04", "2027-01-04,"] {
+      expect parse("{date} {when}{closing}", jan(7)) == :timed(jan(4), "{when}{closing}")
+    }
+
+    for date in ["Jan 20", "2027-01-20", "2027-01-20,"] {
+      expect parse("{date} {when}{closing}", jan(7)) fails :in_future(_)
+      expect is_only_heading("{date} {when}{closing}", jan(7))
+    }
+  }
+}
+
+expect parse("Jan 4 10:30 p.m.", jan(7)) == :timed(jan(4), "10:30 p.m.")
+expect parse("Jan 4 6:15🙂", jan(7)) == :dated(jan(4), "6:15🙂")
+expect parse("Monday 6:15🙂", jan(7)) == :text("Monday 6:15🙂")
+
+test "a line with any of its entry isn't taken for a heading alone" {
+  date = each("Monday", "Jan 4", "2027-01-04")
+  for rest in [
+    ": evening", " - evening", " — 6pm", " evening: swam", " evening - 10", " evening: 6pm",
+    " 6:15-swam", " 6:15\tswam", " 6pm - lunch:",
+  ] {
+    expect parse("{date}{rest}", jan(7)) is :dated(day, text) and day == jan(4) and text != ""
+  }
 }
 
 test "a weekday that's parted from its date by a dash never takes the entry to another week" {

@@ -48,6 +48,42 @@ test "a date on a line of its own heads the lines below it" with scenarios {
   })
 }
 
+test "a heading with a time of day waits through empty lines, and keeps its time" with scenarios {
+  gap = each("\n", "\n\n", "\n\n \n\n")
+  with_tool(() => {
+    said = chat("Monday evening{gap}Swam.\n\n")
+    expect said.count("?") == 1 and not said.contains("the same row as before")
+    expect chat("/read Jan 4") == "Monday, Jan 4 evening Swam."
+    expect chat("/read") == "Nothing is written for Thursday, Jan 7."
+  })
+}
+
+test "a heading with a time of day writes nothing if no entry comes" with scenarios {
+  ending = each("", "\n\n/quit", "\n/since wine", "\n\nJan 20: Swam.", "\nTuesday morning")
+  with_tool(() => {
+    expect not chat("Monday evening{ending}").contains("?")
+    expect read_file("diary") is none
+  })
+}
+
+test "a time of day is kept once, and only with its own entry" with scenarios {
+  with_tool(() => {
+    _ = chat("Monday evening\n\nTuesday: Rain.\nMonday night\n/yarns\nSun.")
+    _ = chat("Wednesday morning\n\nJan 6: Swam.\nThen cake.")
+    expect chat("/read Jan 4") == "Nothing is written for Monday, Jan 4."
+    expect chat("/read Jan 5") == "Tuesday, Jan 5 Rain."
+    expect chat("/read Jan 6") == "Wednesday, Jan 6 morning Swam. Then cake."
+    expect chat("/read") == "Thursday, Jan 7 Sun."
+  })
+}
+
+test "a crash or a failing disk never keeps a time of day without its line" with scenarios {
+  with_tool(() => {
+    _ = chat("Rain.")
+    check_all_or_nothing(on_thursday, input: "Monday evening\n\nSwam.\n")
+  })
+}
+
 test "each date before a dash, or alone, begins an entry" with scenarios {
   with_tool(() => {
     expect chat("/track swimming\nJan 4 - swam\nJan 5 — rested\nJan 6\nSwam again.").count("?") == 3

@@ -21,6 +21,7 @@ pub type Session {
   path: Path,
   ink: Ink,
   entry: Entry = :closed,
+  times: List<Text> = [],  // From headings like "Monday evening". They're saved with the next line.
   asked: Question? = none,
   pub readonly is_over: Bool = false,
 }
@@ -62,12 +63,12 @@ pub fn Session.hear(edit self, typed: [u8], today: Day) {
       :refused => say("That line isn't kept either. Give a date, or an empty line to start afresh.")
     }
     :dated(day, text) => {
-      if not (@entry is :open(open_day, _) and open_day == day) {
-        @end_entry(today)
-        @entry = :headed(day)
-      }
-
+      @head_entry(day, today)
       if not text.is_empty() { @write(day, text) }
+    }
+    :timed(day, time) => {
+      @head_entry(day, today)
+      @times.push(time)
     }
     :command(name, argument) => {
       @end_entry(today)
@@ -76,7 +77,14 @@ pub fn Session.hear(edit self, typed: [u8], today: Day) {
   }
 }
 
+fn Session.head_entry(edit self, day: Day, today: Day) {
+  if @entry is :headed(current) | :open(current, _) and current == day { return }
+  @end_entry(today)
+  @entry = :headed(day)
+}
+
 pub fn Session.end_entry(edit self, today: Day) {
+  @times.clear()
   :open(day, earlier_notes) = replace(edit @entry, :closed) else return
   @reply(day, earlier_notes, today)
 }
@@ -120,10 +128,13 @@ fn Session.refuse_heading(edit self, reason: Str, today: Day) {
 
 fn Session.write(edit self, day: Day, text: Str) {
   earlier_notes = storage.change(@path, (edit diary) => {
+    before = diary.notes_on(day).size
+    for time in @times { diary.write(day, :line(time)) }
     diary.write(day, :line(text))
-    diary.notes_on(day).size - 1
+    before
   })
 
+  @times.clear()
   if @entry is not :open(_, _) { @entry = :open(day, earlier_notes) }
 }
 
