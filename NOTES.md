@@ -30,8 +30,9 @@
 
 ## Entries
 - An entry ends at an empty line, a command, a line with another date, or the end of the input.
-  A date on a line of its own waits for its first line, through any empty ones. So does one that's
-  refused, and then that entry is refused too. She says that "today:" starts afresh.
+  A date on a line of its own waits for its first line, through any empty ones, even in an entry
+  that has that date already. So does one that's refused, and then that entry is refused too. She
+  says that "today:" starts afresh.
 - An entry with no date is for the local date on which its first line was typed.
 - A date is only read at the start of a line. "Yesterday I swam" is about today, and so are
   "Friday!" and "Friday at last".

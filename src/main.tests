@@ -77,6 +77,19 @@ test "a time of day is kept once, and only with its own entry" with scenarios {
   })
 }
 
+test "a heading waits even if it follows a line of its own date" with scenarios {
+  when = each("", " evening")
+  with_tool(() => {
+    said = chat("Monday morning\nRain.\nMonday{when}\n\nSwam.\n\n")
+    expect said.count("?") == 1 and not said.contains("the same row as before")
+    expect chat("/read Jan 4") == "Monday, Jan 4 morning Rain.{when} Swam."
+    expect chat("/read") == "Nothing is written for Thursday, Jan 7."
+
+    expect chat("Tuesday: Hail.\nTuesday{when}\n\n/quit").count("?") == 1
+    expect chat("/read Jan 5") == "Tuesday, Jan 5 Hail."
+  })
+}
+
 test "a crash or a failing disk never keeps a time of day without its line" with scenarios {
   with_tool(() => {
     _ = chat("Rain.")

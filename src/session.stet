@@ -14,6 +14,7 @@ type Entry =
   | closed
   | headed(Day)  // It has a date, and no lines yet.
   | open(day: Day, earlier_notes: Size)
+  | headed_again(day: Day, earlier_notes: Size)  // Its date has come again, with no line below yet.
   | badly_headed  // Its date was no good, and it has no lines yet.
   | refused  // Its date was no good or unreadable, so the rest of its lines have nowhere to go.
 
@@ -52,10 +53,12 @@ pub fn Session.hear(edit self, typed: [u8], today: Day) {
   }
 
   match heard {
-    :blank => if @entry is not :headed(_) | :badly_headed { @end_entry(today) }
+    :blank => if @entry is not :headed(_) | :headed_again(_, _) | :badly_headed {
+      @end_entry(today)
+    }
     :text(text) => match @entry {
       :closed => @write(today, text)
-      :headed(day) | :open(day, _) => @write(day, text)
+      :headed(day) | :open(day, _) | :headed_again(day, _) => @write(day, text)
       :badly_headed => {
         @entry = :refused
         say("That line isn't kept either. It's under a refused date, but \"today:\" starts afresh.")
@@ -78,15 +81,22 @@ pub fn Session.hear(edit self, typed: [u8], today: Day) {
 }
 
 fn Session.head_entry(edit self, day: Day, today: Day) {
-  if @entry is :headed(current) | :open(current, _) and current == day { return }
-  @end_entry(today)
-  @entry = :headed(day)
+  match @entry {
+    :headed(current) | :headed_again(current, _) if current == day => {}
+    :open(current, earlier_notes) if current == day => @entry = :headed_again(day, earlier_notes)
+    else => {
+      @end_entry(today)
+      @entry = :headed(day)
+    }
+  }
 }
 
 pub fn Session.end_entry(edit self, today: Day) {
   @times.clear()
-  :open(day, earlier_notes) = replace(edit @entry, :closed) else return
-  @reply(day, earlier_notes, today)
+  ended = replace(edit @entry, :closed)
+  if ended is :open(day, earlier_notes) | :headed_again(day, earlier_notes) {
+    @reply(day, earlier_notes, today)
+  }
 }
 
 fn Session.obey(edit self, name: Str, argument: Str, today: Day) {
@@ -135,7 +145,10 @@ fn Session.write(edit self, day: Day, text: Str) {
   })
 
   @times.clear()
-  if @entry is not :open(_, _) { @entry = :open(day, earlier_notes) }
+  @entry = match @entry {
+    :open(_, at_start) | :headed_again(_, at_start) => :open(day, at_start)
+    else => :open(day, earlier_notes)
+  }
 }
 
 fn say(text: Str) { show(prose.paragraph(text)) }
