@@ -47,6 +47,9 @@ pub fn obey(
   today: Day,
   ink: Ink,
 ) -> Outcome {
+  claim if name == "since" { storage.change never called }
+  claim if name == "since" and succeeds { result is :said(_) }
+
   command = Command.from_name(name)
     else return :said(paragraph("I don't know that command, and the line isn't kept. Try /help."))
 

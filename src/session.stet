@@ -100,6 +100,8 @@ pub fn Session.end_entry(edit self, today: Day) {
 }
 
 fn Session.obey(edit self, name: Str, argument: Str, today: Day) {
+  claim if name == "since" { @asked == old @asked }
+
   if name == "quit" {
     @is_over = true
     return

@@ -16,6 +16,8 @@ pub fn usual_path() -> Path {
 }
 
 pub fn load(path: Path) -> Diary {
+  claim never uses files except [files.read]
+
   saved = io.read(path) catch io.Error { reason: :missing, .. } { return Diary.new() }
   decode(saved)
 }

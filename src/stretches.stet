@@ -10,22 +10,90 @@ pub fn Stretch.days(self) -> Int { @last - @first + 1 }
 
 pub data Absences { latest_date: Day?, present: Stretch?, longest: Stretch? }
 
+spec fn is_without(run: Stretch, chart: Chart, yarn: Int) -> Bool {
+  run.first <= run.last and every day: Day {
+    if run.first <= day <= run.last { chart.stitch(yarn, day) == :absent }
+  }
+}
+
+// It's the whole of the stretch that ends on `last`, if there's one.
+spec fn is_present(found: Stretch?, chart: Chart, yarn: Int, last: Int) -> Bool {
+  eve = if found is some(run) { run.first - 1 } else { last }
+  (if found is some(run) { is_without(run, chart, yarn) and run.last == last })
+    and every day: Day { day != eve or chart.stitch(yarn, day) != :absent }
+}
+
+// No stretch up to `last` is longer, or as long and later.
+spec fn is_longest(found: Stretch?, chart: Chart, yarn: Int, last: Int) -> Bool {
+  (if found is some(run) { is_without(run, chart, yarn) and run.last <= last })
+    and every other: Stretch {
+      if is_without(other, chart, yarn) and other.last <= last {
+        found is some(run)
+          and (other.last - other.first, other.last) <= (run.last - run.first, run.last)
+      }
+    }
+}
+
 pub fn measure(chart: Chart, yarn: Size, today: Day) -> Absences {
+  // The date is that of the latest row with the yarn.
+  claim if result.latest_date is some(latest) { chart.stitch(yarn, latest) == :present }
+  claim every day: Day {
+    if chart.stitch(yarn, day) == :present { result.latest_date is some(latest) and day <= latest }
+  }
+
+  claim is_present(result.present, chart, yarn, last_counted(chart, result.latest_date, today))
+  claim is_longest(result.longest, chart, yarn, last_counted(chart, result.latest_date, today))
+
+  // She never credits the diarist with a day that had the yarn, or that may have.
+  claim every day: Day {
+    if [result.present, result.longest].any(
+      found => found is some(run) and run.first <= day <= run.last
+    ) {
+      chart.is_written(day) and not chart.sightings[yarn].has(day)
+    }
+  }
+
+  // With no day skipped since the yarn came, the present stretch is all of them through today.
+  claim if result.latest_date is some(latest) and latest < today and every day: Day {
+    if latest < day <= today { chart.is_written(day) }
+  } {
+    result.present is some(run) and run.first == latest + 1 and run.last == today
+  }
+
   latest_date = chart.sightings[yarn].last()
   start = chart.written_days.first() else today
   var present: Stretch? = none, longest: Stretch? = none
   for day in start..last_counted(chart, latest_date, today) + 1 {
+    invariant is_present(present, chart, yarn, day - 1)
+    invariant is_longest(longest, chart, yarn, day - 1)
+
     if chart.stitch(yarn, day) != :absent {
       present = none
       continue
     }
 
     run = Stretch { first: present?.first else day, last: day }
+    prove is_present(run, chart, yarn, day)
+    proof reaches_furthest_back(run, chart, yarn)
     present = run
     if longest is not some(record) or run.days() >= record.days() { longest = run }
   }
 
+  prove if present is some(run) and latest_date is some(latest) and latest < run.first {
+    chart.stitch(yarn, run.first - 1) != :absent
+  }
+
   Absences { latest_date, present, longest }
+}
+
+// A stretch that began earlier would have the day before this one.
+proof fn reaches_furthest_back(run: Stretch, chart: Chart, yarn: Size) {
+  require is_present(run, chart, yarn, run.last)
+  claim every other: Stretch {
+    if is_without(other, chart, yarn) and other.last == run.last { run.first <= other.first }
+  }
+
+  if Day.of(run.first - 1) is some(eve) { prove chart.stitch(yarn, eve) != :absent }
 }
 
 // Today may yet be written, so it doesn't end a stretch as a skipped day does. The yarn's latest
