@@ -35,6 +35,8 @@ said = sit("life.json", "A quiet day.")
 assert "Row 29,200" in said and "swimming every ninth day" in said and "dropped: Jan 7" in said, said
 assert "swimming every ninth day" in sit("life.json", "/patterns")
 assert sit("life.json", "/scarf all").count(" (") == 29_200
+said = sit("life.json", "/since swimming")
+assert said.endswith("Your longest stretch is 9 days: Dec 30 2026 to Jan 7."), said
 
 # Mondays and Fridays, and then no Friday is written for eighty years.
 days = [TODAY - datetime.timedelta(days_ago) for days_ago in range(80 * 365, 0, -1)]
@@ -74,6 +76,8 @@ entries = "".join(f"0001-01-0{day}: Tea.\n" for day in range(1, 6))
 said = sit("ancient.json", f"/track tea\n{entries}today: Tea.")
 assert "Row 739,988" in said and "dropped" not in said, said
 assert sit("ancient.json", "/scarf all").count("(unknown)") == 739_988 - 6
+said = sit("ancient.json", "/since tea")
+assert "stretch" not in said and "739,982 of the 739,988" in said, said
 
 # A loose rhythm is counted through all of them.
 swims = [datetime.date(1, 1, 1) + datetime.timedelta(days) for days in (0, 8, 18, 27, 35)]
