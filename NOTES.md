@@ -43,6 +43,7 @@
   written, as a line of its own, when a line of that entry comes. In "Monday: evening" and
   "Monday - evening", the word is the entry itself.
 - "Monday - Jan 4" is refused unless Jan 4 is the latest Monday, or it would go to another week.
+  So is "Monday - Jan 4 evening". Alone on its line, either one waits for its entry.
 - A heading that only names a day, in a form that she can't read, such as "two days ago:", is refused.
   "Tomorrow:", "Next Monday:" and "Last night:" aren't dates, and stay in the entry.
 - A weekday means the latest one, which may be today. "Last Monday" is never today.

@@ -65,8 +65,13 @@ fn heading_without_colon(line: Str, today: Day) -> (Day, Str)? {
 
   // In "Monday - Jan 4", the weekday by itself may mean a later Monday.
   second = cut_at_dash(after_dash else "").0
-  if dates.is_weekday(date) and numbered_date(second, today) is some(meant) {
-    if dates.parse(date, today) is some(day) and day == meant { return (day, rest) }
+  numbered = without_time_of_day(second)
+  if dates.is_weekday(date) and numbered_date(numbered, today) is some(meant) {
+    if dates.parse(date, today) is some(day) and day == meant {
+      is_all_heading = date == heading and after_dash == second
+      return (day, if is_all_heading { second[numbered.size..] } else { rest })
+    }
+
     fail dates.DateProblem.not_on_calendar("{heading} - {second}")
   }
 

@@ -190,6 +190,13 @@ test "a weekday that's parted from its date by a dash never takes the entry to a
   expect parse(line, jan(14)) fails :not_on_calendar(_)
 }
 
+test "a weekday and its date, parted by a dash, are one heading, which may end in a time of day" {
+  expect parse("Monday - Jan 4", jan(7)) == :dated(jan(4), "")
+  expect parse("Monday - Jan 4 evening", jan(7)) == :timed(jan(4), "evening")
+  expect parse("Monday - Jan 4 evening", jan(14)) fails :not_on_calendar(_)
+  expect is_only_heading("Monday - Jan 4 evening", jan(14))
+}
+
 test "a shortened weekday with no more to its date needs its colon" {
   weekday = each("Mon", "Tues", "Weds", "thu", "Sat", "Sun", "SUN")
   for rest in [
