@@ -597,6 +597,97 @@ test "/help lists /since" with scenarios {
   with_tool(() => { expect chat("/help").contains("/since NAME") })
 }
 
+// An entry for each day from January 1 to `last` that isn't skipped. It has the lines that list the
+// day, or else "Quiet." Days are counted as by `helpers.jan`.
+fn entries_with(lines: [(Str, List<Int>)], last: Int, skipped: [Int] = []) -> List<Text> {
+  List.filled_by(last, index => index + 1).filter(number => not skipped.has(number)).map(number => {
+    text = lines.filter(((_, days)) => days.has(number)).map(((line, _)) => line).join(" ")
+    "{iso(helpers.jan(number))}: {if text.is_empty() { "Quiet." } else { text }}"
+  })
+}
+
+// Types the entries into a new diary.
+fn begin_diary(tracked: Str, entries: [Text]) {
+  _ = chat("/track {tracked}\n{entries.join("\n")}", "diary --today 2027-12-31")
+}
+
+// The arguments that open the diary on this day, counted as by `helpers.jan`.
+fn on_day(number: Int) -> Text { "diary --today {iso(helpers.jan(number))}" }
+
+const wine_and_headaches: List<(Str, List<Int>)> = [
+  ("Wine.", [1, 4, 9, 13, 20, 27]),
+  ("Headache.", [2, 5, 10, 21]),
+]
+
+const five_skipped: List<Int> = [15, 16, 17, 18, 19]
+const next_day_headache = "headache the day after wine."
+const three_headaches = "knitted: Jan 1 → Jan 2, Jan 4 → Jan 5, Jan 9 → Jan 10"
+
+test "a follower picks up its stitch after skipped days, and its next break is noticed"
+    with scenarios {
+  var entries = entries_with(wine_and_headaches, 20, each(five_skipped, []))
+  var rng = random.new(1)
+  if each(false, true) { rng.shuffle(edit entries) }
+  lists = "{three_headaches}, Jan 20 → Jan 21 dropped: Jan 13 → Jan 14"
+  with_tool(() => {
+    begin_diary("wine, headache", entries)
+    expect chat("Headache.", on_day(21))
+      .contains("{next_day_headache} This row picks up the stitch that was dropped. {lists}")
+    _ = chat(entries_with(wine_and_headaches, 27)[21..].join("\n"), on_day(27))
+    expect chat("Quiet.", on_day(28)).contains("{next_day_headache} {a_dropped_stitch}")
+    expect chat("/patterns", on_day(28))
+      == "I had been finding {next_day_headache} {lists}, Jan 27 → Jan 28"
+  })
+}
+
+test "a follower with three dates is cast off at its second dropped stitch" with scenarios {
+  with_tool(() => {
+    begin_diary("wine, headache", entries_with(wine_and_headaches, 20, five_skipped))
+    expect chat("Quiet.", on_day(21)).contains("{next_day_headache} {one_too_many}")
+  })
+}
+
+const one_too_many = "This row drops one stitch too many, so I'm casting that rhythm off."
+
+test "a follower doesn't vanish on a day that keeps to it" with scenarios {
+  lists = "{three_headaches}, Jan 13 → Jan 14 dropped: Jan 11 → Jan 12"
+  with_tool(() => {
+    begin_diary(
+      "wine, headache",
+      entries_with([("Wine.", [1, 4, 9, 11, 13]), ("Headache.", [2, 5, 10])], 13),
+    )
+    said = chat("Headache.", on_day(14))
+    expect said.contains(next_day_headache) and said.contains(lists)
+    expect chat("/patterns", on_day(14)) == "I find {next_day_headache} {lists}"
+  })
+}
+
+test "a follower stays when its yarn gains a rhythm of its own" with scenarios {
+  entries = entries_with([("Wine.", [1, 10, 18, 34, 44]), ("Headache.", [6, 15, 23, 39])], 48, [31])
+  with_tool(() => {
+    begin_diary("wine, headache", entries[..38])
+    expect chat("/patterns", on_day(39))
+      == "I find headache every eighth day. knitted: Jan 15, Jan 23, Feb 8 unknown: Jan 31 "
+        + "I find headache 5 days after wine. "
+        + "knitted: Jan 1 → Jan 6, Jan 10 → Jan 15, Jan 18 → Jan 23, Feb 3 → Feb 8"
+    _ = chat(entries[38..].join("\n"), on_day(48))
+    expect chat("Felt fine.", on_day(49)).contains("headache 5 days after wine. {a_dropped_stitch}")
+  })
+}
+
+test "a yarn with a rhythm of its own isn't newly found to follow from afar" with scenarios {
+  (sundays, thursdays) = (List.filled_by(9, at => 3 + 7 * at), List.filled_by(8, at => 7 + 7 * at))
+  with_tool(() => {
+    _ = chat("/track Mom, swimming")
+    for entry in entries_with([("Mom.", sundays), ("Swam.", thursdays)], 59) {
+      expect not chat("{entry}\n/patterns", on_day(59)).contains("after Mom")
+    }
+
+    expect chat("/patterns", on_day(59)).split_text("I find ").map(said => said.cut('.').0)
+      == ["", "Mom every Sunday", "Mom 3 days after swimming", "swimming every Thursday"]
+  })
+}
+
 // The position in a diary of a date that she printed, as in "Feb 3".
 fn position(date: Str) -> Int {
   [month, number] = date.words().list() else panic("not a date: {date}")
