@@ -70,3 +70,23 @@ pub fn unsteady_days(seed: u64) -> Text {
 
   days
 }
+
+// A diary in which cake follows swimming, in spells that differ in their delay and their slips.
+// Either yarn may keep a rhythm of its own for a spell, or come on no day or on all of them.
+pub fn following_days(seed: u64, spells: Int = 3) -> Text {
+  var rng = random.new(seed), days = "", swims = List<Bool>(), lag = rng.between(1, 6)
+  for _ in 0..spells {
+    if rng.below(3) == 0 { lag = rng.between(1, 6) }
+    (period, one_in) = (rng.between(1, 20), rng.between(3, 9))
+    (drops, strays, skips) = (rng.below(3), [0, 0, 0, 1, 3, 20][rng.below(6)], rng.below(3))
+    for _ in 0..rng.between(10, 70) {
+      swam = if period < 10 { days.size % period == 0 } else { period < 20 and rng.below(one_in) == 0 }
+      is_due = swims.get(days.size - lag) == true
+      came = if is_due { rng.below(8) >= drops } else { rng.below(20) < strays }
+      swims.push(swam)
+      days += if rng.below(10) < skips { "_" } else { [".", "s", "c", "b"][Int(swam) + 2 * Int(came)] }
+    }
+  }
+
+  days
+}
