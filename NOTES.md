@@ -13,8 +13,8 @@
 4. Every pattern that she mentions comes with its dates, and my diary bears out each of them.
 5. When I write a day on which a rhythm was due and didn't come, she notices.
 6. She answers each entry with its row and exactly one question.
-7. Skipping days, or writing them in another order, never ends or changes a rhythm of any kind. Only
-   what I write can.
+7. Skipping days, or writing them in another order, never ends or changes a rhythm of any kind. Nor
+   does a day that keeps to a rhythm ever end it.
 8. An entry under a date heading goes to that date or is refused, and never to another date.
 9. Nobody else can read a new diary, at any moment, unless I let them.
 10. She only drops a stitch in a loose rhythm when no skipped day could have kept it within its
@@ -77,20 +77,21 @@
 
 ## Rhythms
 - A yarn's own rhythm is a repeat, days of the week, monthly or loose. These rules hold for all
-  four, except where the next two sections differ.
+  four, except where the next two sections differ, and for followers.
 - A rhythm takes three dates: four for every other day, five for daily, and three times the number
   of days for several days of the week. It takes one more if the yarn came three times before that.
 - A rhythm with exceptions has to be unlikely by chance, as any follower does (src/rhythms.stet).
-- A yarn has at most one rhythm of its own. If it has one, it's only also called a follower when it
-  comes within three days of its leader, and at no other time.
-- If a follower comes and its leader's day was skipped, the date is listed under "also on". It isn't
-  called off the beat, and doesn't count against the rhythm.
-- Once the diary up to some date shows a yarn's own rhythm, it stands while each later written date
-  agrees with it: the yarn came if it was due, and didn't if it wasn't. Only a date that goes
-  against it can end it or put another in its place. So six days a week are "nearly every day" until
-  the first day off after their third week.
-- To be found, a repeat has to show its own spacing among the yarn's last fourteen dates, and days
-  of the week have to have come on each of those days.
+- A yarn has at most one rhythm of its own, and follows each leader at one delay at most. While it
+  has one of its own, it's only newly found to be a follower if it comes within three days of its
+  leader, and at no other time. A follower that already stands stays, and she lists both.
+- A date whose leader's day was skipped agrees with a follower either way. If the yarn came, it's
+  listed under "also on", and isn't called off the beat or counted among its last fourteen dates.
+- Once the diary up to some date shows a yarn's own rhythm or a follower, it stands while each later
+  written date agrees with it: the yarn came if it was due, and didn't if it wasn't. Only a date that
+  goes against it can end it or put another in its place. So six days a week are "nearly every day"
+  until the first day off after their third week.
+- To be found, a repeat has to show its own spacing among the yarn's last fourteen dates, a follower
+  has to have two of them, and days of the week have to have come on each of those days.
 - She judges a rhythm by its last eight written due dates, or more for a frequent one. She cites
   those, and goes back as far as it takes to show its spacing or each of its weekdays. A late entry
   from before those breaks nothing. Long lists of unknown or off-beat dates are summed up.

@@ -80,11 +80,20 @@ pub fn following_days(seed: u64, spells: Int = 3) -> Text {
     (period, one_in) = (rng.between(1, 20), rng.between(3, 9))
     (drops, strays, skips) = (rng.below(3), [0, 0, 0, 1, 3, 20][rng.below(6)], rng.below(3))
     for _ in 0..rng.between(10, 70) {
-      swam = if period < 10 { days.size % period == 0 } else { period < 20 and rng.below(one_in) == 0 }
+      swam = if period < 10 {
+        days.size % period == 0
+      } else {
+        period < 20 and rng.below(one_in) == 0
+      }
+
       is_due = swims.get(days.size - lag) == true
       came = if is_due { rng.below(8) >= drops } else { rng.below(20) < strays }
       swims.push(swam)
-      days += if rng.below(10) < skips { "_" } else { [".", "s", "c", "b"][Int(swam) + 2 * Int(came)] }
+      days += if rng.below(10) < skips {
+        "_"
+      } else {
+        [".", "s", "c", "b"][Int(swam) + 2 * Int(came)]
+      }
     }
   }
 

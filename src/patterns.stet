@@ -64,9 +64,10 @@ pub fn Rule.is_due(self, chart: Chart, day: Day) -> Bool {
   }
 }
 
-// On this written day, the yarn came if it was due, and didn't if it wasn't.
+// On this written day, the yarn came if it was due, and didn't if it wasn't. A day whose leader's
+// day was skipped agrees either way.
 pub fn Rule.agrees_with(self, chart: Chart, yarn: Int, day: Day) -> Bool {
-  @is_due(chart, day) == (chart.stitch(yarn, day) == :present)
+  @is_due(chart, day) == (chart.stitch(yarn, day) == :present) or @may_have_been_due(chart, day)
 }
 
 // The latest of the kept dates that show the rule, oldest first. That's one for each weekday, two

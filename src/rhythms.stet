@@ -1,8 +1,10 @@
 // The search for patterns. It only proposes rules, and `patterns.gather` supplies their dates.
 //
 // A rule is judged by the written days up to the last time that it held. So skipping days can't
-// weaken it, and it's still there to be noticed on the day that it breaks. A yarn's own rhythm is
-// followed from the start of the diary, and only judged again on a date that goes against it.
+// weaken it, and it's still there to be noticed on the day that it breaks. A rhythm is followed
+// from the start of the diary, and only judged again on a date that goes against it.
+part followers
+
 import ./chart { Chart }
 import ./courses { Course }
 import ./dates { Day, Weekday }
@@ -30,9 +32,6 @@ const weekday_sets: List<List<Weekday>> = List
   .filter(weekdays => 2 <= weekdays.size <= 6)
 
 const every_weekday: List<Weekday> = [0, 1, 2, 3, 4, 5, 6]
-
-// How many days one thing may come after another.
-const lags: List<Gap> = [1, 2, 3, 4, 5, 6]
 
 // What the written days say of a rule, over a stretch that begins and ends with its holding.
 data Tally {
@@ -148,8 +147,7 @@ fn proposals(chart: Chart) -> List<Proposal> {
 
     for leader in 0..chart.yarns.size {
       if leader == yarn { continue }
-      follows = best(chart, thread, lags.map(lag => Rule.after(leader, lag))) else continue
-      if own is none or is_close_follower(follows) { chosen.push(follows) }
+      if follower(chart, thread, leader) is some(proposal) { chosen.push(proposal) }
     }
   }
 
@@ -289,14 +287,7 @@ fn after_exception(chart: Chart, thread: Thread, take held: Proposal) -> Standin
 
   if monthly_instead(chart, thread, held) is some(proposal) { return :exact(proposal) }
 
-  is_crowded_out =
-    thread.seen.last_items(most_daily_dates).count(day => held.rule.is_due(chart, day)) < 2
-  judged: Proposal? = if is_crowded_out {
-    none
-  } else {
-    longest_stretch(chart, thread, held.rule, was_shown: true)
-  }
-
+  judged = judged_again(chart, thread, held.rule)
   if best_on_calendar(chart, thread) is some(rival)
       and (judged is not some(still) or outranks(rival, still))
       and is_told_apart(chart, thread, rival, held.rule) {
@@ -304,6 +295,25 @@ fn after_exception(chart: Chart, thread: Thread, take held: Proposal) -> Standin
   }
 
   if judged is none { afresh(chart, thread) } else { :exact(held) }
+}
+
+// The stretch by which a rule that has stood still stands, if there is one.
+fn judged_again(chart: Chart, thread: Thread, rule: Rule) -> Proposal? {
+  if is_crowded_out(chart, thread, rule) { return none }
+  longest_stretch(chart, thread, rule, was_shown: true)
+}
+
+// Fewer than two of the yarn's last dates keep to the rule. One whose leader's day was skipped
+// counts neither way.
+fn is_crowded_out(chart: Chart, thread: Thread, rule: Rule) -> Bool {
+  var known = 0, kept = 0
+  for day in reverse thread.seen {
+    if known == most_daily_dates or kept == 2 { break }
+    known += Int(not rule.may_have_been_due(chart, day))
+    kept += Int(rule.is_due(chart, day))
+  }
+
+  kept < 2
 }
 
 // A monthly rhythm that fits the thread's last date, and every date that `held` has fitted.
@@ -335,9 +345,11 @@ fn outranks(rival: Proposal, held: Proposal) -> Bool {
 }
 
 // Where days are skipped, some of a rhythm's beats fit as well as all of them. So a rival has to
-// fit more of the written dates than the old rule does.
+// fit more of the written dates than the old rule does, among those that can tell against either.
 fn is_told_apart(chart: Chart, thread: Thread, rival: Proposal, held: Rule) -> Bool {
-  days = thread.written_since(rival.since)
+  days = thread.written_since(rival.since).filter(
+    day => not (rival.rule.may_have_been_due(chart, day) or held.may_have_been_due(chart, day))
+  )
   days.count(day => rival.rule.agrees_with(chart, thread.yarn, day))
     >= days.count(day => held.agrees_with(chart, thread.yarn, day)) + telling_dates
 }
@@ -423,12 +435,6 @@ spec fn is_steady_beat(rule: Rule, thread: Thread) -> Bool {
   rule is :repeat(period, anchor)
     and is_steady(thread.seen, thread.written, period)
     and thread.seen.last() == anchor
-}
-
-// Any two weekly things follow each other, so a yarn with a rhythm of its own is only called a
-// follower if it comes soon after its leader and at no other time.
-fn is_close_follower(proposal: Proposal) -> Bool {
-  proposal.rule is :after(_, lag) and lag <= 3 and proposal.tally.strays == 0
 }
 
 fn best(chart: Chart, thread: Thread, rules: [Rule]) -> Proposal? {
@@ -581,7 +587,7 @@ fn longest_stretch(chart: Chart, thread: Thread, rule: Rule, was_shown: Bool = f
       tally.kept += 1
       kept.insert(0, day)
       counted = if was_shown {
-        Tally { ..tally, clear: days_off(rule, day, kept[kept.size - 1]) - tally.strays }
+        with_gaps_clear(tally, rule, day, kept[kept.size - 1])
       } else {
         tally
       }
@@ -602,6 +608,18 @@ fn longest_stretch(chart: Chart, thread: Thread, rule: Rule, was_shown: Bool = f
   found
 }
 
+// The tally from `first` to `last`, if the skipped days between its dates are clear. So are those
+// on which a follower came after a skipped day.
+fn with_gaps_clear(tally: Tally, rule: Rule, first: Day, last: Day) -> Tally {
+  not_due = if rule is :after(_, _) {
+    last - first + 1 - tally.kept - tally.dropped
+  } else {
+    days_off(rule, first, last)
+  }
+
+  Tally { ..tally, clear: not_due - tally.strays }
+}
+
 // How many days from `first` to `last`, written or not, a yarn's own rule isn't due on. It's due on
 // both of those.
 fn days_off(rule: Rule, first: Day, last: Day) -> Int {
@@ -611,7 +629,7 @@ fn days_off(rule: Rule, first: Day, last: Day) -> Int {
     :weekly(weekdays) =>
       weekdays.sum(weekday => (span + 7 - (weekday - dates.weekday(first)).floor_mod(7)) / 7)
     :monthly(_) => monthly.months_apart(first, last) + 1
-    :loose(_) | :after(_, _) => panic("only a rule that goes by the calendar is judged again")
+    :loose(_) | :after(_, _) => panic("it doesn't go by the calendar")
   }
 }
 
