@@ -1,36 +1,30 @@
 // The life of a follower, from the date that shows it until a date goes against it once too often.
+// `Pair.lag_after` has the rules. `follower` gives the same answer as asking that about each day.
 part of rhythms
 
-// How many days one thing may come after another.
-const lags: List<Gap> = [1, 2, 3, 4, 5, 6]
-const close_lags: List<Gap> = [1, 2, 3]
-
 // A yarn, and another that it may follow.
-type Pair { chart: read Chart, thread: Thread, leader: Size }
+type Pair {
+  chart: read Chart,
+  all_trails: [Trail],
+  thread: Thread,
+  leader: Size,
+  own: read History,
+}
 
 fn Pair.rule(self, lag: Gap) -> Rule { :after(@leader, lag) }
-
-// The way of following `leader` that stands at the end of the thread, with the stretch that she
-// cites.
-fn follower(chart: Chart, thread: Thread, leader: Size) -> Proposal? {
-  pair = Pair { chart, thread, leader }
-  var lag: Gap? = none
-  for day in thread.written { lag = pair.lag_after(day, lag) }
-  pair.as_cited(try lag)
-}
+fn Pair.came(self, lag: Gap) -> [Day] { @all_trails[@thread.yarn].came(lag) }
+fn Pair.due(self, lag: Gap) -> [Day] { @all_trails[@leader].due(lag) }
 
 // The lag that stands after this written day, if `held` stood before it.
 fn Pair.lag_after(self, day: Day, held: Gap?) -> Gap? {
   lag = held else return lag_of(try @newly_found(day))
-  (rule, thread) = (@rule(lag), @thread.up_to(day))
-  if rule.agrees_with(@chart, thread.yarn, day) { return lag }
+  if @rule(lag).agrees_with(@chart, @thread.yarn, day) { return lag }
 
-  rival = @newly_found(day)
-  still = judged_again(@chart, thread, rule) else return lag_of(try rival)
-  if rival is some(other)
-      and outranks(other, still)
-      and is_told_apart(@chart, thread, other, rule) {
-    lag_of(other)
+  still = @judged(day, lag) else return lag_of(try @newly_found(day))
+  if @newly_found(day) is some(rival)
+      and outranks(rival, still)
+      and is_told_apart(@chart, @thread.up_to(day), rival, still.rule) {
+    lag_of(rival)
   } else {
     lag
   }
@@ -41,28 +35,26 @@ fn lag_of(proposal: Proposal) -> Gap {
   lag
 }
 
+fn Pair.judged(self, day: Day, lag: Gap) -> Proposal? {
+  judged_again(@chart, @thread.up_to(day), @rule(lag), up_to(day, @came(lag)))
+}
+
 // Any two weekly things follow each other, so a yarn with a rhythm of its own is only found to be a
 // follower if it comes soon after its leader and at no other time.
 fn Pair.newly_found(self, day: Day) -> Proposal? {
-  thread = @thread.up_to(day)
-  found = try @shown(day, lags).max_by(proposal => rank(proposal))
-  if is_close(found) or own_rhythm(@chart, thread, clean_slate(@chart, thread)) is none {
-    found
-  } else {
-    none
-  }
+  found = try lags.filter_map(lag => @shown(day, lag)).max_by(proposal => rank(proposal))
+  if is_close(found) or not @own.has_rhythm_on(day) { found } else { none }
 }
 
 fn is_close(proposal: Proposal) -> Bool {
   close_lags.has(lag_of(proposal)) and proposal.tally.strays == 0
 }
 
-// Those of the lags that the diary up to this day shows.
-fn Pair.shown(self, day: Day, tried: [Gap]) -> List<Proposal> {
-  thread = @thread.up_to(day)
-  tried
-    .filter(lag => not is_crowded_out(@chart, thread, @rule(lag)))
-    .filter_map(lag => longest_stretch(@chart, thread, @rule(lag)))
+// The stretch by which the diary up to this day shows the lag.
+fn Pair.shown(self, day: Day, lag: Gap) -> Proposal? {
+  if is_crowded_out(@chart, @rule(lag), up_to(day, @came(lag))) { return none }
+  last_due = try up_to(day, @due(lag)).last()
+  longest_stretch(@chart, @thread.up_to(last_due), @rule(lag))
 }
 
 // She cites its last kept dates, as far back as the latest stretch that showed it.
@@ -81,3 +73,113 @@ fn Pair.as_cited(self, lag: Gap) -> Proposal {
 
   Proposal { yarn: @thread.yarn, rule, since: kept[0], tally: Tally {} }
 }
+
+// Each look back takes in this many times as many of the yarn's dates as the last.
+const span_growth = 8
+
+// The way of following `leader` that stands at the end of the diary, with the stretch that she
+// cites. Following every pair of yarns through a long diary would be slow, so she only goes back
+// until what came before makes no difference. `own` is taken back as far.
+fn follower(
+  chart: Chart,
+  all_trails: [Trail],
+  yarn: Size,
+  leader: Size,
+  edit own: History,
+) -> Proposal? {
+  thread = Thread(chart, yarn)
+  var span = 2
+  loop {
+    start = if span_growth * span < thread.seen.size { thread.seen.size - span } else { 0 }
+    first = try thread.seen.get(start)
+    if start < own.start {
+      own = own_history(chart, thread, clean_slate(chart, thread.up_to(first)))
+    }
+
+    pair = Pair { chart, all_trails, thread, leader, own }
+    if pair.outcomes_from(first) is [lag] { return pair.as_cited(try lag) }
+    span *= span_growth
+  }
+}
+
+// A lag that may be standing, or none, and the next date that could change that.
+data Guess { lag: Gap?, until: Day? }
+
+// All that may stand at the end of the diary, going by the dates from `first` on. The guesses go
+// forward in step, so that two which meet become one.
+fn Pair.outcomes_from(self, first: Day) -> List<Gap?> {
+  var guesses = lags.filter(lag => @may_stand(first, lag)).map(lag => Guess { lag, until: first })
+  guesses.push(Guess { lag: none, until: first })
+  while guesses.find_min_by(guess => (guess.until is none, guess.until else first)) is some(at)
+      and guesses[at].until is some(day) {
+    lag = @lag_after(day, guesses.swap_remove(at).lag)
+    until = if lag is some(held) { @next_exception(day, held) } else { @next_chance(day) }
+    _ = guesses.push_unique(Guess { lag, until })
+  }
+
+  guesses.map(guess => guess.lag)
+}
+
+// False only if the lag can't stand after this day. One that does was convincing at its last
+// exception, or on a date since.
+fn Pair.may_stand(self, day: Day, lag: Gap) -> Bool {
+  var came = up_to(day, @came(lag)), due = up_to(day, @due(lag))
+  for _ in 0..trails.judged_dates {
+    (some(last_came), some(last_due)) = (came.last(), due.last()) else return false
+    if @judged(max(last_came, last_due), lag) is not none { return true }
+    if last_came != last_due { return false }
+    (came, due) = (came[..came.size - 1], due[..due.size - 1])
+  }
+
+  true
+}
+
+// The first date after `day` that goes against the lag.
+fn Pair.next_exception(self, day: Day, lag: Gap) -> Day? {
+  (came, due) = (later_than(day, @came(lag)), later_than(day, @due(lag)))
+  shared_size = min(came.size, due.size)
+  for at in 0..shared_size {
+    if came[at] != due[at] { return min(came[at], due[at]) }
+  }
+
+  try (came.get(shared_size) else due.get(shared_size))
+}
+
+// If no follower is found on `day`, none is found before this date.
+fn Pair.next_chance(self, day: Day) -> Day? {
+  if not @own.has_rhythm_on(day) { return try later_than(day, @thread.seen).first() }
+
+  // A better lag is in its way, which any day may end.
+  if close_lags.any(lag => @is_shown_close(day, lag)) {
+    return try later_than(day, @thread.written).first()
+  }
+
+  own_end: Day? = later_than(day, @own.turns).first()
+  var led = later_than(day - close_lags.size, @chart.sightings[@leader])
+  for date in later_than(day, @all_trails[@thread.yarn].chances) {
+    if own_end is some(end) and end <= date { break }
+    while led.first() is some(earlier) and earlier < date - close_lags.size { led = led[1..] }
+    if led.first() is some(earlier)
+        and earlier < date
+        and close_lags.any(lag => @has_just_kept(date, lag) and @is_shown_close(date, lag)) {
+      return date
+    }
+  }
+
+  own_end
+}
+
+fn Pair.is_shown_close(self, day: Day, lag: Gap) -> Bool {
+  @shown(day, lag) is some(proposal) and is_close(proposal)
+}
+
+// The yarn's last few dates keep to the lag, and `day` is one of them. It's only a shortcut.
+fn Pair.has_just_kept(self, day: Day, lag: Gap) -> Bool {
+  @rule(lag).is_due(@chart, day)
+    and up_to(day, @came(lag))
+      .last_items(patterns.fewest_dates)
+      .all(date => @rule(lag).is_due(@chart, date))
+}
+
+fn up_to(last: Int, days: [Day]) -> [Day] { days[..days.partition_point(day => day <= last)] }
+fn later_than(last: Int, days: [Day]) -> [Day] { days[up_to(last, days).size..] }

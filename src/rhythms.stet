@@ -11,6 +11,7 @@ import ./dates { Day, Weekday }
 import ./monthly
 import ./patterns { Gap, Pattern, Rule }
 import ./threads { Thread }
+import ./trails { Trail, close_lags, lags }
 
 // A rhythm still stands after this many dropped stitches in a row.
 const most_misses = 2
@@ -52,6 +53,17 @@ data Proposal {
 // A yarn's own rhythm, as far as the diary has been followed.
 type Standing = nothing | exact(Proposal) | loose(Course)
 
+// What became of a yarn's own rhythms, from the date at position `start` on.
+data History {
+  start: Size,
+  turns: List<Day> = [],  // The dates on which it gained one, and then was left with none, in turn.
+  latest: Proposal? = none,  // The one that stands at the end, with the stretch that she cites.
+}
+
+fn History.has_rhythm_on(self, day: Day) -> Bool {
+  @turns.partition_point(turn => turn <= day) % 2 == 1
+}
+
 // How much evidence a rule needs.
 data Standard {
   fewest_kept: Int = patterns.fewest_dates,
@@ -78,8 +90,8 @@ fn standard_for(rule: Rule) -> Standard {
       most_cited: 4 * days.size,
       odds: [1.0, 2000.0, 50_000.0],
     }
-    :after(_, 1) => Standard { odds: [10.0, 300.0, 10_000.0] }
-    :after(_, _) => Standard { odds: [100.0, 3000.0, 50_000.0] }
+    :after(_, 1) => Standard { most_cited: trails.judged_dates, odds: [10.0, 300.0, 10_000.0] }
+    :after(_, _) => Standard { most_cited: trails.judged_dates, odds: [100.0, 3000.0, 50_000.0] }
   }
 }
 
@@ -140,32 +152,34 @@ fn proposals(chart: Chart) -> List<Proposal> {
   }
 
   var chosen = List<Proposal>()
+  all_trails = trails.of(chart)
   for yarn in 0..chart.yarns.size {
     thread = Thread(chart, yarn)
-    own = own_rhythm(chart, thread, clean_slate(chart, thread))
-    if own is some(proposal) { chosen.push(proposal) }
+    var own = own_history(chart, thread, clean_slate(chart, thread))
+    if own.latest is some(proposal) { chosen.push(proposal) }
 
     for leader in 0..chart.yarns.size {
       if leader == yarn { continue }
-      if follower(chart, thread, leader) is some(proposal) { chosen.push(proposal) }
+      if follower(chart, all_trails, yarn, leader, edit own) is some(proposal) {
+        chosen.push(proposal)
+      }
     }
   }
 
   chosen
 }
 
-// The rhythm that stands at the end of the thread, with the stretch that she cites. A date that
-// agrees with it changes nothing, so no amount of skipping can. It passes over the yarn's first
-// `start` dates.
-fn own_rhythm(chart: Chart, thread: Thread, start: Size) -> Proposal? {
+// Follows the thread, but for the yarn's first `start` dates. A date that agrees with the rhythm
+// changes nothing, so no amount of skipping can.
+fn own_history(chart: Chart, thread: Thread, start: Size) -> History {
   require start == 0 or start < thread.seen.size
-  claim if result is some(proposal) { is_own(proposal, thread) }
+  claim if result.latest is some(proposal) { is_own(proposal, thread) }
   claim every period: Gap {
-    if is_steady(thread.seen, thread.written, period) { result is not none }
+    if is_steady(thread.seen, thread.written, period) { result.latest is not none }
   }
 
-  var standing = Standing.nothing, times = start
-  days = thread.written_since(try thread.seen.get(start))
+  var standing = Standing.nothing, times = start, turns = List<Day>()
+  days = thread.written_since(thread.seen.get(start) else return History { start })
   spec seen = thread.seen
   for done, day in days {
     // `times` counts the yarn's dates that have been passed.
@@ -196,9 +210,11 @@ fn own_rhythm(chart: Chart, thread: Thread, start: Size) -> Proposal? {
         }
       }
     }
+
+    if (standing is :nothing) == (turns.size % 2 == 1) { turns.push(day) }
   }
 
-  match standing {
+  latest: Proposal? = match standing {
     :nothing => none
     :exact(held) => as_cited(chart, thread, held)
     :loose(course) => {
@@ -206,6 +222,8 @@ fn own_rhythm(chart: Chart, thread: Thread, start: Size) -> Proposal? {
       Proposal { yarn: thread.yarn, rule: :loose(rule), since: rule.first, tally: Tally {} }
     }
   }
+
+  History { start, turns, latest }
 }
 
 // The exact rhythm that a loose one has settled into, as of the thread's last date.
@@ -287,7 +305,7 @@ fn after_exception(chart: Chart, thread: Thread, take held: Proposal) -> Standin
 
   if monthly_instead(chart, thread, held) is some(proposal) { return :exact(proposal) }
 
-  judged = judged_again(chart, thread, held.rule)
+  judged = judged_again(chart, thread, held.rule, thread.seen)
   if best_on_calendar(chart, thread) is some(rival)
       and (judged is not some(still) or outranks(rival, still))
       and is_told_apart(chart, thread, rival, held.rule) {
@@ -297,23 +315,15 @@ fn after_exception(chart: Chart, thread: Thread, take held: Proposal) -> Standin
   if judged is none { afresh(chart, thread) } else { :exact(held) }
 }
 
-// The stretch by which a rule that has stood still stands, if there is one.
-fn judged_again(chart: Chart, thread: Thread, rule: Rule) -> Proposal? {
-  if is_crowded_out(chart, thread, rule) { return none }
+// The stretch by which a rule that has stood still stands, if there is one. `seen` has those of the
+// yarn's dates that count for the rule or against it.
+fn judged_again(chart: Chart, thread: Thread, rule: Rule, seen: [Day]) -> Proposal? {
+  if is_crowded_out(chart, rule, seen) { return none }
   longest_stretch(chart, thread, rule, was_shown: true)
 }
 
-// Fewer than two of the yarn's last dates keep to the rule. One whose leader's day was skipped
-// counts neither way.
-fn is_crowded_out(chart: Chart, thread: Thread, rule: Rule) -> Bool {
-  var known = 0, kept = 0
-  for day in reverse thread.seen {
-    if known == most_daily_dates or kept == 2 { break }
-    known += Int(not rule.may_have_been_due(chart, day))
-    kept += Int(rule.is_due(chart, day))
-  }
-
-  kept < 2
+fn is_crowded_out(chart: Chart, rule: Rule, seen: [Day]) -> Bool {
+  seen.last_items(most_daily_dates).count(day => rule.is_due(chart, day)) < 2
 }
 
 // A monthly rhythm that fits the thread's last date, and every date that `held` has fitted.

@@ -1,5 +1,5 @@
 import random
-import ./helpers { chart_of, jan, swimming, unsteady_days }
+import ./helpers { cake, chart_of, following_days, jan, swimming, unsteady_days }
 import ./model
 
 // Each pattern as its rule, and its counts of kept, dropped and unknown dates.
@@ -148,8 +148,14 @@ test "a pattern that holds is still there on the day that it breaks" (seed: u64)
     chart = chart_of(days[..size])
     for held in find(chart, jan(size)) {
       // One with too many exceptions, or a better rival, only stands until a date goes against it.
-      is_outworn = held.rule is not :after(_, _)
-        and best_on_calendar(chart, Thread(chart, held.yarn))?.rule != held.rule
+      thread = Thread(chart, held.yarn)
+      favorite = if held.rule is :after(leader, _) {
+        best(chart, thread, lags.map(lag => Rule.after(leader, lag)))
+      } else {
+        best_on_calendar(chart, thread)
+      }
+
+      is_outworn = favorite?.rule != held.rule
       if held.misses().is_empty() and held.rule.is_due(next, jan(size + 1)) and not is_outworn {
         expect broken.any(pattern => pattern.yarn == held.yarn and pattern.rule == held.rule)
       }
@@ -237,9 +243,27 @@ fn check_slates(chart: Chart) {
   whole = Thread(chart, swimming)
   for day in whole.seen {
     thread = whole.up_to(day)
-    from_first = own_rhythm(chart, thread, 0)
+    from_first = own_history(chart, thread, 0).latest
     expect from_first is none or may_have_rhythm(chart, thread)
-    expect own_rhythm(chart, thread, clean_slate(chart, thread)) == from_first
+    expect own_history(chart, thread, clean_slate(chart, thread)).latest == from_first
+  }
+}
+
+test "her shortcuts find the same follower as looking at each day from the first" (seed: u64) {
+  set_time_limit(120s)
+  days = following_days(seed, spells: 8)
+  whole = chart_of(days)
+  (thread, all_trails) = (Thread(whole, cake), trails.of(whole))
+  own = own_history(whole, thread, 0)
+  pair = Pair { chart: whole, all_trails, thread, leader: swimming, own }
+  var lag: Gap? = none
+  for day in thread.written {
+    lag = pair.lag_after(day, lag)
+    rules = find(chart_of(days[..=day - jan(1)]), day)
+      .filter(pattern => pattern.yarn == cake)
+      .map(pattern => pattern.rule)
+    expect rules.any(rule => rule is not :after(_, _)) == own.has_rhythm_on(day)
+    expect rules.first_where(rule => rule is :after(_, _)) == lag.map(held => pair.rule(held))
   }
 }
 

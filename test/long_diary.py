@@ -71,6 +71,21 @@ said = sit("loose.json", "A quiet day.")
 for rhythm in ["swimming every 8 to 10 days", "rent on the 7th of each month"]:
     assert f"{rhythm}. It was due in this row and isn't there" in said, said
 
+# Weekly or daily yarns, among which nothing ever goes against a follower. So whether one stands
+# depends on the first weeks, when Friend0 came irregularly, and Friend5 five days later.
+for period in (7, 1):
+    days = [TODAY - datetime.timedelta(days_ago) for days_ago in range(80 * 365, 0, -1)]
+    names = {day: friends[at % period :: period] if at >= 70 else [] for at, day in enumerate(days)}
+    for at in (0, 9, 17, 33):
+        names[days[at]], names[days[at + 5]] = ["Friend0"], ["Friend5"]
+    for at in range(70, 75):
+        names[days[at]] = [name for name in names[days[at]] if name != "Friend5"]
+    with open("steady.json", "w") as file:
+        json.dump({"pages": {str(day): [{"line": f"Saw {', '.join(names[day])}"}] for day in days}}, file)
+
+    said = sit("steady.json", f"/track swimming, {', '.join(friends)}\n/patterns")
+    assert "Friend5 5 days after Friend0." in said and said.count("5 days after") == 1, said
+
 # A mistyped year makes two thousand years of unknown rows.
 entries = "".join(f"0001-01-0{day}: Tea.\n" for day in range(1, 6))
 said = sit("ancient.json", f"/track tea\n{entries}today: Tea.")
