@@ -104,7 +104,8 @@
   dates. It has to be found afresh, so it doesn't inherit a weekday that has long been skipped.
 - A reply mentions every rhythm that its row breaks, or else the one with most to do with the row.
   A row also breaks a rhythm by having the leader of a follower whose day is written without it,
-  or by a date off the beat that ends it, unless a repeat or days of the week take its place.
+  or by a date off the beat that ends it, unless it's the yarn's own and a repeat or days of the
+  week take its place.
 
 ## Monthly rhythms
 - One is on a date up to the 30th, on the last day, on the first to fourth of a weekday, or on the

@@ -379,12 +379,11 @@ fn check_remark(mention: Mention, model: Model, day: Day, today: Day) {
     "That's another dropped stitch." => expect mention.dropped.has(day) and mention.dropped.size > 1
     "This row keeps to it." => expect mention.kept.has(day)
     "It's only three dates, so I hold it loosely." => expect mention.kept.size == 3
-    "This row has it off the beat." => {
+    "This row has it off the beat."
+        | "This row has it off the beat once too often, so I'm casting that rhythm off." => {
       expect mention.strays.has(day)
       if mention.beat is :following(_, lag) { expect model.is_written(day - lag) }
     }
-    "This row has it off the beat once too often, so I'm casting that rhythm off." =>
-      expect mention.strays.has(day) and mention.beat is not :following(_, _)
     "This row changes my count of the ones after it, so I'm casting that rhythm off." =>
       expect mention.beat is :loosely(_, _) and mention.kept[0] < day < today
     "This row makes a gap that I hadn't allowed for, so I've widened the range."

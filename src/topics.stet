@@ -71,7 +71,7 @@ pub spec fn tell_of_breaks(topics: [Topic], row: Day, rhythm: Pattern, chart: Ch
 spec fn Topic.rests_on(self, row: Day, chart: Chart) -> Bool {
   chart.is_written(row) and match @occasion {
     :cast_off | :dropped => any date in @pattern.dropped { depends_on(row, date, @pattern) }
-    :crowded_out => @pattern.strays.has(row)
+    :crowded_out => @pattern.strays.has(row) and not @pattern.rule.may_have_been_due(chart, row)
     :unraveled | :widened | :recounted => true
     else => false
   }
@@ -104,7 +104,7 @@ pub fn choose(chart: Chart, day: Day, today: Day, turn: Int) -> List<Topic> {
   // Nor does she call a follower off the beat unless its leader's day is written without the
   // leader.
   claim every topic in result {
-    if topic.occasion is :off_beat and topic.pattern.rule is :after(leader, lag) {
+    if topic.occasion is :off_beat | :crowded_out and topic.pattern.rule is :after(leader, lag) {
       Day.of(day - lag) is some(before) and chart.stitch(leader, before) == :absent
     }
   }
@@ -182,8 +182,8 @@ fn breaks(chart: Chart, standing: [Pattern], day: Day, today: Day) -> List<Topic
     if pattern.dropped.any(date => is_settled_by(day, date, expected)) {
       still_stands = standing.any(other => other.is_same_rhythm(pattern))
       broken.push(Topic { occasion: if still_stands { :dropped } else { :cast_off }, pattern })
-    } else if pattern.is_own() and not standing.any(other => carries_on(other, pattern)) {
-      if pattern.strays.has(day) {
+    } else if not standing.any(other => carries_on(other, pattern)) {
+      if pattern.strays.has(day) and not pattern.rule.may_have_been_due(chart, day) {
         broken.push(Topic { occasion: :crowded_out, pattern })
       } else if pattern.rule is :loose(_)
           and day > since
@@ -240,12 +240,11 @@ pub fn settled_date(pattern: Pattern, row: Day) -> Day? {
 // It's the same rhythm, or one that takes its place without her casting it off.
 fn carries_on(later: Pattern, earlier: Pattern) -> Bool {
   if later.is_same_rhythm(earlier) { return true }
-  later.yarn == earlier.yarn
-    and if earlier.rule is :loose(_) {
-      later.rule is :monthly(_)
-    } else {
-      later.rule is :repeat(_, _) | :weekly(_)
-    }
+  later.yarn == earlier.yarn and match earlier.rule {
+    :after(_, _) => false
+    :loose(_) => later.rule is :monthly(_)
+    :repeat(_, _) | :weekly(_) | :monthly(_) => later.rule is :repeat(_, _) | :weekly(_)
+  }
 }
 
 fn occasion_for(pattern: Pattern, chart: Chart, day: Day, today: Day) -> Occasion {

@@ -1,4 +1,4 @@
-import ./helpers { chart_of, jan, unsteady_days }
+import ./helpers { chart_of, following_days, jan, unsteady_days }
 
 // What she brings up about this day of January, when the diary's last day is today.
 fn occasions(days: Str, number: Int) -> List<Occasion> {
@@ -80,6 +80,25 @@ test "no row ends a yarn's own rhythm without a word" (seed: u64) {
       }
     }
   }
+}
+
+test "no row ends a follower without a word" (seed: u64) {
+  days = following_days(seed, spells: 2)
+  for size in 1..days.size {
+    (after, day) = (chart_of(days[..size + 1]), jan(size + 1))
+    standing = rhythms.find(after, day).map(pattern => pattern.rule)
+    for held in rhythms.find(after.without(day), day) {
+      if not held.is_own() and not standing.has(held.rule) {
+        expect choose(after, day, day, 0).any(
+          topic => topic.occasion is :cast_off | :crowded_out and topic.pattern.rule == held.rule
+        )
+      }
+    }
+  }
+}
+
+test "she says when a late date off the beat ends a follower" {
+  expect occasions("sc.sc.c.sc..", 7) == [:crowded_out]
 }
 
 test "a break is noticed even if the clock went back while its entry was open" {
