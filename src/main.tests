@@ -58,6 +58,54 @@ test "a heading with a time of day waits through empty lines, and keeps its time
   })
 }
 
+test "a heading may end in any time of day, which is kept with its entry" with scenarios {
+  (date, when) = each(
+    ("Monday", "at noon"),
+    ("Jan 4", "at midnight"),
+    ("Monday", "6 pm"),
+    ("Jan 4", "at 6 p.m."),
+    ("Monday", "6:30 p.m."),
+    ("Monday", "late evening"),
+    ("Monday", "morning, 7:30"),
+  )
+  (typed, kept) = each((": ", ": "), (" - ", " - "), ("\n\n", " "))
+  with_tool(() => {
+    expect chat("/track swimming\n{date} {when}{typed}Swam.").contains("Mon Jan 4 (VVV")
+    expect chat("/read Jan 4") == "Monday, Jan 4 {when}{kept}Swam."
+    expect chat("/read") == "Nothing is written for Thursday, Jan 7."
+  })
+}
+
+test "so may one that begins with its year, or has a dash after its weekday" with scenarios {
+  (date, when) = each(("2027-01-04", "noon"), ("Monday - Jan 4", "at 6 pm"))
+  with_tool(() => {
+    expect chat("/track swimming\n{date} {when}\n\nSwam.").contains("Mon Jan 4 (VVV")
+    expect chat("/read Jan 4") == "Monday, Jan 4 {when} Swam."
+    expect chat("/read") == "Nothing is written for Thursday, Jan 7."
+  })
+}
+
+test "a heading with the wrong week or a bare hour is refused with its entry" with scenarios {
+  with_tool(() => {
+    expect chat("Monday - Jan 4 at 6 pm\n\nSwam.", on_day(14)).count("isn't kept") == 2
+    expect chat("Monday at 6: Swam.").ends_with("That line isn't kept.")
+    expect read_file("diary") is none
+  })
+}
+
+test "other wording after a day's name is kept whole, on today's row" with scenarios {
+  line = each(
+    "Monday after work: Swam.",
+    "Monday at noon I swam.",
+    "June at noon: lunch",
+    "Friday at last",
+  )
+  with_tool(() => {
+    _ = chat(line)
+    expect chat("/read") == "Thursday, Jan 7 {line}"
+  })
+}
+
 test "a heading with a time of day writes nothing if no entry comes" with scenarios {
   ending = each("", "\n\n/quit", "\n/since wine", "\n\nJan 20: Swam.", "\nTuesday morning")
   with_tool(() => {
