@@ -170,6 +170,68 @@ test "a heading with a time of day and nothing more has its entry still to come"
   }
 }
 
+// The times of day that README.md lists.
+fn times_of_day() -> List<Text> {
+  clocks: List<Text> = [
+    "6am", "6 pm", "11 AM", "6 p.m.", "6P.M.", "12 a.m.", "6:30", "18:05", "6:30pm", "6:30 pm",
+    "6:30 p.m.",
+  ]
+  var times = clocks + ["noon", "Midnight"]
+  for part in ["morning", "afternoon", "Evening", "night"] {
+    for opening in ["", "early ", "Late "] {
+      times += ["{opening}{part}", "{opening}{part}, 7:30", "{opening}{part} at 6 p.m."]
+    }
+  }
+
+  times + clocks.map(clock => "late evening {clock}")
+}
+
+// What becomes of the line, with its time of day left out.
+fn fate(opening: Str, when: Str, closing: Str, today: Day) -> Text {
+  line = "{opening}{when}{closing}"
+  _ = parse(line, today) catch _ { return "refused, and waits: {is_only_heading(line, today)}" }
+  outcome(line, today).replace(when, "")
+}
+
+test "each time of day is treated as 6pm is, wherever it stands" {
+  date = each(
+    "Monday",
+    "Jan 4",
+    "Jan 4,",
+    "4 Jan",
+    "Mon. January 4th 2027",
+    "yesterday",
+    "3 days ago",
+    "last Monday",
+    "2027-01-04",
+    "Monday - Jan 4",
+    "Mon – 4 Jan,",
+    "Monday - Jan 11",
+    "Monday -",
+    "Monday:",
+    "Jan 20",
+    "2027-01-20",
+    "Feb 30",
+    "1/4",
+    "two days ago",
+    "Sat",
+    "June,",
+    "The sun",
+    "Swam",
+  )
+  closing =
+    each("", ":", " -", ": Swam.", " - Swam.", " — lunch: soup", " - Jan 4", " - Jan 4 - swam")
+  for when in times_of_day() {
+    for opening in ["{date} ", "{date} at "] {
+      for today in [jan(7), jan(14)] {
+        line = "{opening}{when}{closing}"
+        expect (line, fate(opening, when, closing, today))
+          == (line, fate(opening, "6pm", closing, today))
+      }
+    }
+  }
+}
+
 expect parse("Jan 4 10:30 p.m.", jan(7)) == :timed(jan(4), "10:30 p.m.")
 expect parse("Jan 4 6:15🙂", jan(7)) == :dated(jan(4), "6:15🙂")
 expect parse("Monday 6:15🙂", jan(7)) == :text("Monday 6:15🙂")
