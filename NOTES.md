@@ -5,6 +5,9 @@
   present one run from the day after the yarn's latest date through today. With wine on Jan 10 and
   Jan 13 skipped, on Jan 16 I've gone 3 days without it, Jan 14 to Jan 16, and she adds that 1 of
   the 6 from Jan 11 to Jan 16 is unknown. Today is unknown too, until I write it.
+- **Is "Jan 4 pm:" a date, or a person and a time?** Treated as "Jan 4pm:" is, it would be plain
+  text, and land on today. By rule 8 it's refused instead, and so is "June 6 pm:". "Jan 4 p.m.:" and
+  "June at 6 pm:" are plain text.
 
 ## Rules that must always hold
 1. Each date has exactly one row, however late or often I write about it.

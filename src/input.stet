@@ -98,9 +98,9 @@ fn cut_at_dash(text: Str) -> (Str, Str?) {
 
 // True for "Jan 4.", "Friday!", "Friday at last" and "June: 4", which only have a date's words.
 fn is_prose(text: Str) -> Bool {
-  not (text.bytes.last() is some(end) and (end.is_letter() or end.is_digit()))
-    or text.lower_ascii().ends_with(" at last")
-    or split_heading(text) is not none
+  ends_in_word = (text.bytes.last() is some(end) and (end.is_letter() or end.is_digit()))
+    or ["a.m.", "p.m."].any(ending => text.lower_ascii().ends_with(ending))
+  not ends_in_word or text.lower_ascii().ends_with(" at last") or split_heading(text) is not none
 }
 
 // The day that text like "Jan 4" names, even if it hasn't come yet.
@@ -132,7 +132,12 @@ fn split_heading(line: Str) -> (Str, Str)? {
     }
 
     // "Jan 4 10:30" has a whole date before its time, and "June 4:30" doesn't.
-    if dates.ends_in_month_and_day(line[..hour]) { return (line[..hour], line[hour..]) }
+    (date, rest) = (line[..hour], line[hour..])
+    if not dates.ends_in_month_and_day(date) { continue }
+
+    // "Monday - Jan 4 10:30" is read by its dash, as it is with any other time.
+    is_dashed = cut_at_dash(date).1 is not none and is_time_of_day(cut_at_dash(rest).0)
+    if not is_dashed { return (date, rest) }
   }
 
   none
@@ -152,16 +157,63 @@ fn year_first_size(line: Str) -> Int? {
   end
 }
 
-// "Monday at 6pm" and "Monday evening" are both "Monday".
+// "Monday at 6 pm", "Monday noon" and "Monday late evening, 9:30" are all "Monday".
 fn without_time_of_day(heading: Str) -> Str {
-  (date, some(last)) = heading.cut_last(' ') else return heading
-  if is_time_of_day(last.lower_ascii()) { date.trim_suffix(" at") } else { heading }
+  clock = before_clock_time(heading).map(before => without_at(before))
+  up_to_part = if clock is some(before) { before.trim_suffix(",") } else { heading }
+  if before_word(up_to_part, parts_of_day) is some(before) {
+    return without_at(before_word(before, ["early", "late"]) else before)
+  }
+
+  clock else without_at(before_word(heading, named_hours) else return heading)
 }
 
-fn is_time_of_day(word: Str) -> Bool {
-  is_on_clock = word.get(0) is some('0'..='9')
-    and (word.has(':') or word.ends_with("am") or word.ends_with("pm"))
-  is_on_clock or word is "morning" | "afternoon" | "evening" | "night"
+const parts_of_day = ["morning", "afternoon", "evening", "night"]
+const named_hours = ["noon", "midnight"]
+
+fn without_at(text: Str) -> Str { before_word(text, ["at"]) else text }
+
+fn before_clock_time(text: Str) -> Str? {
+  (before, last) = cut_last_word(text)
+  if is_on_clock(last) { return before }
+  if last is "am" | "pm" and before_hour(before) is some(date) { return date }
+
+  // Only a plain space ends a clock time, so "6:15" may run on into its entry.
+  (date, run_on) = text.cut_last(' ')
+  if is_on_clock((try run_on).lower_ascii()) { date } else { none }
+}
+
+// Of text that comes before "am" or "pm". "Jan 4 pm" may mean January 4, so it's left to be
+// refused.
+fn before_hour(text: Str) -> Str? {
+  (date, hour) = cut_last_word(text)
+  is_day_of_month = dates.ends_in_month_and_day(text)
+    and not (dates.ends_in_month_and_day(date) or date.ends_with(","))
+  if is_on_clock(hour) or (is_hour(hour) and not is_day_of_month) { date } else { none }
+}
+
+fn is_on_clock(word: Str) -> Bool {
+  word.get(0) is some('0'..='9') and (word.has(':') or word.ends_with("am") or word.ends_with("pm"))
+}
+
+// True for "6" and "6.30", which are only times before "am" or "pm".
+fn is_hour(word: Str) -> Bool {
+  (hour, minutes) = word.cut('.')
+  hour.parse_digits(10) is some(1..=12) and (minutes else "0").parse_digits(10) is some(0..=59)
+}
+
+// What comes before the last word, if that's one of these.
+fn before_word(text: Str, wanted: [Str]) -> Str? {
+  from text
+
+  (before, last) = cut_last_word(text)
+  if wanted.has(last) { before } else { none }
+}
+
+// The word is in lower case, and "p.m." is "pm".
+fn cut_last_word(text: Str) -> (Str, Text) {
+  (before, last) = unicode.split_suffix_where(text, c => not c.is_space())
+  (unicode.trim(before), last.lower_ascii().replace(".m.", "m").replace(".m", "m"))
 }
 
 // True if the rest of the line is its heading's time of day, and has none of the entry. A time is
@@ -173,12 +225,19 @@ fn is_only_time(line: Str, rest: Str) -> Bool {
     return false
   }
 
-  word =
-    time.lower_ascii().trim_prefix("at ").replace(".", "").replace(" am", "am").replace(" pm", "pm")
-  is_time_of_day(word)
+  words = unicode.words(time.lower_ascii())
+    .join(" ")
+    .replace(".", "")
+    .replace(" am", "am")
+    .replace(" pm", "pm")
+  is_time_of_day(words)
     and unicode
-      .split_where(word, c => c.is_digit() or c is ':' | '-' | '–')
+      .split_where(cut_last_word(words).1, c => c.is_digit() or c is ':' | '-' | '–')
       .all(part => part is "" | "am" | "pm" | "ish" or is_time_of_day(part))
+}
+
+fn is_time_of_day(text: Str) -> Bool {
+  not text.is_empty() and without_time_of_day(text).is_empty()
 }
 
 // Where the hour begins, if this colon is part of a time.

@@ -232,6 +232,9 @@ test "each time of day is treated as 6pm is, wherever it stands" {
   }
 }
 
+expect parse("Jan 4 pm: swam", jan(7)) fails :not_on_calendar(_)
+expect parse("Monday 6.30\u{202f}PM", jan(7)) == :timed(jan(4), "6.30\u{202f}PM")
+expect parse("Monday at noon.", jan(7)) == :text("Monday at noon.")
 expect parse("Jan 4 10:30 p.m.", jan(7)) == :timed(jan(4), "10:30 p.m.")
 expect parse("Jan 4 6:15🙂", jan(7)) == :dated(jan(4), "6:15🙂")
 expect parse("Monday 6:15🙂", jan(7)) == :text("Monday 6:15🙂")
