@@ -736,6 +736,38 @@ test "a yarn with a rhythm of its own isn't newly found to follow from afar" wit
   })
 }
 
+// She gave the row and one question, and mentioned no rhythm.
+fn is_only_row(said: Str) -> Bool {
+  said.count("Row ") == 1
+    and said.count("?") == 1
+    and not ["rhythm", "knitted:"].any(word => said.contains(word))
+}
+
+test "adding to an old row doesn't cast off a rhythm that never stood" with scenarios {
+  added = each("Jan 19: It rained too.", "/mend Jan 19: Mom")
+  with_tool(() => {
+    begin_diary("swimming, Mom", entries_with([("Swam.", [1, 10, 28])], 29))
+    expect is_only_row(chat(added, on_day(29)))
+  })
+}
+
+test "a row's first entry casts a rhythm off, and its next doesn't do so again" with scenarios {
+  with_tool(() => {
+    begin_diary("swimming, Mom", entries_with([("Swam.", [1, 10, 28])], 29, [19]))
+    expect chat("/patterns", on_day(29)).starts_with("I find swimming every ninth day.")
+    expect chat("Jan 19: It rained.", on_day(29)).contains("every ninth day. {one_too_many}")
+    expect is_only_row(chat("Jan 19: Windy too.", on_day(29)))
+  })
+}
+
+test "a mend that breaks a rhythm casts it off" with scenarios {
+  with_tool(() => {
+    begin_diary("swimming, Mom", entries_with([("Swam.", [1, 10, 19, 28])], 29))
+    expect chat("/mend Jan 19: no swimming", on_day(29))
+      .contains("every ninth day. {one_too_many} knitted: Jan 1, Jan 10, Jan 28 dropped: Jan 19")
+  })
+}
+
 // The position in a diary of a date that she printed, as in "Feb 3".
 fn position(date: Str) -> Int {
   [month, number] = date.words().list() else panic("not a date: {date}")
