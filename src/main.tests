@@ -865,6 +865,32 @@ fn Diarist.patterns(self) -> List<Mention> {
     .map(block => reader.checked_mention(block, @model, @today))
 }
 
+fn Diarist.has_rhythm(self, mentions: [Mention], rhythm: Mention) -> Bool {
+  mentions.any(
+    other => other.name == rhythm.name
+      and other.beat == rhythm.beat
+      and (rhythm.beat is not :every_so_many(_) or other.is_due(@model, rhythm.kept[0]))
+  )
+}
+
+// What she casts off was `listed` before the entry or mend, and isn't now. She brings up each
+// listed rhythm that has lost a stitch, if enough of its dates come before that one to show it.
+fn Diarist.check_cast_offs(self, mentions: [Mention], listed: [Mention], day: Day) {
+  for at, said in mentions {
+    expect not @has_rhythm(mentions[..at], said)
+    if said.remark.contains("casting") {
+      expect @has_rhythm(listed, said) and not @has_rhythm(@patterns(), said)
+    }
+  }
+
+  for rhythm in listed {
+    if rhythm.beat is :loosely(_, _) or @model.has(rhythm.name, day) { continue }
+    if rhythm.kept.find(day) is some(earlier) and earlier >= 3 {
+      expect @has_rhythm(mentions, rhythm)
+    }
+  }
+}
+
 fn Diarist.enter(edit self, day: Day, named: [Text], answers: Bool) {
   (listed, is_reworked) = (@patterns(), @model.is_written(day))
   heading = if day == @today { "" } else { "{iso(day)}: " }
@@ -877,6 +903,7 @@ fn Diarist.enter(edit self, day: Day, named: [Text], answers: Bool) {
 
   @model.jot(day, :line(copy named))
   mentions = reader.checked_reply(said, is_reworked, @model, day, @today)
+  @check_cast_offs(mentions, listed, day)
   for rhythm in listed {
     if not rhythm.unknown.has(day) or named.has(rhythm.name) { continue }
 
@@ -902,6 +929,7 @@ fn Diarist.enter(edit self, day: Day, named: [Text], answers: Bool) {
 }
 
 fn Diarist.mend(edit self, day: Day, name: Str, is_present: Bool) {
+  listed = @patterns()
   said = @sit("/mend {iso(day)}: {if is_present { "" } else { "no " }}{name.upper_ascii()}")
   if not @model.tracked.any(other => other == name) {
     expect said[0].starts_with("I have no yarn")
@@ -909,7 +937,7 @@ fn Diarist.mend(edit self, day: Day, name: Str, is_present: Bool) {
     expect said[0].starts_with("Nothing is written")
   } else {
     @model.jot(day, :mend(name, is_present))
-    _ = reader.checked_reply(said, true, @model, day, @today)
+    @check_cast_offs(reader.checked_reply(said, true, @model, day, @today), listed, day)
   }
 }
 
@@ -985,5 +1013,38 @@ test "through entries, mends, answers and changes of yarn, all that she says and
 
     _ = diarist.patterns()
     diarist.check_scarf()
+  })
+}
+
+test "whatever is added to an old row, she only casts off what was standing" (seed: u64)
+    with scenarios {
+  set_time_limit(120s)
+  var rng = random.new(seed), diary = Model {}
+  start = model.drawn_start(edit rng)
+  if rng.below(3) == 0 {
+    diary = model.loosely(edit rng, start, rng.between(6, 10))
+  } else {
+    for day, named in model.habits(edit rng, start, rng.between(20, 70)) {
+      if rng.below(8) > 0 { diary.jot(day, :line(named)) }
+    }
+  }
+
+  written = diary.pages.keys()
+  var diarist = Diarist { model: diary, today: written[written.size - 1] }
+  with_tool(() => {
+    write_file("diary", json.encode(diary.diary()))
+    for _ in 0..8 {
+      name = diary.tracked[rng.below(diary.tracked.size)]
+      day = written[rng.below(written.size)]
+      match rng.below(3) {
+        0 => diarist.enter(day, [name], answers: false)
+        1 => diarist.enter(day, [], answers: false)
+        else => {
+          came = rng.choice(written.filter(date => diarist.model.has(name, date))) else continue
+          diarist.mend(came, name, is_present: false)
+          diarist.enter(came, [], answers: false)
+        }
+      }
+    }
   })
 }
