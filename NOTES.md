@@ -25,6 +25,8 @@
 11. `/since` changes nothing in my diary, nor which question `/answer` answers.
 12. The last date that `/since` gives is that of the latest row with the yarn, after any late
     entries, mends and unpicks.
+13. She only says that she's casting a rhythm off if `/patterns` would have listed it just before
+    that entry or mend.
 
 ## Rows
 - A written day that doesn't mention a yarn is a day without it, today included.
@@ -109,6 +111,9 @@
   A row also breaks a rhythm by having the leader of a follower whose day is written without it,
   or by a date off the beat that ends it, unless it's the yarn's own and a repeat or days of the
   week take its place.
+- When I add to a row, she tells of its dropped stitches again, but not of a rhythm that it has
+  already ended. If a mend ends a rhythm by taking away its first date, or leaves it fewer than
+  three, she says nothing of it.
 
 ## Monthly rhythms
 - One is on a date up to the 30th, on the last day, on the first to fourth of a weekday, or on the

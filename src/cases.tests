@@ -15,7 +15,8 @@ fn listed(days: Str) -> Text {
 fn said(days: Str, late: Str? = none) -> Text {
   today = jan(days.size)
   row = late.map(date => day("2027-{date}")) else today
-  flat(knitter.reply(chart_of(days), row, today, 0, :plain).observations.join(" "))
+  chart = chart_of(days)
+  flat(knitter.reply(chart, chart.without(row), row, today, 0, :plain).observations.join(" "))
 }
 
 // Her words for the rhythm of these dates, on the last of them.

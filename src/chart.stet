@@ -153,6 +153,33 @@ pub fn Chart.without(self, day: Day) -> Chart {
   }
 }
 
+// The diary's chart as it was when this day's page had only its first `earlier_notes`.
+pub fn Chart.before_entry(self, diary: Diary, day: Day, earlier_notes: Size) -> Chart {
+  require @is_written(day)
+  claim result.is_written(day) == (earlier_notes > 0) and result.yarns == @yarns
+  claim every yarn: Int {
+    (result.stitch(yarn, day) == :present) == is_on_page(
+      yarn,
+      diary.notes_on(day).first_items(earlier_notes),
+      diary,
+      Listener(diary.yarns),
+    )
+  }
+
+  claim every yarn: Int {
+    every other: Day {
+      other == day or result.stitch(yarn, other) == @stitch(yarn, other)
+    }
+  }
+
+  if earlier_notes == 0 { return @without(day) }
+  var written = @written
+  written[day] =
+    yarns_of_page(diary.notes_on(day).first_items(earlier_notes), diary, Listener(diary.yarns))
+  sightings = sightings_of(written, @written_days, @yarns.size)
+  Chart { yarns: @yarns, written, written_days: @written_days, sightings }
+}
+
 // The last date that has come. That's today, unless the clock has gone back.
 pub fn Chart.horizon(self, today: Day) -> Day {
   claim result >= today and (result == today or @is_written(result))

@@ -24,11 +24,18 @@ const landmarks = [
   "somewhere I've never been, and came back damp",
 ]
 
-// `earlier_notes` is how much the date's page held before this entry.
-pub fn reply(chart: Chart, day: Day, today: Day, earlier_notes: Size, ink: Ink) -> Reply {
+// `before` is the chart just before this entry or mend, when the date's page had `earlier_notes`.
+pub fn reply(
+  chart: Chart,
+  before: Chart,
+  day: Day,
+  today: Day,
+  earlier_notes: Size,
+  ink: Ink,
+) -> Reply {
   // This varies her wording from day to day, and between a day's entries.
   turn = day + Int(earlier_notes > 0) * (1 + earlier_notes / 2)
-  chosen = topics.choose(chart, day, today, turn)
+  chosen = topics.choose(chart, before, day, today, turn)
   Reply {
     row: "{picture.row(chart, day, today, ink)}\n\n{describe(chart, day, today, earlier_notes > 0)}",
     observations: chosen.map(

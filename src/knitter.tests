@@ -4,8 +4,14 @@ import ./model { Model }
 import ./reader
 import ./rhythms
 
+// After any `earlier_notes`, the entry changes no stitch.
+fn reply_at(chart: Chart, day: Day, today: Day, earlier_notes: Size) -> Reply {
+  before = if earlier_notes == 0 { chart.without(day) } else { chart }
+  reply(chart, before, day, today, earlier_notes, :plain)
+}
+
 fn reply_to(days: Str, number: Int, earlier_notes: Size = 0) -> Text {
-  reply(chart_of(days), jan(number), jan(days.size), earlier_notes, :plain)
+  reply_at(chart_of(days), jan(number), jan(days.size), earlier_notes)
     .text()
     .words()
     .list()
@@ -77,7 +83,7 @@ test "every reply to a life of habits is true of it, however it's worded" (seed:
   (chart, today) = (Chart(diary.diary()), start + 49)
   for day in chart.written_days.last_items(12) {
     earlier_notes = rng.below(8)
-    said = reply(chart, day, today, earlier_notes, :plain).text()
+    said = reply_at(chart, day, today, earlier_notes).text()
     blocks = said.split_text("\n\n").map(block => "{block}")
     _ = reader.checked_reply(blocks, earlier_notes > 0, diary, day, today)
   }
@@ -88,7 +94,7 @@ test "her question about an old row of an unbroken rhythm takes no absence for g
   var diary = Model {}
   for beat in 0..20 { diary.jot(jan(1 + beat * period), :line(["tea"])) }
   today = jan(1 + 19 * period)
-  said = reply(Chart(diary.diary()), jan(1), today, earlier_notes, :plain).text()
+  said = reply_at(Chart(diary.diary()), jan(1), today, earlier_notes).text()
   blocks = said.split_text("\n\n").map(block => "{block}")
   expect reader.checked_reply(blocks, earlier_notes > 0, diary, jan(1), today).size == 1
 }
@@ -101,7 +107,7 @@ test "whichever entry comes last, she says what it does to a loose rhythm, and t
   today = chart.horizon(start) + rng.below(3)
   standing = rhythms.find(chart, today)
   for day in chart.written_days.last_items(25) {
-    text = reply(chart, day, today, 0, :plain).text()
+    text = reply_at(chart, day, today, 0).text()
     blocks = text.split_text("\n\n").map(block => "{block}")
     mentions = reader.checked_reply(blocks, false, diary, day, today)
     before = rhythms.find(chart.without(day), today).first() else continue

@@ -216,6 +216,7 @@ pub fn Pattern.showing_dates(self) -> List<Day> {
 // True if the two are one rhythm, wherever each is counted from.
 pub fn Pattern.is_same_rhythm(self, other: Pattern) -> Bool {
   @yarn == other.yarn and match (@rule, other.rule) {
+    (:repeat(period, anchor), :repeat(gap, date)) => period == gap and (date - anchor) % period == 0
     (:loose(mine), :loose(theirs)) => mine.range == theirs.range
     else => @rule == other.rule
   }

@@ -30,7 +30,8 @@ fn listed(diary: Model, name: Str, today: Day) -> List<Mention> {
 // What she says of the planted rhythm when `day` has just been written. It was due `lag` days
 // later.
 fn noticed(diary: Model, name: Str, beat: Beat, day: Day, today: Day, lag: Int = 0) -> Mention {
-  reply = knitter.reply(Chart(diary.diary()), day, today, 0, :plain)
+  chart = Chart(diary.diary())
+  reply = knitter.reply(chart, chart.without(day), day, today, 0, :plain)
   mentions = reply.observations.map(block => reader.checked_mention(block, diary, today))
   said = mentions.first_where(mention => mention.name == name and mention.beat == beat)
     else panic("she didn't notice {name}, {beat}: {reply.text()}")

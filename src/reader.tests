@@ -309,7 +309,14 @@ pub fn checked_reply(
   check_description(flat(blocks[1]), is_reworked, model, day, today)
   mentions = blocks[2..blocks.size - 1].map(block => checked_mention(block, model, today))
   for mention in mentions {
-    check_shown(mention, if mention.remark.contains("casting") { day } else { none })
+    // A mend that ends a rhythm may have taken away the very date that showed it.
+    is_cast_off = mention.remark.contains("casting")
+    var shown = copy mention
+    if is_cast_off and model.pages[day].last() == :mend(mention.name, false) {
+      shown.named.push(day)
+    }
+
+    check_shown(shown, if is_cast_off { day } else { none })
     check_remark(mention, model, day, today)
   }
 

@@ -114,10 +114,12 @@ fn Session.obey(edit self, name: Str, argument: Str, today: Day) {
 }
 
 fn Session.reply(edit self, day: Day, earlier_notes: Size, today: Day) {
-  chart = Chart(storage.load(@path))
+  saved = storage.load(@path)
+  chart = Chart(saved)
   if not chart.is_written(day) { return say("Another session has just unpicked that row.") }
 
-  reply = knitter.reply(chart, day, today, earlier_notes, @ink)
+  before = chart.before_entry(saved, day, earlier_notes)
+  reply = knitter.reply(chart, before, day, today, earlier_notes, @ink)
   show(reply.text())
   if @asked is none {
     say("(To answer, begin with /answer. Other lines are a new entry.)")

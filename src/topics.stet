@@ -21,6 +21,12 @@ pub type Occasion =
 
 pub data Topic { occasion: Occasion, pattern: Pattern }
 
+pub fn Topic.casts_off(self) -> Bool { @occasion is :cast_off | :crowded_out | :unraveled }
+
+pub fn is_among(rhythm: Pattern, others: [Pattern]) -> Bool {
+  others.any(other => other.is_same_rhythm(rhythm))
+}
+
 // The rhythm had begun and was due, and the day is written without its yarn.
 pub spec fn is_broken_on(day: Day, rhythm: Pattern, chart: Chart) -> Bool {
   rhythm.kept[0] <= day
@@ -78,8 +84,9 @@ spec fn Topic.rests_on(self, row: Day, chart: Chart) -> Bool {
 }
 
 // Returns every rhythm that the row breaks or gives a new range. If there are none, it's the one
-// pattern that has most to do with the row, and `turn` takes equals in rotation.
-pub fn choose(chart: Chart, day: Day, today: Day, turn: Int) -> List<Topic> {
+// pattern that has most to do with the row, and `turn` takes equals in rotation. `before` is the
+// chart just before the entry or mend.
+pub fn choose(chart: Chart, before: Chart, day: Day, today: Day, turn: Int) -> List<Topic> {
   claim every topic in result {
     topic.pattern.is_borne_out(chart) and topic.pattern.hides_nothing(chart, chart.horizon(today))
   }
@@ -105,21 +112,43 @@ pub fn choose(chart: Chart, day: Day, today: Day, turn: Int) -> List<Topic> {
   // leader.
   claim every topic in result {
     if topic.occasion is :off_beat | :crowded_out and topic.pattern.rule is :after(leader, lag) {
-      Day.of(day - lag) is some(before) and chart.stitch(leader, before) == :absent
+      Day.of(day - lag) is some(earlier) and chart.stitch(leader, earlier) == :absent
     }
   }
 
-  // She brings up every rhythm that would stand without this row, if the row breaks it. A
-  // late row can do that by having the leader of a follower that didn't come.
-  claim every expected in rhythms.find(chart.without(day), chart.horizon(today)) {
-    tell_of_breaks(result, day, expected, chart)
+  // She only casts off a rhythm that was standing.
+  spec listed = rhythms.find(before, chart.horizon(today))
+  claim every topic in result {
+    if topic.occasion is :cast_off | :crowded_out | :unraveled { is_among(topic.pattern, listed) }
+  }
+
+  // At a row's first entry, she brings up every rhythm that it breaks. A late row can do that by
+  // having the leader of a follower that didn't come.
+  claim if not before.is_written(day) {
+    every expected in listed { tell_of_breaks(result, day, expected, chart) }
+  }
+
+  // So she does at a later one, for each standing rhythm that would stand without the row too.
+  claim if before.is_written(day) {
+    every expected in rhythms.find(chart.without(day), chart.horizon(today)) {
+      if is_among(expected, listed) { tell_of_breaks(result, day, expected, chart) }
+    }
   }
 
   // While there's any rhythm, she has something to bring up.
   claim rhythms.find(chart, today).is_empty() or not result.is_empty()
 
   standing = rhythms.find(chart, today)
-  broken = breaks(chart, standing, day, today)
+
+  // The row is after today if the clock went back while its entry was open.
+  until = chart.horizon(today)
+  stood = rhythms.find(before, until)
+  broken = if before.is_written(day) {
+    breaks_by_old_row(chart, standing, stood, day, until)
+  } else {
+    breaks(chart, standing, stood, day, until)
+  }
+
   if not broken.is_empty() { return broken }
 
   topics =
@@ -129,37 +158,80 @@ pub fn choose(chart: Chart, day: Day, today: Day, turn: Int) -> List<Topic> {
   [equals[turn.floor_mod(equals.size)]]
 }
 
-// A row can break a rhythm so badly that it's no longer found, so this starts from the rhythms that
-// would stand if the row were unknown.
-fn breaks(chart: Chart, standing: [Pattern], day: Day, today: Day) -> List<Topic> {
+// She tells of the whole row again, but only casts off a rhythm that `stood` before this entry.
+fn breaks_by_old_row(
+  chart: Chart,
+  standing: [Pattern],
+  stood: [Pattern],
+  day: Day,
+  until: Day,
+) -> List<Topic> {
+  proved require chart.horizon(until) == until
   proved require every pattern in standing {
-    pattern.is_borne_out(chart) and pattern.hides_nothing(chart, chart.horizon(today))
+    pattern.is_borne_out(chart) and pattern.hides_nothing(chart, until)
   }
 
+  claim every topic in result { topic.is_true_of(day, chart, until) }
   claim every topic in result {
-    topic.pattern.is_borne_out(chart)
-      and topic.pattern.hides_nothing(chart, chart.horizon(today))
-      and topic.rests_on(day, chart)
+    if topic.casts_off() { is_among(topic.pattern, stood) }
   }
 
-  claim every expected in rhythms.find(chart.without(day), chart.horizon(today)) {
-    tell_of_breaks(result, day, expected, chart)
+  claim every expected in rhythms.find(chart.without(day), until) {
+    if is_among(expected, stood) { tell_of_breaks(result, day, expected, chart) }
   }
+
+  by_row = breaks(chart, standing, rhythms.find(chart.without(day), until), day, until)
+    .filter(topic => not topic.casts_off() or is_among(topic.pattern, stood))
+
+  // A rhythm may have stood only thanks to the row.
+  citable = stood.filter(rhythm => can_still_cite(rhythm, chart, standing, until))
+  by_entry = breaks(chart, standing, citable, day, until)
+    .filter(topic => not by_row.any(told => told.pattern.is_same_rhythm(topic.pattern)))
+  by_row + by_entry
+}
+
+// A mend may have taken one of the rhythm's dates away. She needs its first, and three in all.
+fn can_still_cite(rhythm: Pattern, chart: Chart, standing: [Pattern], until: Day) -> Bool {
+  now = patterns.gather(chart, rhythm.yarn, rhythm.rule, rhythm.kept[0], until) else return false
+  if now.kept[0] != rhythm.kept[0] { return false }
+  if rhythm.rule is not :loose(_) or is_among(rhythm, standing) { return true }
+
+  // A loose one isn't broken just by losing the date that showed it, or that set its range.
+  (now.dropped != rhythm.dropped or now.strays != rhythm.strays)
+    and own_rhythm(standing, rhythm.yarn)?.rule is not some(:loose(_))
+}
+
+spec fn Topic.is_true_of(self, row: Day, chart: Chart, until: Day) -> Bool {
+  @pattern.is_borne_out(chart) and @pattern.hides_nothing(chart, until) and @rests_on(row, chart)
+}
+
+// A row can break a rhythm so badly that it's no longer found, so this starts from
+// `standing_before`.
+fn breaks(
+  chart: Chart,
+  standing: [Pattern],
+  standing_before: [Pattern],
+  day: Day,
+  until: Day,
+) -> List<Topic> {
+  proved require chart.horizon(until) == until
+  proved require every pattern in standing {
+    pattern.is_borne_out(chart) and pattern.hides_nothing(chart, until)
+  }
+
+  claim every topic in result { topic.is_true_of(day, chart, until) }
+  claim every topic in result {
+    if topic.casts_off() { is_among(topic.pattern, standing_before) }
+  }
+
+  claim every expected in standing_before { tell_of_breaks(result, day, expected, chart) }
 
   if not chart.is_written(day) { return [] }
 
-  // The row is after today if the clock went back while its entry was open.
-  until = chart.horizon(today)
-  skipped = chart.without(day)
-  standing_before = rhythms.find(skipped, until)
   var broken = List<Topic>()
   for done, expected in standing_before {
     // The prover can find these two by itself, but only by a long search.
-    invariant every topic in broken {
-      topic.pattern.is_borne_out(chart)
-        and topic.pattern.hides_nothing(chart, until)
-        and topic.rests_on(day, chart)
-    }
+    invariant every topic in broken { topic.is_true_of(day, chart, until) }
 
     // No rhythm that has been looked at is passed over.
     invariant every earlier in standing_before[..done] {
@@ -180,7 +252,7 @@ fn breaks(chart: Chart, standing: [Pattern], day: Day, today: Day) -> List<Topic
     }
 
     if pattern.dropped.any(date => is_settled_by(day, date, expected)) {
-      still_stands = standing.any(other => other.is_same_rhythm(pattern))
+      still_stands = is_among(pattern, standing)
       broken.push(Topic { occasion: if still_stands { :dropped } else { :cast_off }, pattern })
     } else if not standing.any(other => carries_on(other, pattern)) {
       if pattern.strays.has(day) and not pattern.rule.may_have_been_due(chart, day) {
@@ -221,7 +293,7 @@ fn with_new_range(chart: Chart, standing: [Pattern], expected: Pattern, day: Day
   none
 }
 
-// The row has a part in the stitch that's dropped on this date. `expected` is without the row.
+// The row has a part in the stitch that's dropped on this date. `expected` is from before it.
 fn is_settled_by(row: Day, date: Day, expected: Pattern) -> Bool {
   date == row or match expected.rule {
     :after(_, lag) => date == row + lag

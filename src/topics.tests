@@ -1,8 +1,12 @@
 import ./helpers { chart_of, following_days, jan, unsteady_days }
 
+fn at_first_entry(chart: Chart, day: Day, today: Day) -> List<Topic> {
+  choose(chart, chart.without(day), day, today, 0)
+}
+
 // What she brings up about this day of January, when the diary's last day is today.
 fn occasions(days: Str, number: Int) -> List<Occasion> {
-  choose(chart_of(days), jan(number), jan(days.size), 0).map(topic => topic.occasion)
+  at_first_entry(chart_of(days), jan(number), jan(days.size)).map(topic => topic.occasion)
 }
 
 fn on_last_day(days: Str) -> List<Occasion> { occasions(days, days.size) }
@@ -22,6 +26,27 @@ test on_last_day {
   "sc..sc....sc.s."            => [:dropped]
   "ssssss"                     => [:standing]
   "bbbbbb."                    => [:dropped, :dropped]
+}
+
+// What she brings up when a line or a mend gives this day of January a new mark.
+fn on_reworking(days: Str, number: Int, mark: Str) -> List<Occasion> {
+  after = chart_of("{days[..number - 1]}{mark}{days[number..]}")
+  choose(after, chart_of(days), jan(number), jan(days.size), 0).map(topic => topic.occasion)
+}
+
+test on_reworking {
+  "s.........s....s....s....s", 21, "." => [:cast_off]
+  "sc..sc....sc", 11, "."               => []
+  "s....s....s.....", 16, "c"           => [:dropped]
+  "s....s....s....s", 16, "."           => [:dropped]
+  "s....s....s....s", 1, "."            => [:standing]
+  "s....s....s", 6, "."                 => []
+  "s....s....s..........", 21, "."      => []
+  "s....s....s.s..s..", 18, "s"         => [:crowded_out]
+  "s....s....s.s..s.s", 18, "b"         => []
+  "ss...s..s....s....s....s", 24, "."   => [:cast_off]
+  "sc..sc....sc...", 14, "s"            => [:dropped]
+  "sc..sc....sc.", 12, "b"              => [:dropped]
 }
 
 test "an old rhythm is cast off at its third dropped stitch, and skipped days don't count" {
@@ -55,7 +80,7 @@ test "writing a due date without its yarn is always noticed, however late" (seed
 
       // A loose rhythm drops nothing while a later due day is left, and knitter.tests tries those.
       if pattern.rule is :loose(_) and not pattern.rule.is_due(filled, due) { continue }
-      expect choose(filled, due, jan(days.size), 0).any(
+      expect at_first_entry(filled, due, jan(days.size)).any(
         topic => topic.occasion is :dropped | :cast_off
           and topic.pattern.rule == pattern.rule
           and topic.pattern.yarn == pattern.yarn
@@ -72,7 +97,7 @@ test "no row ends a yarn's own rhythm without a word" (seed: u64) {
     standing = rhythms.find(after, day).filter(pattern => pattern.is_own())
     for held in rhythms.find(chart_of(days[..size]), day) {
       if held.is_own() and standing.all(pattern => pattern.yarn != held.yarn) {
-        expect choose(after, day, day, 0).any(
+        expect at_first_entry(after, day, day).any(
           topic => topic.occasion is :cast_off | :crowded_out
             and topic.pattern.yarn == held.yarn
             and topic.pattern.rule == held.rule
@@ -89,7 +114,7 @@ test "no row ends a follower without a word" (seed: u64) {
     standing = rhythms.find(after, day).map(pattern => pattern.rule)
     for held in rhythms.find(after.without(day), day) {
       if not held.is_own() and not standing.has(held.rule) {
-        expect choose(after, day, day, 0).any(
+        expect at_first_entry(after, day, day).any(
           topic => topic.occasion is :cast_off | :crowded_out and topic.pattern.rule == held.rule
         )
       }
@@ -102,6 +127,6 @@ test "she says when a late date off the beat ends a follower" {
 }
 
 test "a break is noticed even if the clock went back while its entry was open" {
-  chosen = choose(chart_of("s....s....s....."), jan(16), jan(15), 0)
+  chosen = at_first_entry(chart_of("s....s....s....."), jan(16), jan(15))
   expect chosen.map(topic => topic.occasion) == [:dropped]
 }
