@@ -768,6 +768,53 @@ test "a mend that breaks a rhythm casts it off" with scenarios {
   })
 }
 
+const heart = "\u{2764}\u{fe0f}"
+const cup = "\u{2615}\u{fe0f}"
+
+test "an emoji doesn't hide the word after it" with scenarios {
+  with_tool(() => {
+    begin_diary("Mom, wine, café", entries_with([("Mom.", [1, 10, 19])], 27))
+    expect chat("{heart}Mom came for lunch.", on_day(28))
+      .contains("every ninth day. This row keeps to it.")
+    expect chat("/since Mom", on_day(28)).starts_with("I last knitted Mom on Thursday, Jan 28.")
+  })
+}
+
+test "an emoji is no part of a word, but an accent is" with scenarios {
+  (line, found) = each(
+    ("{cup}wine", "wine"),
+    ("{heart}No wine today", ""),
+    ("{heart}Momentum", ""),
+    ("Caf\u{e9} time", "café"),
+    ("Cafe\u{301} time", "café"),
+  )
+  with_tool(() => {
+    _ = chat("/track Mom, wine, café\n{line}")
+    expect chat("/scarf").cut(')').1?.trim() == found
+  })
+}
+
+test "an emoji is refused as a name" with scenarios {
+  with_tool(() => {
+    expect chat("/track coffee = {cup}") == chat("/track coffee = 🍷")
+    expect read_file("diary") is none
+  })
+}
+
+test "a diary that has an emoji for a name still opens, and that name matches nothing"
+    with scenarios {
+  var saved = Diary.new()
+  _ = saved.track("coffee", [cup])
+  _ = saved.track(heart, [])
+  with_tool(() => {
+    write_file("diary", json.encode(saved))
+    expect chat("Lovely \u{2600}\u{fe0f} {cup} {heart}")
+      .starts_with("Thu Jan 7 (··················) Row")
+    expect chat("Coffee.").contains(") coffee Row")
+    expect chat("/untrack {heart}").starts_with("I've put away")
+  })
+}
+
 // The position in a diary of a date that she printed, as in "Feb 3".
 fn position(date: Str) -> Int {
   [month, number] = date.words().list() else panic("not a date: {date}")
