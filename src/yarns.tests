@@ -93,6 +93,33 @@ test "what was called off or is still to come isn't knitted, in any tense" {
   expect not hears("swimming", "Tomorrow{each(" ", ": ", ", ", " - ")}swimming")
 }
 
+// Each of Unicode's emoji characters, alone and in each kind of sequence.
+fn all_emoji() -> List<Text> {
+  var emoji: List<Text> = ["🇳🇿", "\u{1f3f4}\u{e0067}\u{e0062}\u{e0073}\u{e0063}\u{e0074}\u{e007f}"]
+  ranges = unicode.property_ranges("Emoji") else panic("it's a property")
+  for range in ranges.chunks(2) {
+    for code in range[0]..=range[1] {
+      base = Char.of(u32(code)) else panic("it's a character")
+      endings: List<Text> = if code < 128 {
+        ["\u{20e3}", "\u{fe0f}\u{20e3}"]
+      } else {
+        ["", "\u{fe0e}", "\u{fe0f}", "\u{1f3fd}", "\u{200d}\u{2640}\u{fe0f}"]
+      }
+
+      emoji += endings.map(ending => "{base}{ending}")
+    }
+  }
+
+  emoji
+}
+
+test "every emoji parts words as a space does, and isn't one itself" {
+  line = each("*", "**", "*Mom*", "*No*wine, *cafe\u{301}*6*15")
+  for emoji in all_emoji() {
+    expect words.split(line.replace("*", emoji)) == words.split(line.replace("*", " "))
+  }
+}
+
 test "other names count for the same yarn" {
   listener = Listener([
     Yarn { name: "tea", color: :blue },
