@@ -64,6 +64,8 @@
 - She needs no more English than these rules, with `/mend` for the rest.
 - A yarn is matched as whole words, in any case. One that's tracked in lower case, or ends in -ing,
   also matches its usual English forms, such as "swam". Any other with a capital is a name, and doesn't.
+- An emoji parts words as a space does, and can't be a name by itself. If an older diary has such a
+  name, it matches nothing.
 - A few names that are everyday words, such as Will and May, only match with their capital.
 - A mention doesn't count within four words after "no", "didn't", "skipped", "tomorrow" or the like
   in the same clause, or just before "tomorrow", "was canceled" or "didn't come". A dash ends a

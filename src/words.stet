@@ -58,7 +58,7 @@ fn set_of(list: Str) -> Set<Text> { Set.of(list.words().map(word => "{word}")) }
 
 pub fn split(line: Str) -> List<Word> {
   var found = List<Word>(), clause = 0
-  for phrase in phrases(line) {
+  for phrase in phrases(without_keycaps(line)) {
     clause += 1
     for piece in unicode.split_where(phrase, c => not (is_in_word(c) or c is '.' | ':')) {
       typed = unicode.trim_where(piece, c => is_apostrophe(c))
@@ -79,6 +79,14 @@ pub fn split(line: Str) -> List<Word> {
   }
 
   found
+}
+
+const keycap = "\u{20e3}"
+
+// These emoji begin with an ordinary digit.
+fn without_keycaps(line: Str) -> Text {
+  if not line.contains(keycap) { return line }
+  unicode.graphemes(line).map(symbol => if symbol.contains(keycap) { " " } else { symbol }).join("")
 }
 
 // Splits the line at the marks that part its clauses. Those in "6:15" and "warm-up" don't.
@@ -108,7 +116,12 @@ fn phrases(line: Str) -> List<Str> {
 
 fn is_apostrophe(c: Char) -> Bool { c is '\'' | '’' }
 
+// Unicode counts the emoji for information as a letter. The two selectors, which follow many emoji
+// to say how they're drawn, are marks like any accent.
+fn is_part_of_emoji(c: Char) -> Bool { c is '\u{2139}' | '\u{fe0e}' | '\u{fe0f}' }
+
 fn is_in_word(c: Char) -> Bool {
+  if is_part_of_emoji(c) { return false }
   unicode.is_letter(c)
     or unicode.is_digit(c)
     or is_apostrophe(c)
