@@ -1,10 +1,10 @@
 # Notes
 
 ## Open questions about the spec
-- **Does a stretch run through a skipped day?** We say no, by rule 3, though the ticket has the
-  present one run from the day after the yarn's latest date through today. With wine on Jan 10 and
-  Jan 13 skipped, on Jan 16 I've gone 3 days without it, Jan 14 to Jan 16, and she adds that 1 of
-  the 6 from Jan 11 to Jan 16 is unknown. Today is unknown too, until I write it.
+- **Should she say so when a late entry or a mend undoes a follower without going against it?** It
+  may show that the leader didn't come before some later date, or that the yarn had a rhythm of its
+  own before the follower was found. The order of writing mustn't matter, so the follower goes. We
+  say nothing, as that row neither drops a stitch nor is off the beat.
 - **Is "Jan 4 pm:" a date, or a person and a time?** Treated as "Jan 4pm:" is, it would be plain
   text, and land on today. By rule 8 it's refused instead, and so is "June 6 pm:". "Jan 4 p.m.:" and
   "June at 6 pm:" are plain text.
@@ -27,6 +27,8 @@
     entries, mends and unpicks.
 13. She only says that she's casting a rhythm off if `/patterns` would have listed it just before
     that entry or mend.
+14. A stretch doesn't run through a skipped day.
+15. Today is unknown until I write it.
 
 ## Rows
 - A written day that doesn't mention a yarn is a day without it, today included.
@@ -74,7 +76,7 @@
 - There are twelve colors, and further yarns share them. A name can't have `,`, `=` or `?` in it.
 
 ## Stretches
-- A stretch is a run of written days without the yarn, so a skipped day ends one.
+- A stretch is a run of written days without the yarn.
 - The present one ends today, or yesterday if today isn't written yet. If that day has the yarn or
   was skipped, there's none. Of equally long stretches, the longest is the latest.
 - She adds how many days are unknown since the yarn's latest date, or if none of those are, since
@@ -94,9 +96,9 @@
 - A date whose leader's day was skipped agrees with a follower either way. If the yarn came, it's
   listed under "also on", and isn't called off the beat or counted among its last fourteen dates.
 - Once the diary up to some date shows a yarn's own rhythm or a follower, it stands while each later
-  written date agrees with it: the yarn came if it was due, and didn't if it wasn't. Only a date that
-  goes against it can end it or put another in its place. So six days a week are "nearly every day"
-  until the first day off after their third week.
+  written date agrees with it: the yarn came if it was due, and didn't if it wasn't. Only a date
+  that goes against it can end it or put another in its place. So six days a week are "nearly every
+  day" until the first day off after their third week.
 - To be found, a repeat has to show its own spacing among the yarn's last fourteen dates, a follower
   has to have two of them, and days of the week have to have come on each of those days.
 - She judges a rhythm by its last eight written due dates, or more for a frequent one. She cites
