@@ -98,6 +98,10 @@ pub fn Rule.showing_dates(self, kept: [Day]) -> List<Day> {
 
 // The leader may have come on a day that was skipped.
 pub fn Rule.may_have_been_due(self, chart: Chart, day: Day) -> Bool {
+  claim if self is :after(leader, lag) and not result and not @falls_on(chart, day) {
+    Day.of(day - lag) is some(before) and chart.stitch(leader, before) == :absent
+  }
+
   self is :after(_, lag) and not (Day.of(day - lag) is some(before) and chart.is_written(before))
 }
 
