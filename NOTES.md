@@ -1,34 +1,28 @@
 # Notes
 
-## Open questions about the spec
-- **Should she say so when a late entry or a mend undoes a follower without going against it?** It
-  may show that the leader didn't come before some later date, or that the yarn had a rhythm of its
-  own before the follower was found. The order of writing mustn't matter, so the follower goes. We
-  say nothing, as that row neither drops a stitch nor is off the beat.
-- **Is "Jan 4 pm:" a date, or a person and a time?** Treated as "Jan 4pm:" is, it would be plain
-  text, and land on today. By rule 8 it's refused instead, and so is "June 6 pm:". "Jan 4 p.m.:" and
-  "June at 6 pm:" are plain text.
-
 ## Rules that must always hold
 1. Each date has exactly one row, however late or often I write about it.
 2. Nothing that I've written is lost or moved to another date, unless I unpick it myself.
-3. A day that I skipped is unknown. She never takes it as a sign that something stopped.
+3. A day that I haven't written is unknown, and that includes today. She never takes it as a sign
+   that something stopped, and no stretch runs through it.
 4. Every pattern that she mentions comes with its dates, and my diary bears out each of them.
 5. When I write a day on which a rhythm was due and didn't come, she notices.
 6. She answers each entry with its row and exactly one question.
-7. Skipping days, or writing them in another order, never ends or changes a rhythm of any kind. Nor
-   does a day that keeps to a rhythm ever end it.
+7. Once the diary up to some date shows a rhythm, it stands until a later written date goes against
+   it, however many days I skip. The order in which I write the days makes no difference. So a late
+   entry or a mend counts as if it had come on time, and may undo a rhythm without going against it.
+   A loose rhythm may also become an exact one. And it's counted on from a due day that I skip, so a
+   later date may go against it that wouldn't have if I had written that day.
 8. An entry under a date heading goes to that date or is refused, and never to another date.
 9. Nobody else can read a new diary, at any moment, unless I let them.
 10. She only drops a stitch in a loose rhythm when no skipped day could have kept it within its
     range.
-11. `/since` changes nothing in my diary, nor which question `/answer` answers.
+11. `/since` changes nothing in my diary, and asks no question of its own. Like any command, it
+    first ends an entry that's still open, and `/answer` then answers her question about that entry.
 12. The last date that `/since` gives is that of the latest row with the yarn, after any late
     entries, mends and unpicks.
 13. She only says that she's casting a rhythm off if `/patterns` would have listed it just before
     that entry or mend.
-14. A stretch doesn't run through a skipped day.
-15. Today is unknown until I write it.
 
 ## Rows
 - A written day that doesn't mention a yarn is a day without it, today included.
@@ -49,6 +43,8 @@
   the text. If that heading is alone on its line, it waits as a date does, and the time is only
   written, as a line of its own, when a line of that entry comes. In "Monday: evening" and
   "Monday - evening", the word is the entry itself.
+- "Jan 4 pm:" and "June 6 pm:" are refused, since either may be a date or a person and a time.
+  "Jan 4 p.m.:" and "June at 6 pm:" are plain text.
 - "Monday - Jan 4" is refused unless Jan 4 is the latest Monday, or it would go to another week.
   So is "Monday - Jan 4 evening". Alone on its line, either one waits for its entry.
 - A heading that only names a day, in a form that she can't read, such as "two days ago:", is refused.
@@ -63,7 +59,6 @@
   with exit code 1. A bad option or setting gives 2, and a refused line doesn't change the code.
 
 ## Yarns
-- She needs no more English than these rules, with `/mend` for the rest.
 - A yarn is matched as whole words, in any case. One that's tracked in lower case, or ends in -ing,
   also matches its usual English forms, such as "swam". Any other with a capital is a name, and doesn't.
 - An emoji parts words as a space does, and can't be a name by itself. If an older diary has such a
@@ -93,12 +88,10 @@
 - A yarn has at most one rhythm of its own, and follows each leader at one delay at most. While it
   has one of its own, it's only newly found to be a follower if it comes within three days of its
   leader, and at no other time. A follower that already stands stays, and she lists both.
-- A date whose leader's day was skipped agrees with a follower either way. If the yarn came, it's
-  listed under "also on", and isn't called off the beat or counted among its last fourteen dates.
-- Once the diary up to some date shows a yarn's own rhythm or a follower, it stands while each later
-  written date agrees with it: the yarn came if it was due, and didn't if it wasn't. Only a date
-  that goes against it can end it or put another in its place. So six days a week are "nearly every
-  day" until the first day off after their third week.
+- A written date goes against a rhythm if the yarn was due and didn't come, which is a dropped
+  stitch, or came and wasn't due, which is off the beat. No date goes against a follower if its
+  leader's day was skipped. If the yarn came then, the date is listed under "also on", and isn't
+  counted among the yarn's last fourteen.
 - To be found, a repeat has to show its own spacing among the yarn's last fourteen dates, a follower
   has to have two of them, and days of the week have to have come on each of those days.
 - She judges a rhythm by its last eight written due dates, or more for a frequent one. She cites
@@ -109,15 +102,19 @@
 - She casts a rhythm off at its third dropped stitch in a row, or sooner if it had only three dates
   or too many exceptions, or if fewer than two of the yarn's last fourteen dates keep to it. An
   exception counts for no more because the days between the beats were skipped.
-- While a rhythm stands, a better one only takes its place once it fits three more of the written
-  dates. It has to be found afresh, so it doesn't inherit a weekday that has long been skipped.
+- A better rhythm only takes its place on a date that goes against it, and has to fit three more of
+  the written dates. So six days a week are "nearly every day" until the first day off after their
+  third week. The better one has to be found afresh, so it doesn't inherit a weekday that has long
+  been skipped.
 - A reply mentions every rhythm that its row breaks, or else the one with most to do with the row.
   A row also breaks a rhythm by having the leader of a follower whose day is written without it,
   or by a date off the beat that ends it, unless it's the yarn's own and a repeat or days of the
   week take its place.
+- She doesn't say when a rhythm is next due on a day when it's due.
 - When I add to a row, she tells of its dropped stitches again, but not of a rhythm that it has
   already ended. If a mend ends a rhythm by taking away its first date, or leaves it fewer than
-  three, she says nothing of it.
+  three, she says nothing of it. Nor does she if a late entry or a mend undoes a follower without
+  going against it, by showing that the leader didn't come or that the yarn had its own rhythm first.
 
 ## Monthly rhythms
 - One is on a date up to the 30th, on the last day, on the first to fourth of a weekday, or on the
@@ -154,4 +151,3 @@
   that rhythm takes its place, and she cites it from those six on. No other does while it stands.
   Nor does a monthly one while skipped days bridge all five of its gaps, as when I swim every 6 to 8
   days and only write on first Tuesdays.
-- As with a repeat, she doesn't say when it's next due on a day when it's due.
