@@ -19,7 +19,33 @@ fn chat(typed: Str, arguments: Str = on_thursday) -> Text {
   greeting = run_command(arguments).stdout
   ran = run_command(arguments, input: typed)
   expect ran.exit_code == 0 and ran.stderr == ""
-  ran.stdout.trim_prefix(greeting).words().list().join(" ")
+  reader.flat(ran.stdout.trim_prefix(greeting))
+}
+
+fn iso(day: Day) -> Text { "{time.Date.from_day_number(day)}" }
+
+// The arguments that open the diary on this day. Here and below, days are counted as by
+// `helpers.jan`.
+fn on_day(number: Int) -> Text { "diary --today {iso(helpers.jan(number))}" }
+
+// The days from `first` to `last`, or every so many of them.
+fn days_from(first: Int, last: Int, period: Int = 1) -> List<Int> {
+  List.filled_by((last - first) / period + 1, beat => first + beat * period)
+}
+
+// The entries from January 1 to `last`. A day has the lines that list it. If none does, it has
+// "Quiet.", unless it's skipped.
+fn entries_with(lines: [(Str, List<Int>)], last: Int, skipped: [Int] = []) -> List<Text> {
+  days_from(1, last).filter_map(number => {
+    text = lines.filter(((_, days)) => days.has(number)).map(((line, _)) => line).join(" ")
+    if text.is_empty() and skipped.has(number) { return none }
+    "{iso(helpers.jan(number))}: {if text.is_empty() { "Quiet." } else { text }}"
+  })
+}
+
+// Types the entries into a new diary.
+fn type_up(tracked: Str, entries: [Text]) {
+  _ = chat("/track {tracked}\n{entries.join("\n")}", "diary --today 2027-12-31")
 }
 
 test "an entry is kept between sessions, and a late one joins its own date" with scenarios {
@@ -400,35 +426,20 @@ test "entries in any order make the same pattern" with scenarios {
   })
 }
 
-// An entry for each day from January 1, with the marks of `helpers.diary_of`.
-fn entries_of(days: Str) -> List<Text> {
-  var entries = List<Text>()
-  for index, mark in days.bytes {
-    if mark == '_' { continue }
-    entries.push("{iso(helpers.jan(index + 1))}: {if mark == 's' { "Swam." } else { "Quiet." }}")
-  }
-
-  entries
-}
-
-// Types the entries into a new diary, and returns the arguments that open it on that date.
-fn typed_up(entries: [Text], today: Str) -> Text {
-  arguments = "diary --today {today}"
-  _ = chat("/track swimming\n{entries.join("\n")}", arguments)
-  arguments
-}
-
 const a_dropped_stitch = "It was due in this row and isn't there: a dropped stitch."
 
-// From January 4 to February 14.
-const mondays_and_fridays = "___" + "s...s..".repeat(6)
+// Six weeks of Mondays and Fridays from January 4, and then Mondays alone until Thursday, April 22.
+fn mondays_and_fridays(skipped: [Int]) -> List<Text> {
+  entries_with([("Swam.", days_from(4, 109, 7) + days_from(8, 43, 7))], 112, [1, 2, 3] + skipped)
+}
 
 test "nine skipped Fridays don't take Friday out of a rhythm, in any order" with scenarios {
-  var entries = entries_of(mondays_and_fridays + "s..._..".repeat(9) + "s...")
+  var entries = mondays_and_fridays(skipped: days_from(50, 106, 7))
   var rng = random.new(1)
   if each(false, true) { rng.shuffle(edit entries) }
   with_tool(() => {
-    friday = typed_up(entries, "2027-04-23")
+    type_up("swimming", entries)
+    friday = on_day(113)
     listed = chat("/patterns", friday)
     expect listed.starts_with("I find swimming every Monday and Friday. knitted: Feb 12, Feb 15, ")
     expect not listed.contains("dropped")
@@ -445,14 +456,16 @@ test "nine skipped Fridays don't take Friday out of a rhythm, in any order" with
 
 test "nine Fridays that are written without swimming do take it out" with scenarios {
   with_tool(() => {
-    friday = typed_up(entries_of(mondays_and_fridays + "s......".repeat(9) + "s..."), "2027-04-23")
-    expect chat("/patterns", friday).starts_with("I find swimming every Monday. ")
+    type_up("swimming", mondays_and_fridays(skipped: []))
+    expect chat("/patterns", on_day(113)).starts_with("I find swimming every Monday. ")
   })
 }
 
 test "skipping every other beat doesn't double a period" with scenarios {
+  swims = days_from(1, 19, 3) + days_from(25, 79, 6)
   with_tool(() => {
-    tuesday = typed_up(entries_of("s..".repeat(6) + "s" + "_____s".repeat(10)), "2027-03-23")
+    type_up("swimming", entries_with([("Swam.", swims)], 79, skipped: days_from(20, 79)))
+    tuesday = on_day(82)
     expect chat("/patterns", tuesday)
       .starts_with("I find swimming every third day. knitted: Jan 13, Jan 16, Jan 19, Jan 25, ")
     expect chat("A quiet day.", tuesday).contains("every third day. {a_dropped_stitch}")
@@ -460,8 +473,10 @@ test "skipping every other beat doesn't double a period" with scenarios {
 }
 
 test "skipped days don't halve a period either" with scenarios {
+  swims = days_from(25, 79, 6)
   with_tool(() => {
-    tuesday = typed_up(entries_of("_".repeat(19) + "_____s".repeat(10)), "2027-03-23")
+    type_up("swimming", entries_with([("Swam.", swims)], 79, skipped: days_from(1, 79)))
+    tuesday = on_day(82)
     expect chat("/patterns", tuesday).starts_with("I find swimming every sixth day. ")
     said = chat("A quiet day.", tuesday)
     expect said.contains("I find swimming every sixth day. ") and not said.contains("dropped")
@@ -469,9 +484,10 @@ test "skipped days don't halve a period either" with scenarios {
 }
 
 test "a daily habit outlasts fourteen scattered days" with scenarios {
+  swims = days_from(1, 10) + [12, 15, 20, 22, 25, 30, 32, 35, 40, 42, 45, 50, 52, 55]
   with_tool(() => {
-    days = "s".repeat(10) + "_s__s____s".repeat(4) + "_s__s"
-    said = chat("A quiet day.", typed_up(entries_of(days), "2027-02-25"))
+    type_up("swimming", entries_with([("Swam.", swims)], 55, skipped: days_from(1, 55)))
+    said = chat("A quiet day.", on_day(56))
     expect said.contains("every day that you write. {a_dropped_stitch}")
     expect said.contains("Feb 21, Feb 24 dropped: Feb 25 ")
   })
@@ -529,21 +545,10 @@ test "an answer is kept with its row, and knits nothing" with scenarios {
   })
 }
 
-// Writes each day from January 1 to `last`, with wine on the 2nd and 10th and swimming on the 12th.
-// Returns the arguments that open the diary on that last day.
+// Returns the arguments that open the diary on its last day.
 fn wine_diary(last: Int) -> Text {
-  arguments = "diary --today {iso(helpers.jan(last))}"
-  entries = List.filled_by(
-    last,
-    index => "Jan {index + 1}: " + match index + 1 {
-      2 | 10 => "Wine."
-      12 => "Swam."
-      else => "Quiet."
-    },
-  )
-
-  _ = chat("/track wine, swimming, Mom\n{entries.join("\n")}", arguments)
-  arguments
+  type_up("wine, swimming, Mom", entries_with([("Wine.", [2, 10]), ("Swam.", [12])], last))
+  on_day(last)
 }
 
 const last_wine = "I last knitted wine on Sunday, Jan 10."
@@ -645,23 +650,6 @@ test "/help lists /since" with scenarios {
   with_tool(() => { expect chat("/help").contains("/since NAME") })
 }
 
-// An entry for each day from January 1 to `last` that isn't skipped. It has the lines that list the
-// day, or else "Quiet." Days are counted as by `helpers.jan`.
-fn entries_with(lines: [(Str, List<Int>)], last: Int, skipped: [Int] = []) -> List<Text> {
-  List.filled_by(last, index => index + 1).filter(number => not skipped.has(number)).map(number => {
-    text = lines.filter(((_, days)) => days.has(number)).map(((line, _)) => line).join(" ")
-    "{iso(helpers.jan(number))}: {if text.is_empty() { "Quiet." } else { text }}"
-  })
-}
-
-// Types the entries into a new diary.
-fn begin_diary(tracked: Str, entries: [Text]) {
-  _ = chat("/track {tracked}\n{entries.join("\n")}", "diary --today 2027-12-31")
-}
-
-// The arguments that open the diary on this day, counted as by `helpers.jan`.
-fn on_day(number: Int) -> Text { "diary --today {iso(helpers.jan(number))}" }
-
 const wine_and_headaches: List<(Str, List<Int>)> = [
   ("Wine.", [1, 4, 9, 13, 20, 27]),
   ("Headache.", [2, 5, 10, 21]),
@@ -678,7 +666,7 @@ test "a follower picks up its stitch after skipped days, and its next break is n
   if each(false, true) { rng.shuffle(edit entries) }
   lists = "{three_headaches}, Jan 20 → Jan 21 dropped: Jan 13 → Jan 14"
   with_tool(() => {
-    begin_diary("wine, headache", entries)
+    type_up("wine, headache", entries)
     expect chat("Headache.", on_day(21))
       .contains("{next_day_headache} This row picks up the stitch that was dropped. {lists}")
     _ = chat(entries_with(wine_and_headaches, 27)[21..].join("\n"), on_day(27))
@@ -690,7 +678,7 @@ test "a follower picks up its stitch after skipped days, and its next break is n
 
 test "a follower with three dates is cast off at its second dropped stitch" with scenarios {
   with_tool(() => {
-    begin_diary("wine, headache", entries_with(wine_and_headaches, 20, five_skipped))
+    type_up("wine, headache", entries_with(wine_and_headaches, 20, five_skipped))
     expect chat("Quiet.", on_day(21)).contains("{next_day_headache} {one_too_many}")
   })
 }
@@ -700,7 +688,7 @@ const one_too_many = "This row drops one stitch too many, so I'm casting that rh
 test "a follower doesn't vanish on a day that keeps to it" with scenarios {
   lists = "{three_headaches}, Jan 13 → Jan 14 dropped: Jan 11 → Jan 12"
   with_tool(() => {
-    begin_diary(
+    type_up(
       "wine, headache",
       entries_with([("Wine.", [1, 4, 9, 11, 13]), ("Headache.", [2, 5, 10])], 13),
     )
@@ -713,7 +701,7 @@ test "a follower doesn't vanish on a day that keeps to it" with scenarios {
 test "a follower stays when its yarn gains a rhythm of its own" with scenarios {
   entries = entries_with([("Wine.", [1, 10, 18, 34, 44]), ("Headache.", [6, 15, 23, 39])], 48, [31])
   with_tool(() => {
-    begin_diary("wine, headache", entries[..38])
+    type_up("wine, headache", entries[..38])
     expect chat("/patterns", on_day(39))
       == "I find headache every eighth day. knitted: Jan 15, Jan 23, Feb 8 unknown: Jan 31 "
         + "I find headache 5 days after wine. "
@@ -724,7 +712,7 @@ test "a follower stays when its yarn gains a rhythm of its own" with scenarios {
 }
 
 test "a yarn with a rhythm of its own isn't newly found to follow from afar" with scenarios {
-  (sundays, thursdays) = (List.filled_by(9, at => 3 + 7 * at), List.filled_by(8, at => 7 + 7 * at))
+  (sundays, thursdays) = (days_from(3, 59, 7), days_from(7, 56, 7))
   with_tool(() => {
     _ = chat("/track Mom, swimming")
     for entry in entries_with([("Mom.", sundays), ("Swam.", thursdays)], 59) {
@@ -746,14 +734,14 @@ fn is_only_row(said: Str) -> Bool {
 test "adding to an old row doesn't cast off a rhythm that never stood" with scenarios {
   added = each("Jan 19: It rained too.", "/mend Jan 19: Mom")
   with_tool(() => {
-    begin_diary("swimming, Mom", entries_with([("Swam.", [1, 10, 28])], 29))
+    type_up("swimming, Mom", entries_with([("Swam.", [1, 10, 28])], 29))
     expect is_only_row(chat(added, on_day(29)))
   })
 }
 
 test "a row's first entry casts a rhythm off, and its next doesn't do so again" with scenarios {
   with_tool(() => {
-    begin_diary("swimming, Mom", entries_with([("Swam.", [1, 10, 28])], 29, [19]))
+    type_up("swimming, Mom", entries_with([("Swam.", [1, 10, 28])], 29, [19]))
     expect chat("/patterns", on_day(29)).starts_with("I find swimming every ninth day.")
     expect chat("Jan 19: It rained.", on_day(29)).contains("every ninth day. {one_too_many}")
     expect is_only_row(chat("Jan 19: Windy too.", on_day(29)))
@@ -762,7 +750,7 @@ test "a row's first entry casts a rhythm off, and its next doesn't do so again" 
 
 test "a mend that breaks a rhythm casts it off" with scenarios {
   with_tool(() => {
-    begin_diary("swimming, Mom", entries_with([("Swam.", [1, 10, 19, 28])], 29))
+    type_up("swimming, Mom", entries_with([("Swam.", [1, 10, 19, 28])], 29))
     expect chat("/mend Jan 19: no swimming", on_day(29))
       .contains("every ninth day. {one_too_many} knitted: Jan 1, Jan 10, Jan 28 dropped: Jan 19")
   })
@@ -773,7 +761,7 @@ const cup = "\u{2615}\u{fe0f}"
 
 test "an emoji doesn't hide the word after it" with scenarios {
   with_tool(() => {
-    begin_diary("Mom, wine, café", entries_with([("Mom.", [1, 10, 19])], 27))
+    type_up("Mom, wine, café", entries_with([("Mom.", [1, 10, 19])], 27))
     expect chat("{heart}Mom came for lunch.", on_day(28))
       .contains("every ninth day. This row keeps to it.")
     expect chat("/since Mom", on_day(28)).starts_with("I last knitted Mom on Thursday, Jan 28.")
@@ -903,8 +891,6 @@ fn Diarist.sit(self, typed: Str) -> List<Text> {
   blocks = ran.stdout.trim_end().split_text("\n\n").map(block => "{block}")
   blocks[1..].filter(block => not block.starts_with("(To answer"))
 }
-
-fn iso(day: Day) -> Text { "{time.Date.from_day_number(day)}" }
 
 fn Diarist.patterns(self) -> List<Mention> {
   @sit("/patterns")
