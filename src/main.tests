@@ -803,51 +803,12 @@ test "a diary that has an emoji for a name still opens, and that name matches no
   })
 }
 
-// The position in a diary of a date that she printed, as in "Feb 3".
-fn position(date: Str) -> Int {
-  [month, number] = date.words().list() else panic("not a date: {date}")
-  days_before = match month {
-    "Jan" => 0
-    "Feb" => 31
-    "Mar" => 59
-    else => panic("not a month: {date}")
-  }
-
-  days_before + (number.to_int() else panic("not a day: {date}")) - 1
-}
-
-// Checks the dates that she printed for one pattern against what has been typed so far.
-fn check_citation(block: Str, typed: [u8]) {
-  flat = block.words()
-    .list()
-    .join(" ")
-    .replace("I had been finding ", "I find ")
-    .replace("also on:", "also:")
-  (own, other) = if flat.starts_with("I find swimming") { ("sb", "cb") } else { ("cb", "sb") }
-  var supporting = 0
-  for label, marks in Map.of_pairs([
-    ("knitted", own),
-    ("also", own),
-    ("dropped", if own == "sb" { ".c" } else { ".s" }),
-    ("unknown", "_"),
-  ]) {
-    var listed = flat.cut_text(" {label}: ").1 else continue
-    for later in [" dropped:", " unknown:", " also:"] { listed = listed.cut_text(later).0 }
-    for item in listed.split_text(", ") {
-      (leading, following) = item.cut_text(" → ")
-      if following is not none { expect other.has(typed[position(leading)]) }
-      cited = match (item.cut_text(" dates between ").1, (following else item).cut_text(" to ")) {
-        (some(ends), _) => ends.split_text(" and ").map(date => position(date))
-        (none, (first, last)) =>
-          List.filled_by(position(last else first) - position(first) + 1, i => position(first) + i)
-      }
-
-      expect cited.all(index => marks.has(typed[index]))
-      if label == "knitted" { supporting += cited.size }
-    }
-  }
-
-  expect supporting >= 3
+// What's typed for a mark of `helpers.unsteady_days`, and the yarns that it names.
+table entry_for(mark: u8) -> (Str, List<Text>) {
+  's'  => ("Swam.", ["swimming"])
+  'c'  => ("Cake.", ["cake"])
+  'b'  => ("Swam for cake.", ["swimming", "cake"])
+  else => ("No cake.", [])
 }
 
 test "every date that she prints is true of the entries so far, in whatever order they come" (
@@ -858,26 +819,20 @@ test "every date that she prints is true of the entries so far, in whatever orde
   var rng = random.new(seed)
   for _ in 0..6 { order.swap(rng.below(order.size), rng.below(order.size)) }
 
-  words =
-    Map.of_pairs([(u8('s'), "Swam."), ('c', "Cake."), ('b', "Swam for cake."), ('.', "No cake.")])
-  entries =
-    order.map(index => "{time.Date.from_day_number(helpers.jan(index + 1))}: {words[days[index]]}")
+  var diarist = Diarist { model: Model { tracked: ["swimming", "cake"] }, today: helpers.jan(60) }
+  entries = order.map(index => "{iso(helpers.jan(index + 1))}: {entry_for(days[index]).0}")
   with_tool(() => {
-    ran = run_command(
-      "diary --today 2027-03-01",
-      input: "/track swimming, cake\n{entries.join("\n")}",
-    )
-    var typed = List.filled(60, u8('_')), replies = 0
-    for block in ran.stdout.split_text("\n\n") {
-      if block.starts_with("Row ") {
-        typed[order[replies]] = days[order[replies]]
-        replies += 1
-      } else if block.starts_with("I find") or block.starts_with("I had been") {
-        check_citation(block, typed)
-      }
+    _ = chat("/track swimming, cake")
+    var said = diarist.sit(entries.join("\n"))
+    for index in order {
+      day = helpers.jan(index + 1)
+      diarist.model.jot(day, :line(entry_for(days[index]).1))
+      question = said.find_where(block => block.contains("?")) else panic("she didn't reply")
+      _ = reader.checked_reply(said[..=question], false, diarist.model, day, diarist.today)
+      said.remove_range(0, question + 1)
     }
 
-    expect replies == order.size and ran.stdout.count("?") == replies
+    expect said.is_empty()
   })
 }
 
