@@ -1,16 +1,9 @@
 import random
-import ./helpers { chart_of, jan }
+import ./helpers { jan, mentioned }
 import ./loose { Loose, Range }
 import ./model { Model, names }
 import ./patterns { Rule }
 import ./reader
-import ./rhythms
-
-fn mentioned(days: Str) -> Text {
-  chart = chart_of(days)
-  today = jan(days.size)
-  rhythms.find(chart, today).map(pattern => mention(pattern, "", chart, today)).join("\n")
-}
 
 test "a pattern comes with each kind of date" {
   expect mentioned("s........s........s........_........s.s.......") == """
@@ -38,7 +31,7 @@ test "she says when the days between are all unknown" {
     """
 }
 
-test "how often" {
+test "she has plain words for each period, and for days of the week" {
   for (cycle, words) in [
     ("s", "every day."),
     ("s.", "every other day."),

@@ -1,8 +1,10 @@
 import random
 import time { Date }
 import ./chart { Chart }
+import ./citing
 import ./dates { Day }
 import ./diary { Diary }
+import ./rhythms
 
 pub fn day(iso: Str) -> Day {
   (Date.parse(iso) else panic("a test's date is wrong")).day_number()
@@ -51,6 +53,12 @@ pub fn marks_of(swims: Str, last: Str, skipped: Str = "") -> Text {
 }
 
 pub fn chart_of(days: Str) -> Chart { Chart(diary_of(days)) }
+
+// Each rhythm that stands on the diary's last day, in her words.
+pub fn mentioned(days: Str) -> Text {
+  (chart, today) = (chart_of(days), jan(days.size))
+  rhythms.find(chart, today).map(pattern => citing.mention(pattern, "", chart, today)).join("\n")
+}
 
 pub const swimming = 0
 pub const cake = 1

@@ -11,11 +11,7 @@ fn reply_at(chart: Chart, day: Day, today: Day, earlier_notes: Size) -> Reply {
 }
 
 fn reply_to(days: Str, number: Int, earlier_notes: Size = 0) -> Text {
-  reply_at(chart_of(days), jan(number), jan(days.size), earlier_notes)
-    .text()
-    .words()
-    .list()
-    .join(" ")
+  reader.flat(reply_at(chart_of(days), jan(number), jan(days.size), earlier_notes).text())
 }
 
 test "a broken rhythm comes with its dates and a question" {

@@ -58,7 +58,7 @@ test "nine skipped Fridays don't take Friday out of a rhythm, in any order" with
   })
 }
 
-test "nine Fridays that are written without swimming do take it out" with scenarios {
+test "nine Fridays that are written without swimming take Friday out of a rhythm" with scenarios {
   with_tool(() => {
     type_up("swimming", mondays_and_fridays(skipped: []))
     expect chat("/patterns", on_day(113)).starts_with("I find swimming every Monday. ")
@@ -76,7 +76,7 @@ test "skipping every other beat doesn't double a period" with scenarios {
   })
 }
 
-test "skipped days don't halve a period either" with scenarios {
+test "skipped days don't halve a period" with scenarios {
   swims = days_from(25, 79, 6)
   with_tool(() => {
     type_up("swimming", entries_with([("Swam.", swims)], 79, skipped: days_from(1, 79)))

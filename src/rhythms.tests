@@ -102,7 +102,7 @@ test "a weekly habit with slips isn't taken for one of its weeks in each month" 
   }
 }
 
-test "nor is it when other dates crowd its weeks out of the last few" {
+test "a weekly habit isn't taken for a monthly one when other dates crowd out its last weeks" {
   var rng = random.new(1)
   for _ in 0..200 {
     var days = ""
@@ -115,13 +115,13 @@ test "nor is it when other dates crowd its weeks out of the last few" {
   }
 }
 
-test "nor does such a rhythm take over from every 28 days, if the yarn has turned weekly" {
+test "a weekday of the month doesn't take over from every 28 days if the yarn has turned weekly" {
   four_weekly = "....s" + (".".repeat(27) + "s").repeat(2)
   expect found_in(four_weekly + ".".repeat(28)).contains("weekday")
   expect found_in(four_weekly + "......s".repeat(2) + ".".repeat(14)) == "every 28: 3/1/0"
 }
 
-test "days of the week" {
+test "days of the week are found, and outlast a dropped stitch" {
   expect found_in("s..s...".repeat(3)) == "Mon+Fri: 6/0/0"
   expect found_in("s..ssss".repeat(4) + ".") == "Mon+Tue+Wed+Thu+Fri: 20/1/0"
 }
@@ -163,7 +163,7 @@ test "a pattern that holds is still there on the day that it breaks" (seed: u64)
   }
 }
 
-test "one thing following another" {
+test "a follower takes three dates, and outlasts a dropped stitch or a skipped day" {
   expect found_in("sc..sc") == ""
   expect found_in("sc..sc....sc") == "cake 1 after: 3/0/0"
   expect found_in("sc__sc____sc") == "cake 1 after: 3/0/0"
@@ -224,7 +224,7 @@ test "where she sees a clean slate, following the diary from its first date find
   check_slates(chart_of(days))
 }
 
-test "so it does among loose and monthly dates" (seed: u64) {
+test "a clean slate hides no rhythm among loose and monthly dates" (seed: u64) {
   var rng = random.new(seed), diary = model.loosely(edit rng, jan(1), 60)
   (start, skips) = (diary.pages.keys().max() else jan(1), rng.below(4))
   kinds = monthly.due_on(start)

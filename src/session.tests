@@ -58,7 +58,7 @@ test "a heading may end in any time of day, which is kept with its entry" with s
   })
 }
 
-test "so may one that begins with its year, or has a dash after its weekday" with scenarios {
+test "2027-01-04 and Monday - Jan 4 may each end in a time of day" with scenarios {
   (date, when) = each(("2027-01-04", "noon"), ("Monday - Jan 4", "at 6 pm"))
   with_tool(() => {
     expect chat("/track swimming\n{date} {when}\n\nSwam.").contains("Mon Jan 4 (VVV")

@@ -1,15 +1,9 @@
 // What she says of monthly and loose rhythms, in diaries whose dates are written out.
-import ./citing
-import ./helpers { chart_of, day, jan, marks_of }
+import ./helpers { chart_of, day, jan, marks_of, mentioned }
 import ./knitter
 import ./reader { flat }
-import ./rhythms
 
-// What /patterns gives on the diary's last day.
-fn listed(days: Str) -> Text {
-  (chart, today) = (chart_of(days), jan(days.size))
-  flat(rhythms.find(chart, today).map(found => citing.mention(found, "", chart, today)).join(" "))
-}
+fn listed(days: Str) -> Text { flat(mentioned(days)) }
 
 // What she says of rhythms in her reply to the diary's last day, or to a late entry.
 fn said(days: Str, late: Str? = none) -> Text {
@@ -77,13 +71,13 @@ test "a dropped stitch that a monthly rhythm explains casts her choice off for t
     .ends_with("This row keeps to it. knitted: Jan 5, Feb 2, Mar 2, Apr 6")
 }
 
-test "so does a date off the beat" {
+test "a date off the beat that a monthly rhythm explains casts her choice off for that one" {
   days = marks_of("{four_weekly} 04-06", "04-06", skipped: "03-30")
   expect said(days).contains("every 28 days. This row has it off the beat once too often")
   expect listed(days).starts_with("I find swimming on the first Tuesday of each month.")
 }
 
-test "one monthly rhythm gives way to another, and so does a longer spacing" {
+test "a monthly rhythm can take the place of another, or of a longer spacing" {
   expect timing("04-27 05-25 07-27", skipped: "06-22 06-29")
     == "on the fourth Tuesday of each month"
   expect listed(marks_of("04-27 05-25 07-27", "08-24", skipped: "06-22 06-29"))
@@ -93,7 +87,7 @@ test "one monthly rhythm gives way to another, and so does a longer spacing" {
   expect timing("03-15 05-15 07-15 08-15", skipped: "04-15 06-15") == "on the 15th of each month"
 }
 
-test "her choice stays if the monthly rhythm misses one of its dates" {
+test "every 28 days doesn't give way to a monthly rhythm that misses one of its dates" {
   // The last three of these are each their month's last Tuesday, and the first three aren't.
   expect said(marks_of("{four_weekly} 03-30 04-27 05-25", "06-22"))
     .contains("every 28 days. It was due in this row and isn't there")
@@ -128,7 +122,7 @@ test "a loose rhythm drops a stitch on its last due day, and is cast off at the 
   expect listed(marks_of(five_swims, "03-07")) == ""
 }
 
-test "a skipped due day makes more days due" {
+test "a loose rhythm's skipped due day makes more days due" {
   gray = said(marks_of(five_swims, "02-15", skipped: "02-14"))
   expect gray.ends_with("{five_knitted} unknown: Feb 14") and not gray.contains("dropped")
   for number in [22, 23, 24] {
@@ -217,7 +211,7 @@ test "six evenly spaced dates take a loose rhythm's place" {
       + "knitted: Feb 9, Feb 16, Feb 23, Mar 2, Mar 9, Mar 16"
 }
 
-test "so do six that are monthly, even with a month skipped" {
+test "six monthly dates take a loose rhythm's place, even with a month skipped" {
   drifting = "01-10 02-11 03-12 04-14 05-17"
   expect timing("{drifting} 06-15 07-15 08-15 09-15 10-15") == "every 29 to 33 days"
   expect said(marks_of("{drifting} 06-15 07-15 08-15 09-15 10-15 11-15", "11-15"))
