@@ -98,6 +98,14 @@ test "unpicking a mistyped date shortens the scarf again" with scenarios {
   })
 }
 
+test "/unpick with no date takes from today, even just after a late entry" with scenarios {
+  with_tool(() => {
+    expect chat("/track swimming, wine\nRain.\n\nJan 4: Swam.\n\n/unpick")
+      .ends_with("Thursday, Jan 7: Rain. That day is unknown again.")
+    expect chat("/read Jan 4") == "Monday, Jan 4 Swam."
+  })
+}
+
 test "an answer is kept with its row, and knits nothing" with scenarios {
   with_tool(() => {
     _ = chat("/track tea\nMonday: Rain.\n\n/answer I wanted tea.")

@@ -239,6 +239,23 @@ expect parse("Jan 4 10:30 p.m.", jan(7)) == :timed(jan(4), "10:30 p.m.")
 expect parse("Jan 4 6:15🙂", jan(7)) == :dated(jan(4), "6:15🙂")
 expect parse("Monday 6:15🙂", jan(7)) == :text("Monday 6:15🙂")
 
+test "a time that's nearly one of the listed forms is read, refused or kept as text" {
+  expect parse("Jan 4 morning 7:30: Swam.", jan(7)) == :dated(jan(4), "morning 7:30: Swam.")
+  for line in ["Monday 12 noon: Swam.", "June 6 pm: Swam."] {
+    expect parse(line, jan(7)) fails :not_on_calendar(_)
+  }
+
+  for line in ["Jan 4 p.m.: Swam.", "Monday evening at 6: Swam."] {
+    expect parse(line, jan(7)) == :text(line)
+  }
+}
+
+test "a time is spelled more freely after a date that needs no colon" {
+  when = each("evening.", "13 pm", "6 am-7 pm")
+  expect outcome("2027-01-04 {when}") == "Jan 4, waiting with {when}"
+  expect not outcome("Monday {when}").starts_with("Jan 4")
+}
+
 test "a line with any of its entry isn't taken for a heading alone" {
   date = each("Monday", "Jan 4", "2027-01-04")
   for rest in [

@@ -27,6 +27,14 @@ fn is_only_row(said: Str) -> Bool {
     and not ["rhythm", "knitted:"].any(word => said.contains(word))
 }
 
+// The rhythms of which she says that this row drops a stitch, in her order.
+fn dropped_in_row(said: Str) -> List<Text> {
+  said.split_text("I had been finding ").filter_map(part => {
+    (rhythm, lists) = part.cut_text(" {a_dropped_stitch}")
+    lists.map(_ => "{rhythm}")
+  })
+}
+
 test "entries in any order make the same pattern" with scenarios {
   with_tool(() => {
     _ = chat("/track swimming\nJan 7: Swam.\nDec 20: Swam.\nDec 21: Stiff.")
@@ -182,5 +190,59 @@ test "a mend that breaks a rhythm casts it off" with scenarios {
     type_up("swimming, Mom", entries_with([("Swam.", [1, 10, 19, 28])], 29))
     expect chat("/mend Jan 19: no swimming", on_day(29))
       .contains("every ninth day. {one_too_many} knitted: Jan 1, Jan 10, Jan 28 dropped: Jan 19")
+  })
+}
+
+test "a row's next entry tells again of the stitches that it still drops" with scenarios {
+  entries = entries_with(
+    [
+      ("Swam.", [1, 10, 19]),
+      ("Mom.", [7, 14, 21]),
+      ("Wine.", [2, 5, 12, 27]),
+      ("Headache.", [3, 6, 13]),
+    ],
+    27,
+  )
+  (swimming, mom) = ("swimming every ninth day.", "Mom every Thursday.")
+  with_tool(() => {
+    type_up("swimming, Mom, wine, headache", entries)
+    said = chat("Quiet.", on_day(28))
+    expect dropped_in_row(said) == [swimming, mom, next_day_headache]
+    expect said.count("?") == 1
+      and said.cut_text("dropped: Jan 27 → Jan 28").1?.contains("swimming") == true
+
+    again = chat("Mom came after all.", on_day(28))
+    expect dropped_in_row(again) == [swimming, next_day_headache] and not again.contains(mom)
+    expect chat("/patterns", on_day(28)).contains("{mom} knitted: Jan 7, Jan 14, Jan 21, Jan 28 ")
+  })
+}
+
+test "a late entry for a leader's day knits a follower's date, or undoes the follower in silence"
+    with scenarios {
+  entries = entries_with([("Wine.", [1, 4, 9]), ("Headache.", [2, 5, 7, 10])], 11, skipped: [6])
+  with_tool(() => {
+    type_up("wine, headache", entries)
+    expect chat("/patterns", on_day(12))
+      == "I find {next_day_headache} {three_headaches} also on: Jan 7"
+    expect chat("Jan 6: Wine.\n/patterns", on_day(12)).ends_with(
+      "I find {next_day_headache} "
+        + "knitted: Jan 1 → Jan 2, Jan 4 → Jan 5, Jan 6 → Jan 7, Jan 9 → Jan 10"
+    )
+
+    _ = chat("/unpick Jan 6", on_day(12))
+    expect is_only_row(chat("Jan 6: Quiet.", on_day(12)))
+    expect chat("/patterns", on_day(12)).starts_with("No rhythm is showing")
+  })
+}
+
+test "a mend that leaves a rhythm two dates ends it in silence, until it's unpicked"
+    with scenarios {
+  with_tool(() => {
+    type_up("swimming", entries_with([("Swam.", [1, 10, 19])], 26))
+    expect is_only_row(chat("/mend Jan 10: no swimming", on_day(27)))
+    expect chat("/patterns", on_day(27)).starts_with("No rhythm is showing")
+    _ = chat("/unpick Jan 10", on_day(27))
+    expect chat("/patterns", on_day(27))
+      == "I find swimming every ninth day. knitted: Jan 1, Jan 10, Jan 19"
   })
 }

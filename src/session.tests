@@ -120,6 +120,35 @@ test "a heading waits even if it follows a line of its own date" with scenarios 
   })
 }
 
+test "two waiting headings for one date keep both of their times" with scenarios {
+  with_tool(() => {
+    expect chat("/track swimming, wine\nMonday morning\nMonday evening\n\nSwam.").count("?") == 1
+    expect run_command(on_thursday, input: "/read Jan 4").stdout
+      .ends_with("Monday, Jan 4\n  morning\n  evening\n  Swam.\n\n")
+  })
+}
+
+test "a heading takes the place of one that's waiting, even one that was refused" with scenarios {
+  earlier = each("Monday morning\n", "Jan 9\n\n")
+  with_tool(() => {
+    said = chat("/track swimming, wine\n{earlier}Tuesday evening\n\nSwam.")
+    expect said.contains("Jan 9 hasn't come yet") == earlier.starts_with("Jan 9")
+    expect said.count("?") == 1
+    expect chat("/read Jan 5") == "Tuesday, Jan 5 evening Swam."
+    expect chat("/read Jan 4") == "Nothing is written for Monday, Jan 4."
+  })
+}
+
+test "a refused heading drops the time of one that's waiting, and takes its entry" with scenarios {
+  with_tool(() => {
+    _ = chat("Jan 9\n\nMonday evening\n\nSwam.")
+    expect chat("/read Jan 4") == "Monday, Jan 4 evening Swam."
+    saved = read_file("diary")
+    expect chat("Monday evening\n\nJan 9\n\nSwam.").count("isn't kept") == 2
+    expect read_file("diary") == saved
+  })
+}
+
 test "a crash or a failing disk never keeps a time of day without its line" with scenarios {
   with_tool(() => {
     _ = chat("Rain.")

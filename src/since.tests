@@ -80,6 +80,13 @@ test "/since changes neither the file nor the question that's waiting" with scen
   })
 }
 
+test "/since ends an open entry, so that an answer goes to its row" with scenarios {
+  with_tool(() => {
+    expect chat("/track swimming, wine\nJan 5: Rain.\n\nJan 6: Wine.\n/since wine\n/answer Yes")
+      .ends_with("tucks it behind the row for Wednesday, Jan 6.")
+  })
+}
+
 test "/since has no stretch to give in a new diary, or if the yarn came each day" with scenarios {
   with_tool(() => {
     sunday = "diary --today 2027-01-03"
