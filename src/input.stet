@@ -1,6 +1,7 @@
 // What a typed line means.
 import unicode
 import ./dates { Day }
+import ./times
 
 pub type Input =
   | blank
@@ -39,7 +40,7 @@ pub fn is_only_heading(typed: Str, today: Day) -> Bool {
   if split_heading(line) is some((heading, rest)) and is_refused(heading, today) {
     return rest.is_empty()
       or is_only_time(line, rest)
-      or without_time_of_day(line.trim_suffix(":")) == heading
+      or times.without_time(line.trim_suffix(":")) == heading
   }
 
   (heading, after_dash) = cut_at_dash(line)
@@ -60,12 +61,12 @@ fn heading_without_colon(line: Str, today: Day) -> (Day, Str)? {
 
   (heading, after_dash) = cut_at_dash(line)
   if is_prose(if after_dash is none { heading } else { heading.trim_suffix(".") }) { return none }
-  date = without_time_of_day(heading)
+  date = times.without_time(heading)
   rest = if date.size < heading.size { line[date.size..] } else { after_dash else "" }
 
   // In "Monday - Jan 4", the weekday by itself may mean a later Monday.
   second = cut_at_dash(after_dash else "").0
-  numbered = without_time_of_day(second)
+  numbered = times.without_time(second)
   if dates.is_weekday(date) and numbered_date(numbered, today) is some(meant) {
     if dates.parse(date, today) is some(day) and day == meant {
       is_all_heading = date == heading and after_dash == second
@@ -99,7 +100,7 @@ fn cut_at_dash(text: Str) -> (Str, Str?) {
 // True for "Jan 4.", "Friday!", "Friday at last" and "June: 4", which only have a date's words.
 fn is_prose(text: Str) -> Bool {
   ends_in_word = (text.bytes.last() is some(end) and (end.is_letter() or end.is_digit()))
-    or ["a.m.", "p.m."].any(ending => text.lower_ascii().ends_with(ending))
+    or times.ends_in_own_period(text)
   not ends_in_word or text.lower_ascii().ends_with(" at last") or split_heading(text) is not none
 }
 
@@ -126,8 +127,8 @@ fn split_heading(line: Str) -> (Str, Str)? {
 
   for at, byte in line.bytes {
     if byte != ':' { continue }
-    hour = time_start(line, at) else {
-      date = without_time_of_day(line[..at])
+    hour = times.hour_start(line, at) else {
+      date = times.without_time(line[..at])
       return (date, line[if date.size < at { date.size } else { at + 1 }..])
     }
 
@@ -136,7 +137,7 @@ fn split_heading(line: Str) -> (Str, Str)? {
     if not dates.ends_in_month_and_day(date) { continue }
 
     // "Monday - Jan 4 10:30" is read by its dash, as it is with any other time.
-    is_dashed = cut_at_dash(date).1 is not none and is_time_of_day(cut_at_dash(rest).0)
+    is_dashed = cut_at_dash(date).1 is not none and times.is_time(cut_at_dash(rest).0)
     if not is_dashed { return (date, rest) }
   }
 
@@ -157,92 +158,11 @@ fn year_first_size(line: Str) -> Int? {
   end
 }
 
-// "Monday at 6 pm", "Monday noon" and "Monday late evening, 9:30" are all "Monday".
-fn without_time_of_day(heading: Str) -> Str {
-  clock = before_clock_time(heading).map(before => without_at(before))
-  up_to_part = if clock is some(before) { before.trim_suffix(",") } else { heading }
-  if before_word(up_to_part, parts_of_day) is some(before) {
-    return without_at(before_word(before, ["early", "late"]) else before)
-  }
-
-  clock else without_at(before_word(heading, named_hours) else return heading)
-}
-
-const parts_of_day = ["morning", "afternoon", "evening", "night"]
-const named_hours = ["noon", "midnight"]
-
-fn without_at(text: Str) -> Str { before_word(text, ["at"]) else text }
-
-fn before_clock_time(text: Str) -> Str? {
-  (before, last) = cut_last_word(text)
-  if is_on_clock(last) { return before }
-  if last is "am" | "pm" and before_hour(before) is some(date) { return date }
-
-  // Only a plain space ends a clock time, so "6:15" may run on into its entry.
-  (date, run_on) = text.cut_last(' ')
-  if is_on_clock((try run_on).lower_ascii()) { date } else { none }
-}
-
-// Of text that comes before "am" or "pm". "Jan 4 pm" may mean January 4, so it's left to be
-// refused.
-fn before_hour(text: Str) -> Str? {
-  (date, hour) = cut_last_word(text)
-  is_day_of_month = dates.ends_in_month_and_day(text)
-    and not (dates.ends_in_month_and_day(date) or date.ends_with(","))
-  if is_on_clock(hour) or (is_hour(hour) and not is_day_of_month) { date } else { none }
-}
-
-fn is_on_clock(word: Str) -> Bool {
-  word.get(0) is some('0'..='9') and (word.has(':') or word.ends_with("am") or word.ends_with("pm"))
-}
-
-// True for "6" and "6.30", which are only times before "am" or "pm".
-fn is_hour(word: Str) -> Bool {
-  (hour, minutes) = word.cut('.')
-  hour.parse_digits(10) is some(1..=12) and (minutes else "0").parse_digits(10) is some(0..=59)
-}
-
-// What comes before the last word, if that's one of these.
-fn before_word(text: Str, wanted: [Str]) -> Str? {
-  from text
-
-  (before, last) = cut_last_word(text)
-  if wanted.has(last) { before } else { none }
-}
-
-// The word is in lower case, and "p.m." is "pm".
-fn cut_last_word(text: Str) -> (Str, Text) {
-  (before, last) = unicode.split_suffix_where(text, c => not c.is_space())
-  (unicode.trim(before), last.lower_ascii().replace(".m.", "m").replace(".m", "m"))
-}
-
-// True if the rest of the line is its heading's time of day, and has none of the entry. A time is
-// dropped if no entry comes, so "6:15-swam" mustn't pass for one.
+// True if the rest of the line is its heading's time of day, and has none of the entry.
 fn is_only_time(line: Str, rest: Str) -> Bool {
   date = unicode.trim(line.trim_suffix(rest))
   (time, after_dash) = cut_at_dash(unicode.trim(rest.trim_suffix(":")))
-  if [":", "-", "–", "—"].any(mark => date.ends_with(mark)) or not (after_dash else "").is_empty() {
-    return false
-  }
-
-  words = unicode.words(time.lower_ascii())
-    .join(" ")
-    .replace(".", "")
-    .replace(" am", "am")
-    .replace(" pm", "pm")
-  is_time_of_day(words)
-    and unicode
-      .split_where(cut_last_word(words).1, c => c.is_digit() or c is ':' | '-' | '–')
-      .all(part => part is "" | "am" | "pm" | "ish" or is_time_of_day(part))
-}
-
-fn is_time_of_day(text: Str) -> Bool {
-  not text.is_empty() and without_time_of_day(text).is_empty()
-}
-
-// Where the hour begins, if this colon is part of a time.
-fn time_start(line: Str, colon: Int) -> Int? {
-  start = (line.bytes[..colon].find_last_where(byte => not byte.is_digit()) else -1) + 1
-  hour = try line[start..colon].to_int()
-  if hour <= 24 and line.bytes.skip(colon + 1, digits) == colon + 3 { start } else { none }
+  not [":", "-", "–", "—"].any(mark => date.ends_with(mark))
+    and (after_dash else "").is_empty()
+    and times.is_nothing_but_time(time)
 }
