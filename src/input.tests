@@ -7,10 +7,10 @@ test parse {
   "Note to self: rest", jan(7)      => :text("Note to self: rest")
   "10:30 and still in bed", jan(7)  => :text("10:30 and still in bed")
   "yesterday: up at 6:15", jan(7)   => :dated(jan(6), "up at 6:15")
-  "Monday:", jan(7)                 => :dated(jan(4), "")
+  "Monday:", jan(7)                 => :heading(jan(4), none)
   "2027-01-02: swam", jan(7)        => :dated(jan(2), "swam")
   "2027-01-02 swam at 6:15", jan(7) => :dated(jan(2), "swam at 6:15")
-  "2027-01-02", jan(7)              => :dated(jan(2), "")
+  "2027-01-02", jan(7)              => :heading(jan(2), none)
   "2027-01-02, swam", jan(7)        => :dated(jan(2), "swam")
   "2027-01-02. Swam", jan(7)        => :dated(jan(2), "Swam")
   "2027-01-02\tswam", jan(7)        => :dated(jan(2), "swam")
@@ -47,7 +47,8 @@ test "a heading that names an earlier day gets that day or is refused" {
     ("2 weeks ago", 14),
   )
   (opening, closing) = each(("", ""), ("On ", ""), ("# ", ""), ("", " night"), ("", " at 6"))
-  heard = parse("{opening}{heading}{closing}: swam", jan(7)) catch :not_on_calendar(_) { return }
+  heard = parse("{opening}{heading}{closing}: swam", jan(7))
+  if heard is :badly_dated(:not_on_calendar(_)) { return }
   expect heard is :dated(day, _) and day == jan(7 - days_ago)
 }
 
@@ -56,7 +57,8 @@ test "a date that begins with its year needs no colon, whatever follows it" {
   expect parse("2027-01-04{rest}", jan(7)) is :dated(day, text)
     and day == jan(4)
     and text == unicode.trim(rest)
-  expect parse("{each("2027-1-4", "2027/01/04")}{rest}", jan(7)) fails :not_on_calendar(_)
+  expect parse("{each("2027-1-4", "2027/01/04")}{rest}", jan(7))
+    is :badly_dated(:not_on_calendar(_))
 }
 
 test "a heading that names no earlier day is part of the text" {
@@ -100,10 +102,11 @@ test "a date with a time in place of its colon doesn't land on today" {
 
 // The day that a line is for, with its text, or else why it's refused.
 fn outcome(line: Str, today: Day = jan(7)) -> Text {
-  heard = parse(line, today) catch problem { return problem.explain(today) }
-  match heard {
+  match parse(line, today) {
     :dated(day, text) => "{dates.short(day, today)}: {text}"
-    :timed(day, when) => "{dates.short(day, today)}, waiting with {when}"
+    :heading(day, none) => "{dates.short(day, today)}, waiting"
+    :heading(day, some(when)) => "{dates.short(day, today)}, waiting with {when}"
+    :badly_dated(problem) | :bad_heading(problem) => problem.explain(today)
     else => "text"
   }
 }
@@ -153,19 +156,18 @@ test outcome {
   "Jan 4 - Monday"        => "Jan 4: Monday"
   "Sun: bright"           => "Jan 3: bright"
   "2027-01-04 - swam"     => "Jan 4: - swam"
-  "2027-01-04."           => "Jan 4: "
+  "2027-01-04."           => "Jan 4, waiting"
 }
 
 test "a heading with a time of day and nothing more has its entry still to come" {
   when = each("evening", "Night", "6pm", "at 6:15", "6.30am", "6:15-7:30", "6:15ish")
   for closing in ["", ":", " -"] {
     for date in ["Monday", "Jan 4,", "3 days ago", "2027-01-04", "2027-01-04,"] {
-      expect parse("{date} {when}{closing}", jan(7)) == :timed(jan(4), "{when}{closing}")
+      expect parse("{date} {when}{closing}", jan(7)) == :heading(jan(4), "{when}{closing}")
     }
 
     for date in ["Jan 20", "2027-01-20", "2027-01-20,"] {
-      expect parse("{date} {when}{closing}", jan(7)) fails :in_future(_)
-      expect is_only_heading("{date} {when}{closing}", jan(7))
+      expect parse("{date} {when}{closing}", jan(7)) is :bad_heading(:in_future(_))
     }
   }
 }
@@ -189,8 +191,11 @@ fn times_of_day() -> List<Text> {
 // What becomes of the line, with its time of day left out.
 fn fate(opening: Str, when: Str, closing: Str, today: Day) -> Text {
   line = "{opening}{when}{closing}"
-  _ = parse(line, today) catch _ { return "refused, and waits: {is_only_heading(line, today)}" }
-  outcome(line, today).replace(when, "")
+  match parse(line, today) {
+    :badly_dated(_) => "refused"
+    :bad_heading(_) => "refused, and waits"
+    else => outcome(line, today).replace(when, "")
+  }
 }
 
 test "each time of day is treated as 6pm is, wherever it stands" {
@@ -232,17 +237,17 @@ test "each time of day is treated as 6pm is, wherever it stands" {
   }
 }
 
-expect parse("Jan 4 pm: swam", jan(7)) fails :not_on_calendar(_)
-expect parse("Monday 6.30\u{202f}PM", jan(7)) == :timed(jan(4), "6.30\u{202f}PM")
+expect parse("Jan 4 pm: swam", jan(7)) is :badly_dated(:not_on_calendar(_))
+expect parse("Monday 6.30\u{202f}PM", jan(7)) == :heading(jan(4), "6.30\u{202f}PM")
 expect parse("Monday at noon.", jan(7)) == :text("Monday at noon.")
-expect parse("Jan 4 10:30 p.m.", jan(7)) == :timed(jan(4), "10:30 p.m.")
+expect parse("Jan 4 10:30 p.m.", jan(7)) == :heading(jan(4), "10:30 p.m.")
 expect parse("Jan 4 6:15🙂", jan(7)) == :dated(jan(4), "6:15🙂")
 expect parse("Monday 6:15🙂", jan(7)) == :text("Monday 6:15🙂")
 
 test "a time that's nearly one of the listed forms is read, refused or kept as text" {
   expect parse("Jan 4 morning 7:30: Swam.", jan(7)) == :dated(jan(4), "morning 7:30: Swam.")
   for line in ["Monday 12 noon: Swam.", "June 6 pm: Swam."] {
-    expect parse(line, jan(7)) fails :not_on_calendar(_)
+    expect parse(line, jan(7)) is :badly_dated(:not_on_calendar(_))
   }
 
   for line in ["Jan 4 p.m.: Swam.", "Monday evening at 6: Swam."] {
@@ -268,15 +273,15 @@ test "a line with any of its entry isn't taken for a heading alone" {
 
 test "a weekday that's parted from its date by a dash never takes the entry to another week" {
   line = "{each("Monday", "Mon")} - January 4{each("", " - swam")}"
-  expect outcome(line, jan(7)).starts_with("Jan 4: ")
-  expect parse(line, jan(14)) fails :not_on_calendar(_)
+  expect parse(line, jan(7)) is :dated(day, _) | :heading(day, _) and day == jan(4)
+  expect parse(line, jan(14)) is :badly_dated(:not_on_calendar(_))
+    | :bad_heading(:not_on_calendar(_))
 }
 
 test "a weekday and its date, parted by a dash, are one heading, which may end in a time of day" {
-  expect parse("Monday - Jan 4", jan(7)) == :dated(jan(4), "")
-  expect parse("Monday - Jan 4 evening", jan(7)) == :timed(jan(4), "evening")
-  expect parse("Monday - Jan 4 evening", jan(14)) fails :not_on_calendar(_)
-  expect is_only_heading("Monday - Jan 4 evening", jan(14))
+  expect parse("Monday - Jan 4", jan(7)) == :heading(jan(4), none)
+  expect parse("Monday - Jan 4 evening", jan(7)) == :heading(jan(4), "evening")
+  expect parse("Monday - Jan 4 evening", jan(14)) is :bad_heading(:not_on_calendar(_))
 }
 
 test "a shortened weekday with no more to its date needs its colon" {
@@ -314,17 +319,12 @@ test "a refused line is only a heading if it has none of its entry" {
     (" - swam", false),
     (" - lunch:", false),
   )
-  expect parse("{date}{rest}", jan(7)) fails _
-  expect is_only_heading("{date}{rest}", jan(7)) == is_alone
+  heard = parse("{date}{rest}", jan(7))
+  expect if is_alone { heard is :bad_heading(_) } else { heard is :badly_dated(_) }
 }
 
-test is_only_heading {
-  "2027-01-20", jan(7)      => true
-  " 2027-02-30. ", jan(7)   => true
-  "2027-01-20 swam", jan(7) => false
-}
+expect parse("2027-01-20", jan(7)) is :bad_heading(_)
+expect parse(" 2027-02-30. ", jan(7)) is :bad_heading(_)
+expect parse("2027-01-20 swam", jan(7)) is :badly_dated(_)
 
-test "no line makes it panic" (line: Text, today: Day) {
-  _ = parse(line, today) catch _ { :blank }
-  _ = is_only_heading(line, today)
-}
+test "no line makes it panic" (line: Text, today: Day) { _ = parse(line, today) }

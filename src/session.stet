@@ -46,13 +46,7 @@ pub fn Session.greet(self) {
 
 pub fn Session.hear(edit self, typed: [u8], today: Day) {
   line = typed.utf8() else return @refuse_entry("I can't read that, since it isn't UTF-8.", today)
-  heard = input.parse(line, today) catch problem {
-    reason = problem.explain(today)
-    if input.is_only_heading(line, today) { return @refuse_heading(reason, today) }
-    return @refuse_entry(reason, today)
-  }
-
-  match heard {
+  match input.parse(line, today) {
     :blank => if @entry is not :headed(_) | :headed_again(_, _) | :badly_headed {
       @end_entry(today)
     }
@@ -67,12 +61,14 @@ pub fn Session.hear(edit self, typed: [u8], today: Day) {
     }
     :dated(day, text) => {
       @head_entry(day, today)
-      if not text.is_empty() { @write(day, text) }
+      @write(day, text)
     }
-    :timed(day, time) => {
+    :heading(day, time) => {
       @head_entry(day, today)
-      @times.push(time)
+      if time is some(text) { @times.push(text) }
     }
+    :badly_dated(problem) => @refuse_entry(problem.explain(today), today)
+    :bad_heading(problem) => @refuse_heading(problem.explain(today), today)
     :command(name, argument) => {
       @end_entry(today)
       @obey(name, argument, today)
