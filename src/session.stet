@@ -10,19 +10,23 @@ import ./picture { Ink }
 import ./prose
 import ./storage
 
+// The entry whose lines are being typed.
 type Entry =
   | closed
-  | headed(Day)  // It has a date, and no lines yet.
   | open(day: Day, earlier_notes: Size)
-  | headed_again(day: Day, earlier_notes: Size)  // Its date has come again, with no line below yet.
-  | badly_headed  // Its date was no good, and it has no lines yet.
   | refused  // Its date was no good or unreadable, so the rest of its lines have nowhere to go.
+
+// A heading that was alone on its line. It waits through empty lines for the next line of text, and
+// an entry that's open for the same date stays open meanwhile.
+type Heading =
+  | dated(day: Day, times: List<Text>)  // Times such as "evening" are saved with that line.
+  | refused
 
 pub type Session {
   path: Path,
   ink: Ink,
   entry: Entry = :closed,
-  times: List<Text> = [],  // From headings like "Monday evening". They're saved with the next line.
+  waiting: Heading? = none,
   asked: Question? = none,
   pub readonly is_over: Bool = false,
 }
@@ -47,26 +51,13 @@ pub fn Session.greet(self) {
 pub fn Session.hear(edit self, typed: [u8], today: Day) {
   line = typed.utf8() else return @refuse_entry("I can't read that, since it isn't UTF-8.", today)
   match input.parse(line, today) {
-    :blank => if @entry is not :headed(_) | :headed_again(_, _) | :badly_headed {
-      @end_entry(today)
-    }
-    :text(text) => match @entry {
-      :closed => @write(today, text)
-      :headed(day) | :open(day, _) | :headed_again(day, _) => @write(day, text)
-      :badly_headed => {
-        @entry = :refused
-        say("That line isn't kept either. It's under a refused date, but \"today:\" starts afresh.")
-      }
-      :refused => say("That line isn't kept either. Give a date, or an empty line to start afresh.")
-    }
+    :blank => if @waiting is none { @end_entry(today) }
+    :text(text) => @hear_text(text, today)
     :dated(day, text) => {
-      @head_entry(day, today)
-      @write(day, text)
+      @hear_heading(day, none, today)
+      @hear_text(text, today)
     }
-    :heading(day, time) => {
-      @head_entry(day, today)
-      if time is some(text) { @times.push(text) }
-    }
+    :heading(day, time) => @hear_heading(day, time, today)
     :badly_dated(problem) => @refuse_entry(problem.explain(today), today)
     :bad_heading(problem) => @refuse_heading(problem.explain(today), today)
     :command(name, argument) => {
@@ -76,21 +67,35 @@ pub fn Session.hear(edit self, typed: [u8], today: Day) {
   }
 }
 
-fn Session.head_entry(edit self, day: Day, today: Day) {
-  match @entry {
-    :headed(current) | :headed_again(current, _) if current == day => {}
-    :open(current, earlier_notes) if current == day => @entry = :headed_again(day, earlier_notes)
-    else => {
-      @end_entry(today)
-      @entry = :headed(day)
+fn Session.hear_heading(edit self, day: Day, take time: Text?, today: Day) {
+  is_same_entry = (@waiting is some(:dated(headed, _)) and headed == day)
+    or (@entry is :open(opened, _) and opened == day)
+  if not is_same_entry { @end_entry(today) }
+
+  var times = if @waiting.take() is some(:dated(_, earlier)) { earlier } else { [] }
+  if time is some(text) { times.push(text) }
+  @waiting = :dated(day, times)
+}
+
+fn Session.hear_text(edit self, text: Str, today: Day) {
+  match @waiting.take() {
+    some(:dated(day, times)) => @write(day, times + ["{text}"])
+    some(:refused) => {
+      @entry = :refused
+      say("That line isn't kept either. It's under a refused date, but \"today:\" starts afresh.")
+    }
+    none => match @entry {
+      :closed => @write(today, [text])
+      :open(day, _) => @write(day, [text])
+      :refused => say("That line isn't kept either. Give a date, or an empty line to start afresh.")
     }
   }
 }
 
+// This ends a heading's wait too.
 pub fn Session.end_entry(edit self, today: Day) {
-  @times.clear()
-  ended = replace(edit @entry, :closed)
-  if ended is :open(day, earlier_notes) | :headed_again(day, earlier_notes) {
+  @waiting = none
+  if replace(edit @entry, :closed) is :open(day, earlier_notes) {
     @reply(day, earlier_notes, today)
   }
 }
@@ -132,23 +137,20 @@ fn Session.refuse_entry(edit self, reason: Str, today: Day) {
 
 fn Session.refuse_heading(edit self, reason: Str, today: Day) {
   warning = "An entry below it will be refused too, but \"today:\" starts afresh."
-  @refuse_entry("{reason} {warning}", today)
-  @entry = :badly_headed
+  @end_entry(today)
+  @waiting = :refused
+  say("{reason} {warning} That line isn't kept.")
 }
 
-fn Session.write(edit self, day: Day, text: Str) {
+// The lines are saved together or not at all.
+fn Session.write(edit self, day: Day, lines: [Text]) {
   earlier_notes = storage.change(@path, (edit diary) => {
     before = diary.notes_on(day).size
-    for time in @times { diary.write(day, :line(time)) }
-    diary.write(day, :line(text))
+    for line in lines { diary.write(day, :line(line)) }
     before
   })
 
-  @times.clear()
-  @entry = match @entry {
-    :open(_, at_start) | :headed_again(_, at_start) => :open(day, at_start)
-    else => :open(day, earlier_notes)
-  }
+  if @entry is not :open(_, _) { @entry = :open(day, earlier_notes) }
 }
 
 fn say(text: Str) { show(prose.paragraph(text)) }
