@@ -50,14 +50,14 @@ fn is_close(proposal: Proposal) -> Bool {
   close_lags.has(lag_of(proposal)) and proposal.tally.strays == 0
 }
 
-// The stretch by which the diary up to this day shows the lag.
+// The span by which the diary up to this day shows the lag.
 fn Pair.shown(self, day: Day, lag: Gap) -> Proposal? {
   if is_crowded_out(@chart, @rule(lag), up_to(day, @came(lag))) { return none }
   last_due = try up_to(day, @due(lag)).last()
-  longest_stretch(@chart, @thread.up_to(last_due), @rule(lag))
+  longest_span(@chart, @thread.up_to(last_due), @rule(lag))
 }
 
-// She cites its last kept dates, as far back as the latest stretch that showed it.
+// She cites its last kept dates, as far back as the latest span that showed it.
 fn Pair.as_cited(self, lag: Gap) -> Proposal {
   rule = @rule(lag)
   var kept = List<Day>()
@@ -67,7 +67,7 @@ fn Pair.as_cited(self, lag: Gap) -> Proposal {
   }
 
   for day in reverse kept {
-    shown = longest_stretch(@chart, @thread.up_to(day), rule) else continue
+    shown = longest_span(@chart, @thread.up_to(day), rule) else continue
     return Proposal { ..shown, since: max(shown.since, kept[0]) }
   }
 
@@ -75,9 +75,9 @@ fn Pair.as_cited(self, lag: Gap) -> Proposal {
 }
 
 // Each look back takes in this many times as many of the yarn's dates as the last.
-const span_growth = 8
+const reach_growth = 8
 
-// The way of following `leader` that stands at the end of the diary, with the stretch that she
+// The way of following `leader` that stands at the end of the diary, with the span that she
 // cites. Following every pair of yarns through a long diary would be slow, so she only goes back
 // until what came before makes no difference. `own` is taken back as far.
 fn follower(
@@ -88,9 +88,9 @@ fn follower(
   edit own: History,
 ) -> Proposal? {
   thread = Thread(chart, yarn)
-  var span = 2
+  var reach = 2
   loop {
-    start = if span_growth * span < thread.seen.size { thread.seen.size - span } else { 0 }
+    start = if reach_growth * reach < thread.seen.size { thread.seen.size - reach } else { 0 }
     first = try thread.seen.get(start)
     if start < own.start {
       own = own_history(chart, thread, clean_slate(chart, thread.up_to(first)))
@@ -98,7 +98,7 @@ fn follower(
 
     pair = Pair { chart, all_trails, thread, leader, own }
     if pair.outcomes_from(first) is [lag] { return pair.as_cited(try lag) }
-    span *= span_growth
+    reach *= reach_growth
   }
 }
 

@@ -16,8 +16,12 @@ import ./trails { Trail, close_lags, lags }
 // A rhythm still stands after this many dropped stitches in a row.
 const most_misses = 2
 
-// She looks back over this many written days for a daily rhythm, and fewer dates for other repeats.
-const most_daily_dates = 14
+// A yarn's recent dates are this many of its last. A repeat is only found if its own spacing is
+// among them, and no rhythm outlasts an exception unless two of them keep to it.
+const recent_dates = 14
+
+// Most rules are proposed from just this many of the yarn's last dates.
+const latest_dates = 5
 
 // It takes this many written dates to show that one rhythm has turned into another.
 const telling_dates = 3
@@ -34,7 +38,7 @@ const weekday_sets: List<List<Weekday>> = List
 
 const every_weekday: List<Weekday> = [0, 1, 2, 3, 4, 5, 6]
 
-// What the written days say of a rule, over a stretch that begins and ends with its holding.
+// What the written days say of a rule, over a span that begins and ends with its holding.
 data Tally {
   kept: Int = 0,
   dropped: Int = 0,
@@ -57,7 +61,7 @@ type Standing = nothing | exact(Proposal) | loose(Course)
 data History {
   start: Size,
   turns: List<Day> = [],  // The dates on which it gained one, and then was left with none, in turn.
-  latest: Proposal? = none,  // The one that stands at the end, with the stretch that she cites.
+  latest: Proposal? = none,  // The one that stands at the end, with the span that she cites.
 }
 
 fn History.has_rhythm_on(self, day: Day) -> Bool {
@@ -77,12 +81,7 @@ data Standard {
 
 fn standard_for(rule: Rule) -> Standard {
   match rule {
-    :repeat(1, _) => Standard {
-      fewest_kept: 5,
-      most_cited: most_daily_dates,
-      kept_per_drop: 6,
-      odds: [1.0; 3],
-    }
+    :repeat(1, _) => Standard { fewest_kept: 5, most_cited: 14, kept_per_drop: 6, odds: [1.0; 3] }
     :repeat(2, _) => Standard { fewest_kept: 4, most_cited: 10 }
     :repeat(_, _) | :monthly(_) | :loose(_) => Standard {}
     :weekly(days) => Standard {
@@ -230,7 +229,7 @@ fn own_history(chart: Chart, thread: Thread, start: Size) -> History {
 fn settled(chart: Chart, thread: Thread, course: Course) -> Proposal? {
   claim if result is some(proposal) { is_own(proposal, thread) }
 
-  proposal = try best(chart, thread, course.successors(thread))
+  proposal = try best_among(chart, thread, course.successors(thread))
   Proposal { ..proposal, since: thread.seen.last_items(courses.settled_dates)[0], was_loose: true }
 }
 
@@ -241,7 +240,7 @@ fn afresh(chart: Chart, thread: Thread) -> Standing {
     if is_steady(thread.seen, thread.written, period) { result is not :nothing }
   }
 
-  if best_unbroken(chart, thread) is some(proposal) { return :exact(proposal) }
+  if best_to_begin(chart, thread) is some(proposal) { return :exact(proposal) }
   :loose(courses.begin(chart, thread) else return :nothing)
 }
 
@@ -259,10 +258,10 @@ fn clean_slate(chart: Chart, thread: Thread) -> Size {
 
 // Tries every rule that could stand. A repeat or a monthly one has two of the yarn's last dates.
 fn may_have_rhythm(chart: Chart, thread: Thread) -> Bool {
-  if best_on_calendar(chart, thread) is not none { return true }  // This is only a shortcut.
+  if best_rival(chart, thread) is not none { return true }  // This is only a shortcut.
   if courses.may_stand(thread) { return true }
 
-  recent = thread.seen.last_items(most_daily_dates)
+  recent = thread.seen.last_items(recent_dates)
   for index, later in reverse recent {
     for earlier in reverse recent[..index] {
       for period in 1..=later - earlier {
@@ -285,7 +284,7 @@ fn may_stand(chart: Chart, thread: Thread, rule: Rule) -> Bool {
     earlier_dates -= Int(came)
     is_due = rule.is_due(chart, day)
     if not (came or is_due) { continue }
-    if longest_stretch(chart, thread.up_to(day), rule, was_shown: true) is not none { return true }
+    if longest_span(chart, thread.up_to(day), rule, was_shown: true) is not none { return true }
     if came != is_due { break }
   }
 
@@ -306,7 +305,7 @@ fn after_exception(chart: Chart, thread: Thread, take held: Proposal) -> Standin
   if monthly_instead(chart, thread, held) is some(proposal) { return :exact(proposal) }
 
   judged = judged_again(chart, thread, held.rule, thread.seen)
-  if best_on_calendar(chart, thread) is some(rival)
+  if best_rival(chart, thread) is some(rival)
       and (judged is not some(still) or outranks(rival, still))
       and is_told_apart(chart, thread, rival, held.rule) {
     return :exact(rival)
@@ -315,15 +314,15 @@ fn after_exception(chart: Chart, thread: Thread, take held: Proposal) -> Standin
   if judged is none { afresh(chart, thread) } else { :exact(held) }
 }
 
-// The stretch by which a rule that has stood still stands, if there is one. `seen` has those of the
+// The span by which a rule that has stood still stands, if there is one. `seen` has those of the
 // yarn's dates that count for the rule or against it.
 fn judged_again(chart: Chart, thread: Thread, rule: Rule, seen: [Day]) -> Proposal? {
   if is_crowded_out(chart, rule, seen) { return none }
-  longest_stretch(chart, thread, rule, was_shown: true)
+  longest_span(chart, thread, rule, was_shown: true)
 }
 
 fn is_crowded_out(chart: Chart, rule: Rule, seen: [Day]) -> Bool {
-  seen.last_items(most_daily_dates).count(day => rule.is_due(chart, day)) < 2
+  seen.last_items(recent_dates).count(day => rule.is_due(chart, day)) < 2
 }
 
 // A monthly rhythm that fits the thread's last date, and every date that `held` has fitted.
@@ -341,7 +340,7 @@ fn monthly_instead(chart: Chart, thread: Thread, held: Proposal) -> Proposal? {
     if fits
         and not kind.is_part_of_weekly(thread.seen.filter(day => day >= held.since))
         and is_shown(rule, thread.seen.filter(day => day >= held.since and kind.is_due(day)))
-        and longest_stretch(chart, thread, rule, was_shown: true) is not none {
+        and longest_span(chart, thread, rule, was_shown: true) is not none {
       return Proposal { ..held, yarn: thread.yarn, rule }
     }
   }
@@ -364,8 +363,9 @@ fn is_told_apart(chart: Chart, thread: Thread, rival: Proposal, held: Rule) -> B
     >= days.count(day => held.agrees_with(chart, thread.yarn, day)) + telling_dates
 }
 
-// The best rule that the yarn's last date keeps to, and that no date since has gone against.
-fn best_unbroken(chart: Chart, thread: Thread) -> Proposal? {
+// For when no rhythm stands: the best rule that the yarn's last date keeps to, and that no date
+// since has gone against.
+fn best_to_begin(chart: Chart, thread: Thread) -> Proposal? {
   claim if result is some(proposal) { is_own(proposal, thread) }
   claim every period: Gap {
     if is_steady(thread.seen, thread.written, period) { result is not none }
@@ -373,27 +373,33 @@ fn best_unbroken(chart: Chart, thread: Thread) -> Proposal? {
 
   last_seen = try thread.seen.last()
   since = thread.written_since(last_seen)
-  best(
+  best_among(
     chart,
     thread,
-    calendar_rules(thread)
+    likely_rules(thread)
       .filter(rule => since.all(day => rule.is_due(chart, day) == (day == last_seen))),
   )
 }
 
-fn best_on_calendar(chart: Chart, thread: Thread) -> Proposal? {
+// For when a date has gone against a rhythm: the best rule that could take its place. That may have
+// exceptions since the yarn's last date, or be a repeat that its latest dates don't keep to.
+fn best_rival(chart: Chart, thread: Thread) -> Proposal? {
   claim if result is some(proposal) { is_own(proposal, thread) }
 
-  rules = calendar_rules(thread)
+  rules = likely_rules(thread)
 
   // A daily habit beats no odds, so an old rhythm that it has swallowed would outrank it.
   if rules.any(rule => rule is :repeat(1, _))
-      and best(chart, thread, rules) is some(proposal)
+      and best_among(chart, thread, rules) is some(proposal)
       and proposal.rule is :repeat(1, _) {
     return proposal
   }
 
-  best(chart, thread, distinct(rules + older_repeats(thread.seen.last_items(most_daily_dates))))
+  best_among(
+    chart,
+    thread,
+    distinct(rules + repeats_crowded_out(thread.seen.last_items(recent_dates))),
+  )
 }
 
 // Leaves out each repeat that's an earlier one, counted from another of its dates.
@@ -412,7 +418,7 @@ fn distinct(rules: [Rule]) -> List<Rule> {
   kept
 }
 
-// The rhythm with its latest convincing stretch, or else one that goes back far enough to show it.
+// The rhythm with its latest convincing span, or else one that goes back far enough to show it.
 fn as_cited(chart: Chart, thread: Thread, held: Proposal) -> Proposal {
   claim if is_own(held, thread) { is_own(result, thread) }
 
@@ -425,7 +431,7 @@ fn as_cited(chart: Chart, thread: Thread, held: Proposal) -> Proposal {
     held.rule
   }
 
-  if longest_stretch(chart, thread, rule) is some(latest) {
+  if longest_span(chart, thread, rule) is some(latest) {
     return if held.was_loose and latest.since < held.since {
       Proposal { ..held, rule }
     } else {
@@ -447,11 +453,11 @@ spec fn is_steady_beat(rule: Rule, thread: Thread) -> Bool {
     and thread.seen.last() == anchor
 }
 
-fn best(chart: Chart, thread: Thread, rules: [Rule]) -> Proposal? {
+fn best_among(chart: Chart, thread: Thread, rules: [Rule]) -> Proposal? {
   claim if result is some(proposal) { proposal.yarn == thread.yarn and rules.has(proposal.rule) }
   claim if any rule in rules { is_steady_beat(rule, thread) } { result is not none }
 
-  fitting = rules.filter_map(rule => longest_stretch(chart, thread, rule))
+  fitting = rules.filter_map(rule => longest_span(chart, thread, rule))
   try fitting.max_by(proposal => rank(proposal))
 }
 
@@ -468,9 +474,9 @@ fn rank(proposal: Proposal) -> (F64, Int, Int) {
   )
 }
 
-// Every gap among the yarn's last few dates, older gaps that those fit, the days of the month that
+// Every gap among the yarn's latest dates, older gaps that those fit, the days of the month that
 // they share, and its usual weekdays.
-fn calendar_rules(thread: Thread) -> List<Rule> {
+fn likely_rules(thread: Thread) -> List<Rule> {
   claim every rule in result { rule is not :after(_, _) }
   claim every period: Gap {
     if is_steady(thread.seen, thread.written, period) {
@@ -478,35 +484,35 @@ fn calendar_rules(thread: Thread) -> List<Rule> {
     }
   }
 
-  recent = thread.seen.last_items(5)
+  latest = thread.seen.last_items(latest_dates)
   var rules = List<Rule>()
-  for index, later in recent {
+  for index, later in latest {
     invariant index < 2
       or (rules.last() is some(rule)
         and rule is :repeat(gap, anchor)
-        and anchor == recent[index - 1]
-        and gap == anchor - recent[index - 2])
+        and anchor == latest[index - 1]
+        and gap == anchor - latest[index - 2])
 
-    for earlier in recent[..index] { rules.push(:repeat(later - earlier, later)) }
+    for earlier in latest[..index] { rules.push(:repeat(later - earlier, later)) }
   }
 
-  last_seen = recent.last() else return rules
-  rules.append(hidden_repeats(thread.seen.last_items(most_daily_dates), recent, last_seen))
-  for kind in monthly.shared_by(recent) { rules.push(:monthly(kind)) }
+  last_seen = latest.last() else return rules
+  rules.append(repeats_parted_by_skips(thread.seen.last_items(recent_dates), latest, last_seen))
+  for kind in monthly.shared_by(latest) { rules.push(:monthly(kind)) }
   weekdays = usual_weekdays(thread.up_to(last_seen))
   if 2 <= weekdays.size <= 6 { rules.push(:weekly(weekdays)) }
   rules
 }
 
-// Skipped days can part all of the recent dates, so that a repeat's own gap only shows further
+// Skipped days can part all of the latest dates, so that a repeat's own gap only shows further
 // back.
-fn hidden_repeats(seen: [Day], recent: [Day], last_seen: Day) -> List<Rule> {
+fn repeats_parted_by_skips(recent: [Day], latest: [Day], last_seen: Day) -> List<Rule> {
   claim every rule in result { rule is not :after(_, _) }
 
   var rules = List<Rule>()
-  for later in 1..=seen.size - recent.size {
-    gap = seen[later] - seen[later - 1]
-    if recent.all(day => (last_seen - day) % gap == 0) {
+  for later in 1..=recent.size - latest.size {
+    gap = recent[later] - recent[later - 1]
+    if latest.all(day => (last_seen - day) % gap == 0) {
       _ = rules.push_unique(:repeat(gap, last_seen))
     }
   }
@@ -514,13 +520,13 @@ fn hidden_repeats(seen: [Day], recent: [Day], last_seen: Day) -> List<Rule> {
   rules
 }
 
-// Dates that are off the beat can crowd a repeat's own out of the last few.
-fn older_repeats(seen: [Day]) -> List<Rule> {
+// Dates that are off the beat can crowd a repeat's own out of the latest ones.
+fn repeats_crowded_out(recent: [Day]) -> List<Rule> {
   claim every rule in result { rule is not :after(_, _) }
 
   var rules = List<Rule>()
-  for later in 1..seen.size {
-    rules.push(:repeat(seen[later] - seen[later - 1], seen[later]))
+  for later in 1..recent.size {
+    rules.push(:repeat(recent[later] - recent[later - 1], recent[later]))
   }
 
   rules
@@ -545,12 +551,12 @@ fn usual_weekdays(thread: Thread) -> List<Weekday> {
   usual
 }
 
-// Walks back through the written days, and returns the longest stretch that's convincing.
+// Walks back through the written days, and returns the longest span that's convincing.
 //
 // A new rule has to be shown by the written days alone. One that `was_shown` earlier mustn't lose
 // by the skipped ones, so it needn't show its spacing again, and those between its beats count as
 // clear.
-fn longest_stretch(chart: Chart, thread: Thread, rule: Rule, was_shown: Bool = false) -> Proposal? {
+fn longest_span(chart: Chart, thread: Thread, rule: Rule, was_shown: Bool = false) -> Proposal? {
   claim if result is some(proposal) { proposal.yarn == thread.yarn and proposal.rule == rule }
   claim if is_steady_beat(rule, thread) { result is not none }
 
@@ -686,7 +692,7 @@ fn is_shown(rule: Rule, kept: [Day]) -> Bool {
   exact_gaps >= 2 or (exact_gaps == 1 and due_dates <= 2 * kept.size - 2)
 }
 
-// The odds against this tally, if the yarn had fallen on the stretch's written days at random.
+// The odds against this tally, if the yarn had fallen on the span's written days at random.
 fn odds(rule: Rule, tally: Tally) -> F64 {
   // Any two dates make a repeat, so those two count for nothing. A monthly rule is judged alike.
   kept = if rule is :repeat(_, _) | :monthly(_) { tally.kept - 2 } else { tally.kept }

@@ -150,9 +150,9 @@ test "a pattern that holds is still there on the day that it breaks" (seed: u64)
       // One with too many exceptions, or a better rival, only stands until a date goes against it.
       thread = Thread(chart, held.yarn)
       favorite = if held.rule is :after(leader, _) {
-        best(chart, thread, lags.map(lag => Rule.after(leader, lag)))
+        best_among(chart, thread, lags.map(lag => Rule.after(leader, lag)))
       } else {
-        best_on_calendar(chart, thread)
+        best_rival(chart, thread)
       }
 
       is_outworn = favorite?.rule != held.rule
