@@ -30,28 +30,26 @@ fn Pair.lag_after(self, day: Day, held: Gap?) -> Gap? {
   }
 }
 
-fn lag_of(proposal: Proposal) -> Gap {
-  :after(_, lag) = proposal.rule else panic("it's a follower")
+fn lag_of(found: Evidence) -> Gap {
+  :after(_, lag) = found.rule else panic("it's a follower")
   lag
 }
 
-fn Pair.judged(self, day: Day, lag: Gap) -> Proposal? {
+fn Pair.judged(self, day: Day, lag: Gap) -> Evidence? {
   judged_again(@chart, @thread.up_to(day), @rule(lag), up_to(day, @came(lag)))
 }
 
 // Any two weekly things follow each other, so a yarn with a rhythm of its own is only found to be a
 // follower if it comes soon after its leader and at no other time.
-fn Pair.newly_found(self, day: Day) -> Proposal? {
-  found = try lags.filter_map(lag => @shown(day, lag)).max_by(proposal => rank(proposal))
+fn Pair.newly_found(self, day: Day) -> Evidence? {
+  found = try lags.filter_map(lag => @shown(day, lag)).max_by(shown => shown.rank())
   if is_close(found) or not @own.has_rhythm_on(day) { found } else { none }
 }
 
-fn is_close(proposal: Proposal) -> Bool {
-  close_lags.has(lag_of(proposal)) and proposal.tally.strays == 0
-}
+fn is_close(found: Evidence) -> Bool { close_lags.has(lag_of(found)) and found.tally.strays == 0 }
 
 // The span by which the diary up to this day shows the lag.
-fn Pair.shown(self, day: Day, lag: Gap) -> Proposal? {
+fn Pair.shown(self, day: Day, lag: Gap) -> Evidence? {
   if is_crowded_out(@chart, @rule(lag), up_to(day, @came(lag))) { return none }
   last_due = try up_to(day, @due(lag)).last()
   longest_span(@chart, @thread.up_to(last_due), @rule(lag))
@@ -68,10 +66,10 @@ fn Pair.as_cited(self, lag: Gap) -> Proposal {
 
   for day in reverse kept {
     shown = longest_span(@chart, @thread.up_to(day), rule) else continue
-    return Proposal { ..shown, since: max(shown.since, kept[0]) }
+    return Proposal { yarn: @thread.yarn, rule, since: max(shown.since, kept[0]) }
   }
 
-  Proposal { yarn: @thread.yarn, rule, since: kept[0], tally: Tally {} }
+  Proposal { yarn: @thread.yarn, rule, since: kept[0] }
 }
 
 // Each look back takes in this many times as many of the yarn's dates as the last.
@@ -170,7 +168,7 @@ fn Pair.next_chance(self, day: Day) -> Day? {
 }
 
 fn Pair.is_shown_close(self, day: Day, lag: Gap) -> Bool {
-  @shown(day, lag) is some(proposal) and is_close(proposal)
+  @shown(day, lag) is some(found) and is_close(found)
 }
 
 // The yarn's last few dates keep to the lag, and `day` is one of them. It's only a shortcut.

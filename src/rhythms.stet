@@ -46,13 +46,18 @@ data Tally {
   clear: Int = 0,   // Days on which it wasn't due and didn't come.
 }
 
+// A convincing span of written days, from `since` to the last date on which the rule held.
+data Evidence { rule: Rule, since: Day, tally: Tally }
+
+// A rhythm that stands, and the first date that she goes by.
 data Proposal {
   yarn: Size,
   rule: Rule,
   since: Day,
-  tally: Tally,
   was_loose: Bool = false,  // The dates before `since` belonged to a loose rhythm.
 }
+
+fn Evidence.proposal(self, yarn: Size) -> Proposal { Proposal { yarn, rule: @rule, since: @since } }
 
 // A yarn's own rhythm, as far as the diary has been followed.
 type Standing = nothing | exact(Proposal) | loose(Course)
@@ -218,7 +223,7 @@ fn own_history(chart: Chart, thread: Thread, start: Size) -> History {
     :exact(held) => as_cited(chart, thread, held)
     :loose(course) => {
       rule = course.as_cited(thread)
-      Proposal { yarn: thread.yarn, rule: :loose(rule), since: rule.first, tally: Tally {} }
+      Proposal { yarn: thread.yarn, rule: :loose(rule), since: rule.first }
     }
   }
 
@@ -229,8 +234,9 @@ fn own_history(chart: Chart, thread: Thread, start: Size) -> History {
 fn settled(chart: Chart, thread: Thread, course: Course) -> Proposal? {
   claim if result is some(proposal) { is_own(proposal, thread) }
 
-  proposal = try best_among(chart, thread, course.successors(thread))
-  Proposal { ..proposal, since: thread.seen.last_items(courses.settled_dates)[0], was_loose: true }
+  found = try best_among(chart, thread, course.successors(thread))
+  since = thread.seen.last_items(courses.settled_dates)[0]
+  Proposal { yarn: thread.yarn, rule: found.rule, since, was_loose: true }
 }
 
 // What she finds at the end of the thread, when no rhythm stands.
@@ -240,7 +246,7 @@ fn afresh(chart: Chart, thread: Thread) -> Standing {
     if is_steady(thread.seen, thread.written, period) { result is not :nothing }
   }
 
-  if best_to_begin(chart, thread) is some(proposal) { return :exact(proposal) }
+  if best_to_begin(chart, thread) is some(found) { return :exact(found.proposal(thread.yarn)) }
   :loose(courses.begin(chart, thread) else return :nothing)
 }
 
@@ -308,7 +314,7 @@ fn after_exception(chart: Chart, thread: Thread, take held: Proposal) -> Standin
   if best_rival(chart, thread) is some(rival)
       and (judged is not some(still) or outranks(rival, still))
       and is_told_apart(chart, thread, rival, held.rule) {
-    return :exact(rival)
+    return :exact(rival.proposal(thread.yarn))
   }
 
   if judged is none { afresh(chart, thread) } else { :exact(held) }
@@ -316,7 +322,7 @@ fn after_exception(chart: Chart, thread: Thread, take held: Proposal) -> Standin
 
 // The span by which a rule that has stood still stands, if there is one. `seen` has those of the
 // yarn's dates that count for the rule or against it.
-fn judged_again(chart: Chart, thread: Thread, rule: Rule, seen: [Day]) -> Proposal? {
+fn judged_again(chart: Chart, thread: Thread, rule: Rule, seen: [Day]) -> Evidence? {
   if is_crowded_out(chart, rule, seen) { return none }
   longest_span(chart, thread, rule, was_shown: true)
 }
@@ -349,13 +355,13 @@ fn monthly_instead(chart: Chart, thread: Thread, held: Proposal) -> Proposal? {
 }
 
 // A daily habit beats no odds, so an old repeat that it has swallowed would always win on those.
-fn outranks(rival: Proposal, held: Proposal) -> Bool {
-  (rival.rule is :repeat(1, _) and held.rule is :repeat(_, _)) or rank(rival) > rank(held)
+fn outranks(rival: Evidence, held: Evidence) -> Bool {
+  (rival.rule is :repeat(1, _) and held.rule is :repeat(_, _)) or rival.rank() > held.rank()
 }
 
 // Where days are skipped, some of a rhythm's beats fit as well as all of them. So a rival has to
 // fit more of the written dates than the old rule does, among those that can tell against either.
-fn is_told_apart(chart: Chart, thread: Thread, rival: Proposal, held: Rule) -> Bool {
+fn is_told_apart(chart: Chart, thread: Thread, rival: Evidence, held: Rule) -> Bool {
   days = thread.written_since(rival.since).filter(
     day => not (rival.rule.may_have_been_due(chart, day) or held.may_have_been_due(chart, day))
   )
@@ -365,8 +371,8 @@ fn is_told_apart(chart: Chart, thread: Thread, rival: Proposal, held: Rule) -> B
 
 // For when no rhythm stands: the best rule that the yarn's last date keeps to, and that no date
 // since has gone against.
-fn best_to_begin(chart: Chart, thread: Thread) -> Proposal? {
-  claim if result is some(proposal) { is_own(proposal, thread) }
+fn best_to_begin(chart: Chart, thread: Thread) -> Evidence? {
+  claim if result is some(found) { found.rule is not :after(_, _) }
   claim every period: Gap {
     if is_steady(thread.seen, thread.written, period) { result is not none }
   }
@@ -383,16 +389,16 @@ fn best_to_begin(chart: Chart, thread: Thread) -> Proposal? {
 
 // For when a date has gone against a rhythm: the best rule that could take its place. That may have
 // exceptions since the yarn's last date, or be a repeat that its latest dates don't keep to.
-fn best_rival(chart: Chart, thread: Thread) -> Proposal? {
-  claim if result is some(proposal) { is_own(proposal, thread) }
+fn best_rival(chart: Chart, thread: Thread) -> Evidence? {
+  claim if result is some(found) { found.rule is not :after(_, _) }
 
   rules = likely_rules(thread)
 
   // A daily habit beats no odds, so an old rhythm that it has swallowed would outrank it.
   if rules.any(rule => rule is :repeat(1, _))
-      and best_among(chart, thread, rules) is some(proposal)
-      and proposal.rule is :repeat(1, _) {
-    return proposal
+      and best_among(chart, thread, rules) is some(found)
+      and found.rule is :repeat(1, _) {
+    return found
   }
 
   best_among(
@@ -435,7 +441,7 @@ fn as_cited(chart: Chart, thread: Thread, held: Proposal) -> Proposal {
     return if held.was_loose and latest.since < held.since {
       Proposal { ..held, rule }
     } else {
-      latest
+      latest.proposal(thread.yarn)
     }
   }
 
@@ -453,20 +459,20 @@ spec fn is_steady_beat(rule: Rule, thread: Thread) -> Bool {
     and thread.seen.last() == anchor
 }
 
-fn best_among(chart: Chart, thread: Thread, rules: [Rule]) -> Proposal? {
-  claim if result is some(proposal) { proposal.yarn == thread.yarn and rules.has(proposal.rule) }
+fn best_among(chart: Chart, thread: Thread, rules: [Rule]) -> Evidence? {
+  claim if result is some(found) { rules.has(found.rule) }
   claim if any rule in rules { is_steady_beat(rule, thread) } { result is not none }
 
   fitting = rules.filter_map(rule => longest_span(chart, thread, rule))
-  try fitting.max_by(proposal => rank(proposal))
+  try fitting.max_by(found => found.rank())
 }
 
 // Rules that fit the same dates have the same odds, and only differ in the last part.
-fn rank(proposal: Proposal) -> (F64, Int, Int) {
+fn Evidence.rank(self) -> (F64, Int, Int) {
   (
-    odds(proposal.rule, proposal.tally),
-    proposal.tally.kept,
-    match proposal.rule {
+    odds(@rule, @tally),
+    @tally.kept,
+    match @rule {
       :monthly(kind) => -kind.order()
       :repeat(period, _) if period > four_weeks => Int.min_value()
       else => 0
@@ -556,13 +562,13 @@ fn usual_weekdays(thread: Thread) -> List<Weekday> {
 // A new rule has to be shown by the written days alone. One that `was_shown` earlier mustn't lose
 // by the skipped ones, so it needn't show its spacing again, and those between its beats count as
 // clear.
-fn longest_span(chart: Chart, thread: Thread, rule: Rule, was_shown: Bool = false) -> Proposal? {
-  claim if result is some(proposal) { proposal.yarn == thread.yarn and proposal.rule == rule }
+fn longest_span(chart: Chart, thread: Thread, rule: Rule, was_shown: Bool = false) -> Evidence? {
+  claim if result is some(evidence) { evidence.rule == rule }
   claim if is_steady_beat(rule, thread) { result is not none }
 
   standard = standard_for(rule)
   first_seen = try thread.seen.first()
-  var tally = Tally {}, kept = List<Day>(), misses = 0, found: Proposal? = none
+  var tally = Tally {}, kept = List<Day>(), misses = 0, found: Evidence? = none
   var earlier_dates = thread.seen.size
   spec seen = thread.seen
   spec days = thread.written
@@ -612,7 +618,7 @@ fn longest_span(chart: Chart, thread: Thread, rule: Rule, was_shown: Bool = fals
       if misses <= misses_allowed(tally.kept)
           and is_convincing(rule, counted, earlier_dates)
           and (was_shown or (is_shown(rule, kept) and not is_fragment)) {
-        found = Proposal { yarn: thread.yarn, rule, since: day, tally }
+        found = Evidence { rule, since: day, tally }
       }
     } else if tally.kept == 0 {
       misses += 1
