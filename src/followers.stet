@@ -52,7 +52,7 @@ fn is_close(found: Evidence) -> Bool { close_lags.has(lag_of(found)) and found.t
 fn Pair.shown(self, day: Day, lag: Gap) -> Evidence? {
   if is_crowded_out(@chart, @rule(lag), up_to(day, @came(lag))) { return none }
   last_due = try up_to(day, @due(lag)).last()
-  longest_span(@chart, @thread.up_to(last_due), @rule(lag))
+  span_that_shows(@chart, @thread.up_to(last_due), @rule(lag))
 }
 
 // She cites its last kept dates, as far back as the latest span that showed it.
@@ -65,7 +65,7 @@ fn Pair.as_cited(self, lag: Gap) -> Proposal {
   }
 
   for day in reverse kept {
-    shown = longest_span(@chart, @thread.up_to(day), rule) else continue
+    shown = span_that_shows(@chart, @thread.up_to(day), rule) else continue
     return Proposal { yarn: @thread.yarn, rule, since: max(shown.since, kept[0]) }
   }
 

@@ -290,7 +290,7 @@ fn may_stand(chart: Chart, thread: Thread, rule: Rule) -> Bool {
     earlier_dates -= Int(came)
     is_due = rule.is_due(chart, day)
     if not (came or is_due) { continue }
-    if longest_span(chart, thread.up_to(day), rule, was_shown: true) is not none { return true }
+    if span_that_upholds(chart, thread.up_to(day), rule) is not none { return true }
     if came != is_due { break }
   }
 
@@ -324,7 +324,7 @@ fn after_exception(chart: Chart, thread: Thread, take held: Proposal) -> Standin
 // yarn's dates that count for the rule or against it.
 fn judged_again(chart: Chart, thread: Thread, rule: Rule, seen: [Day]) -> Evidence? {
   if is_crowded_out(chart, rule, seen) { return none }
-  longest_span(chart, thread, rule, was_shown: true)
+  span_that_upholds(chart, thread, rule)
 }
 
 fn is_crowded_out(chart: Chart, rule: Rule, seen: [Day]) -> Bool {
@@ -346,7 +346,7 @@ fn monthly_instead(chart: Chart, thread: Thread, held: Proposal) -> Proposal? {
     if fits
         and not kind.is_part_of_weekly(thread.seen.filter(day => day >= held.since))
         and is_shown(rule, thread.seen.filter(day => day >= held.since and kind.is_due(day)))
-        and longest_span(chart, thread, rule, was_shown: true) is not none {
+        and span_that_upholds(chart, thread, rule) is not none {
       return Proposal { ..held, yarn: thread.yarn, rule }
     }
   }
@@ -437,7 +437,7 @@ fn as_cited(chart: Chart, thread: Thread, held: Proposal) -> Proposal {
     held.rule
   }
 
-  if longest_span(chart, thread, rule) is some(latest) {
+  if span_that_shows(chart, thread, rule) is some(latest) {
     return if held.was_loose and latest.since < held.since {
       Proposal { ..held, rule }
     } else {
@@ -463,7 +463,7 @@ fn best_among(chart: Chart, thread: Thread, rules: [Rule]) -> Evidence? {
   claim if result is some(found) { rules.has(found.rule) }
   claim if any rule in rules { is_steady_beat(rule, thread) } { result is not none }
 
-  fitting = rules.filter_map(rule => longest_span(chart, thread, rule))
+  fitting = rules.filter_map(rule => span_that_shows(chart, thread, rule))
   try fitting.max_by(found => found.rank())
 }
 
@@ -557,77 +557,123 @@ fn usual_weekdays(thread: Thread) -> List<Weekday> {
   usual
 }
 
-// Walks back through the written days, and returns the longest span that's convincing.
-//
-// A new rule has to be shown by the written days alone. One that `was_shown` earlier mustn't lose
-// by the skipped ones, so it needn't show its spacing again, and those between its beats count as
-// clear.
-fn longest_span(chart: Chart, thread: Thread, rule: Rule, was_shown: Bool = false) -> Evidence? {
+// The longest span by which a rule could be newly found. The written days alone have to show it.
+fn span_that_shows(chart: Chart, thread: Thread, rule: Rule) -> Evidence? {
   claim if result is some(evidence) { evidence.rule == rule }
   claim if is_steady_beat(rule, thread) { result is not none }
 
-  standard = standard_for(rule)
-  first_seen = try thread.seen.first()
-  var tally = Tally {}, kept = List<Day>(), misses = 0, found: Evidence? = none
-  var earlier_dates = thread.seen.size
+  var walk = Walk(thread, rule), found: Evidence? = none
   spec seen = thread.seen
   spec days = thread.written
   for at, day in reverse thread.written {
-    // `earlier_dates` counts the yarn's dates that haven't been passed.
-    invariant 0 <= earlier_dates <= seen.size
-      and (earlier_dates == 0 or (at > 0 and seen[earlier_dates - 1] <= days[at - 1]))
-      and (earlier_dates == seen.size or (at < days.size and days[at] <= seen[earlier_dates]))
+    invariant 0 <= walk.earlier_dates <= seen.size
+      and (walk.earlier_dates == 0 or (at > 0 and seen[walk.earlier_dates - 1] <= days[at - 1]))
+      and (walk.earlier_dates == seen.size
+        or (at < days.size and days[at] <= seen[walk.earlier_dates]))
 
     // Until a steady beat is found, the walk has met just its latest dates, and no exception.
     invariant if is_steady_beat(rule, thread) and found is none and rule is :repeat(period, _) {
-      misses == 0
-        and tally.dropped == 0
-        and tally.strays == 0
-        and tally.clear >= 0
-        and 0 <= tally.kept < dates_needed(period, seen.size)
-        and earlier_dates == seen.size - tally.kept
-        and kept == seen[earlier_dates..]
+      walk.misses == 0
+        and walk.tally.dropped == 0
+        and walk.tally.strays == 0
+        and walk.tally.clear >= 0
+        and 0 <= walk.tally.kept < dates_needed(period, seen.size)
+        and walk.earlier_dates == seen.size - walk.tally.kept
+        and walk.kept == seen[walk.earlier_dates..]
     }
 
-    if day < first_seen
-        or misses > most_misses
-        or tally.dropped * (standard.kept_per_drop + 1) > standard.most_cited
-        or tally.kept + tally.dropped == standard.most_cited {
-      break
-    }
-
-    came = thread.seen[earlier_dates - 1] == day
-    earlier_dates -= Int(came)
-    if not rule.is_due(chart, day) {
-      if tally.kept == 0 { continue }
-      if not came {
-        tally.clear += 1
-      } else if not rule.may_have_been_due(chart, day) {
-        tally.strays += 1
-      }
-    } else if came {
-      tally.kept += 1
-      kept.insert(0, day)
-      counted = if was_shown {
-        with_gaps_clear(tally, rule, day, kept[kept.size - 1])
-      } else {
-        tally
-      }
-
-      is_fragment = rule is :monthly(kind) and kind.is_part_of_weekly(thread.seen[earlier_dates..])
-      if misses <= misses_allowed(tally.kept)
-          and is_convincing(rule, counted, earlier_dates)
-          and (was_shown or (is_shown(rule, kept) and not is_fragment)) {
-        found = Evidence { rule, since: day, tally }
-      }
-    } else if tally.kept == 0 {
-      misses += 1
-    } else {
-      tally.dropped += 1
+    if walk.is_over() { break }
+    if walk.pass(day, chart, thread, rule)
+        and walk.is_convincing(rule, walk.tally)
+        and is_shown(rule, walk.kept)
+        and not (rule is :monthly(kind)
+          and kind.is_part_of_weekly(thread.seen[walk.earlier_dates..])) {
+      found = Evidence { rule, since: day, tally: walk.tally }
     }
   }
 
   found
+}
+
+// The longest span by which a rule that was found earlier may go on standing. It mustn't lose by
+// skipped days, so it needn't be shown again, and those between its beats count as clear.
+fn span_that_upholds(chart: Chart, thread: Thread, rule: Rule) -> Evidence? {
+  claim if result is some(evidence) { evidence.rule == rule }
+
+  var walk = Walk(thread, rule), found: Evidence? = none
+  for day in reverse thread.written {
+    if walk.is_over() { break }
+    if walk.pass(day, chart, thread, rule)
+        and walk.is_convincing(
+          rule,
+          with_gaps_clear(walk.tally, rule, day, walk.kept[walk.kept.size - 1]),
+        ) {
+      found = Evidence { rule, since: day, tally: walk.tally }
+    }
+  }
+
+  found
+}
+
+// A walk back through a thread's written days, which counts what they say of one rule.
+type Walk {
+  standard: Standard,
+  earlier_dates: Int,  // How many of the yarn's dates haven't been passed.
+  misses: Int = 0,     // The stitches that were dropped since the rule last held.
+  tally: Tally = Tally {},
+  kept: List<Day> = [],  // Oldest first.
+}
+
+fn Walk.new(thread: Thread, rule: Rule) -> Walk {
+  Walk { standard: standard_for(rule), earlier_dates: thread.seen.size }
+}
+
+// She looks no further back, or no longer span could be convincing.
+fn Walk.is_over(self) -> Bool {
+  @earlier_dates == 0
+    or @misses > most_misses
+    or @tally.dropped * (@standard.kept_per_drop + 1) > @standard.most_cited
+    or @tally.kept + @tally.dropped == @standard.most_cited
+}
+
+// Takes in the next written day back. Returns whether the rule held, so that a span may begin
+// there.
+fn Walk.pass(edit self, day: Day, chart: Chart, thread: Thread, rule: Rule) -> Bool {
+  came = thread.seen[@earlier_dates - 1] == day
+  @earlier_dates -= Int(came)
+  if not rule.is_due(chart, day) {
+    if @tally.kept == 0 { return false }
+    if not came {
+      @tally.clear += 1
+    } else if not rule.may_have_been_due(chart, day) {
+      @tally.strays += 1
+    }
+
+    return false
+  }
+
+  if came {
+    @tally.kept += 1
+    @kept.insert(0, day)
+  } else if @tally.kept == 0 {
+    @misses += 1
+  } else {
+    @tally.dropped += 1
+  }
+
+  came
+}
+
+// Whether the span that has been passed is enough for the rule, if it's counted as `tally`.
+fn Walk.is_convincing(self, rule: Rule, tally: Tally) -> Bool {
+  least_odds = @standard.odds[min(tally.dropped + tally.strays, 2)]
+
+  // Among many dates, some few will line up, so a yarn with a past needs one more.
+  @misses <= misses_allowed(tally.kept)
+    and tally.kept >= @standard.fewest_kept + Int(@earlier_dates >= 3)
+    and tally.dropped * @standard.kept_per_drop <= tally.kept
+    and tally.strays * 2 <= tally.clear
+    and (least_odds <= 1.0 or odds(rule, tally) >= least_odds)
 }
 
 // The tally from `first` to `last`, if the skipped days between its dates are clear. So are those
@@ -657,17 +703,6 @@ fn days_off(rule: Rule, first: Day, last: Day) -> Int {
 
 // A young rhythm is forgotten sooner than an old one.
 fn misses_allowed(kept: Int) -> Int { min(kept - 2, most_misses) }
-
-fn is_convincing(rule: Rule, tally: Tally, earlier_dates: Int) -> Bool {
-  standard = standard_for(rule)
-  least_odds = standard.odds[min(tally.dropped + tally.strays, 2)]
-
-  // Among many dates, some few will line up, so a yarn with a past needs one more.
-  tally.kept >= standard.fewest_kept + Int(earlier_dates >= 3)
-    and tally.dropped * standard.kept_per_drop <= tally.kept
-    and tally.strays * 2 <= tally.clear
-    and (least_odds <= 1.0 or odds(rule, tally) >= least_odds)
-}
 
 // Skipped days fit any rhythm, so it has to have been seen at its own spacing, on each of its
 // weekdays, or in adjoining months.
