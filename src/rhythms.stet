@@ -354,10 +354,13 @@ fn monthly_instead(chart: Chart, thread: Thread, held: Proposal) -> Proposal? {
   none
 }
 
-// A daily habit beats no odds, so an old repeat that it has swallowed would always win on those.
 fn outranks(rival: Evidence, held: Evidence) -> Bool {
-  (rival.rule is :repeat(1, _) and held.rule is :repeat(_, _)) or rival.rank() > held.rank()
+  swallows(rival.rule, held.rule) or rival.rank() > held.rank()
 }
+
+// A daily habit keeps every old repeat, and beats no odds itself. So going by those, a repeat that
+// it has swallowed would always win.
+fn swallows(rule: Rule, older: Rule) -> Bool { rule is :repeat(1, _) and older is :repeat(_, _) }
 
 // Where days are skipped, some of a rhythm's beats fit as well as all of them. So a rival has to
 // fit more of the written dates than the old rule does, among those that can tell against either.
@@ -392,36 +395,32 @@ fn best_to_begin(chart: Chart, thread: Thread) -> Evidence? {
 fn best_rival(chart: Chart, thread: Thread) -> Evidence? {
   claim if result is some(found) { found.rule is not :after(_, _) }
 
-  rules = likely_rules(thread)
-
-  // A daily habit beats no odds, so an old rhythm that it has swallowed would outrank it.
-  if rules.any(rule => rule is :repeat(1, _))
-      and best_among(chart, thread, rules) is some(found)
-      and found.rule is :repeat(1, _) {
-    return found
-  }
-
-  best_among(
-    chart,
-    thread,
-    distinct(rules + repeats_crowded_out(thread.seen.last_items(recent_dates))),
-  )
+  likely = distinct(likely_rules(thread))
+  favorite = best_among(chart, thread, likely)
+  older = distinct(repeats_crowded_out(thread.seen.last_items(recent_dates)))
+    .filter(rule => not is_known_repeat(rule, likely))
+    .filter(rule => not (favorite is some(found) and swallows(found.rule, rule)))
+  other = best_among(chart, thread, older) else return favorite
+  if favorite is some(found) and found.rank() >= other.rank() { found } else { other }
 }
 
-// Leaves out each repeat that's an earlier one, counted from another of its dates.
 fn distinct(rules: [Rule]) -> List<Rule> {
   claim every rule in result { rules.has(rule) }
 
   var kept = List<Rule>()
   for rule in rules {
-    is_known = rule is :repeat(period, anchor)
-      and kept.any(
-        other => other is :repeat(gap, date) and gap == period and (date - anchor) % period == 0
-      )
-    if not is_known { kept.push(rule) }
+    if not is_known_repeat(rule, kept) { kept.push(rule) }
   }
 
   kept
+}
+
+// True if it's one of these repeats, counted from any of its dates.
+fn is_known_repeat(rule: Rule, known: [Rule]) -> Bool {
+  rule is :repeat(period, anchor)
+    and known.any(
+      other => other is :repeat(gap, date) and gap == period and (date - anchor) % period == 0
+    )
 }
 
 // The rhythm with its latest convincing span, or else one that goes back far enough to show it.
