@@ -1,6 +1,13 @@
 // The life of a follower, from the date that shows it until a date goes against it once too often.
 // `Pair.lag_after` has the rules. `follower` gives the same answer as asking that about each day.
-part of rhythms
+import ./chart { Chart }
+import ./dates { Day }
+import ./evidence { Evidence }
+import ./histories { History, Proposal }
+import ./patterns { Gap, Rule }
+import ./slates
+import ./threads { Thread }
+import ./trails { Trail, close_lags, lags }
 
 // A yarn, and another that it may follow.
 type Pair {
@@ -22,8 +29,8 @@ fn Pair.lag_after(self, day: Day, held: Gap?) -> Gap? {
 
   still = @judged(day, lag) else return lag_of(try @newly_found(day))
   if @newly_found(day) is some(rival)
-      and outranks(rival, still)
-      and is_told_apart(@chart, @thread.up_to(day), rival, still.rule) {
+      and evidence.outranks(rival, still)
+      and evidence.is_told_apart(@chart, @thread.up_to(day), rival, still.rule) {
     lag_of(rival)
   } else {
     lag
@@ -36,7 +43,7 @@ fn lag_of(found: Evidence) -> Gap {
 }
 
 fn Pair.judged(self, day: Day, lag: Gap) -> Evidence? {
-  judged_again(@chart, @thread.up_to(day), @rule(lag), up_to(day, @came(lag)))
+  evidence.judged_again(@chart, @thread.up_to(day), @rule(lag), up_to(day, @came(lag)))
 }
 
 // Any two weekly things follow each other, so a yarn with a rhythm of its own is only found to be a
@@ -50,9 +57,9 @@ fn is_close(found: Evidence) -> Bool { close_lags.has(lag_of(found)) and found.t
 
 // The span by which the diary up to this day shows the lag.
 fn Pair.shown(self, day: Day, lag: Gap) -> Evidence? {
-  if is_crowded_out(@chart, @rule(lag), up_to(day, @came(lag))) { return none }
+  if evidence.is_crowded_out(@chart, @rule(lag), up_to(day, @came(lag))) { return none }
   last_due = try up_to(day, @due(lag)).last()
-  span_that_shows(@chart, @thread.up_to(last_due), @rule(lag))
+  evidence.span_that_shows(@chart, @thread.up_to(last_due), @rule(lag))
 }
 
 // She cites its last kept dates, as far back as the latest span that showed it.
@@ -60,12 +67,12 @@ fn Pair.as_cited(self, lag: Gap) -> Proposal {
   rule = @rule(lag)
   var kept = List<Day>()
   for day in reverse @thread.seen {
-    if kept.size == standard_for(rule).most_cited { break }
+    if kept.size == evidence.standard_for(rule).most_cited { break }
     if rule.is_due(@chart, day) { kept.insert(0, day) }
   }
 
   for day in reverse kept {
-    shown = span_that_shows(@chart, @thread.up_to(day), rule) else continue
+    shown = evidence.span_that_shows(@chart, @thread.up_to(day), rule) else continue
     return Proposal { yarn: @thread.yarn, rule, since: max(shown.since, kept[0]) }
   }
 
@@ -78,7 +85,7 @@ const reach_growth = 8
 // The way of following `leader` that stands at the end of the diary, with the span that she
 // cites. Following every pair of yarns through a long diary would be slow, so she only goes back
 // until what came before makes no difference. `own` is taken back as far.
-fn follower(
+pub fn follower(
   chart: Chart,
   all_trails: [Trail],
   yarn: Size,
@@ -91,7 +98,7 @@ fn follower(
     start = if reach_growth * reach < thread.seen.size { thread.seen.size - reach } else { 0 }
     first = try thread.seen.get(start)
     if start < own.start {
-      own = own_history(chart, thread, clean_slate(chart, thread.up_to(first)))
+      own = histories.own_history(chart, thread, slates.clean_slate(chart, thread.up_to(first)))
     }
 
     pair = Pair { chart, all_trails, thread, leader, own }

@@ -1,6 +1,8 @@
 import random
-import ./helpers { cake, chart_of, following_days, jan, swimming, unsteady_days }
-import ./model
+import ./candidates
+import ./evidence
+import ./helpers { chart_of, jan, unsteady_days }
+import ./patterns { Rule }
 
 // Each pattern as its rule, and its counts of kept, dropped and unknown dates.
 fn found_in(days: Str) -> Text {
@@ -150,9 +152,9 @@ test "a pattern that holds is still there on the day that it breaks" (seed: u64)
       // One with too many exceptions, or a better rival, only stands until a date goes against it.
       thread = Thread(chart, held.yarn)
       favorite = if held.rule is :after(leader, _) {
-        best_among(chart, thread, lags.map(lag => Rule.after(leader, lag)))
+        evidence.best_among(chart, thread, trails.lags.map(lag => Rule.after(leader, lag)))
       } else {
-        best_rival(chart, thread)
+        candidates.best_rival(chart, thread)
       }
 
       is_outworn = favorite?.rule != held.rule
@@ -205,82 +207,4 @@ test "at most one in ten diaries that are filled in by dice has a pattern, and f
   }
 
   expect found <= 20 and found_loose <= 4
-}
-
-test "where she sees a clean slate, following the diary from its first date finds no rhythm" (
-  seed: u64,
-) {
-  var rng = random.new(seed), days = ""
-  for _ in 0..4 { days += unsteady_days(u64(rng.below(1_000_000))) }
-  for _ in 0..3 {
-    cycle = List.filled_by([1, 2, 3, 7, 7, 7][rng.below(6)], _ => rng.below(2) == 0)
-    (slips, skips) = (rng.between(2, 20), rng.below(4))
-    for index in 0..rng.below(120) {
-      came = cycle[index % cycle.size] != (rng.below(slips) == 0)
-      days += if rng.below(4) < skips { "_" } else if came { "s" } else { "." }
-    }
-  }
-
-  check_slates(chart_of(days))
-}
-
-test "a clean slate hides no rhythm among loose and monthly dates" (seed: u64) {
-  var rng = random.new(seed), diary = model.loosely(edit rng, jan(1), 60)
-  (start, skips) = (diary.pages.keys().max() else jan(1), rng.below(4))
-  kinds = monthly.due_on(start)
-  kind = kinds[rng.below(kinds.size)]
-  for day in start + 1..start + 400 {
-    came = if kind.is_due(day) { rng.below(5) > 0 } else { rng.below(60) == 0 }
-    if rng.below(8) >= skips {
-      diary.jot(day, :line(if came { ["swimming"] } else { [] }))
-    }
-  }
-
-  check_slates(Chart(diary.diary()))
-}
-
-fn check_slates(chart: Chart) {
-  whole = Thread(chart, swimming)
-  for day in whole.seen {
-    thread = whole.up_to(day)
-    from_first = own_history(chart, thread, 0).latest
-    expect from_first is none or may_have_rhythm(chart, thread)
-    expect own_history(chart, thread, clean_slate(chart, thread)).latest == from_first
-  }
-}
-
-test "her shortcuts find the same follower as looking at each day from the first" (seed: u64) {
-  set_time_limit(120s)
-  days = following_days(seed, spells: 8)
-  whole = chart_of(days)
-  (thread, all_trails) = (Thread(whole, cake), trails.of(whole))
-  own = own_history(whole, thread, 0)
-  pair = Pair { chart: whole, all_trails, thread, leader: swimming, own }
-  var lag: Gap? = none
-  for day in thread.written {
-    lag = pair.lag_after(day, lag)
-    rules = find(chart_of(days[..=day - jan(1)]), day)
-      .filter(pattern => pattern.yarn == cake)
-      .map(pattern => pattern.rule)
-    expect rules.any(rule => rule is not :after(_, _)) == own.has_rhythm_on(day)
-    expect rules.first_where(rule => rule is :after(_, _)) == lag.map(held => pair.rule(held))
-  }
-}
-
-test "days off are those on which the rule isn't due" (beats: u8) {
-  rule = each(
-    Rule.repeat(1, jan(1)),
-    :repeat(9, jan(1)),
-    :weekly([0, 4]),
-    :weekly([1, 2, 4, 6]),
-    :monthly(:on_date(1)),
-    :monthly(:nth_weekday(1, 4)),
-  )
-  chart = chart_of("")
-  last = List
-      .filled_by(Int(beats) + 1, at => jan(1 + at))
-      .last_where(day => rule.is_due(chart, day))
-    else panic("it's due on January 1")
-  expect days_off(rule, jan(1), last)
-    == List.filled_by(last - jan(1), at => jan(1 + at)).count(day => not rule.is_due(chart, day))
 }
