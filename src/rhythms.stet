@@ -59,7 +59,7 @@ fn proposals(chart: Chart) -> List<Proposal> {
 
     for leader in 0..chart.yarns.size {
       if leader == yarn { continue }
-      if followers.follower(chart, all_trails, yarn, leader, edit own) is some(proposal) {
+      if followers.find(chart, all_trails, yarn, leader, edit own) is some(proposal) {
         chosen.push(proposal)
       }
     }
