@@ -226,6 +226,11 @@ pub fn Pattern.is_same_rhythm(self, other: Pattern) -> Bool {
   }
 }
 
+// The yarn came on this day, and can't have been due.
+pub fn Pattern.is_off_beat(self, chart: Chart, day: Day) -> Bool {
+  @strays.has(day) and not @rule.may_have_been_due(chart, day)
+}
+
 // The stitches that were dropped since the rhythm last held.
 pub fn Pattern.misses(self) -> List<Day> { @dropped.filter(day => day > @last_kept()) }
 

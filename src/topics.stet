@@ -34,6 +34,11 @@ pub spec fn is_broken_on(day: Day, rhythm: Pattern, chart: Chart) -> Bool {
     and chart.stitch(rhythm.yarn, day) == :absent
 }
 
+// The claims use this and not `Pattern.is_off_beat`, so that a slip there can't hide in them.
+spec fn is_off_beat_on(day: Day, rhythm: Pattern, chart: Chart) -> Bool {
+  rhythm.strays.has(day) and not rhythm.rule.may_have_been_due(chart, day)
+}
+
 pub spec fn Topic.tells_of_break(self, day: Day, rhythm: Pattern) -> Bool {
   (@occasion is :cast_off | :dropped)
     and @pattern.yarn == rhythm.yarn
@@ -77,7 +82,7 @@ pub spec fn tell_of_breaks(topics: [Topic], row: Day, rhythm: Pattern, chart: Ch
 spec fn Topic.rests_on(self, row: Day, chart: Chart) -> Bool {
   chart.is_written(row) and match @occasion {
     :cast_off | :dropped => any date in @pattern.dropped { depends_on(row, date, @pattern) }
-    :crowded_out => @pattern.strays.has(row) and not @pattern.rule.may_have_been_due(chart, row)
+    :crowded_out => is_off_beat_on(row, @pattern, chart)
     :unraveled | :widened | :recounted => true
     else => false
   }
@@ -255,7 +260,7 @@ fn breaks(
       still_stands = is_among(pattern, standing)
       broken.push(Topic { occasion: if still_stands { :dropped } else { :cast_off }, pattern })
     } else if not standing.any(other => carries_on(other, pattern)) {
-      if pattern.strays.has(day) and not pattern.rule.may_have_been_due(chart, day) {
+      if pattern.is_off_beat(chart, day) {
         broken.push(Topic { occasion: :crowded_out, pattern })
       } else if pattern.rule is :loose(_)
           and day > since
@@ -321,9 +326,7 @@ fn carries_on(later: Pattern, earlier: Pattern) -> Bool {
 
 fn occasion_for(pattern: Pattern, chart: Chart, day: Day, today: Day) -> Occasion {
   claim result is not :cast_off | :dropped | :crowded_out | :unraveled | :widened | :recounted
-  claim if result is :off_beat {
-    pattern.strays.has(day) and not pattern.rule.may_have_been_due(chart, day)
-  }
+  claim if result is :off_beat { is_off_beat_on(day, pattern, chart) }
 
   is_kept = pattern.kept.has(day)
   if is_kept and follows_a_drop(pattern, day) { return :picked_up }
@@ -332,7 +335,7 @@ fn occasion_for(pattern: Pattern, chart: Chart, day: Day, today: Day) -> Occasio
   if pattern.is_everyday() { return :standing }
   if unwitnessed_date(pattern, chart, day) is not none { return :unwitnessed }
   if is_kept { return :kept }
-  if pattern.strays.has(day) and not pattern.rule.may_have_been_due(chart, day) { return :off_beat }
+  if pattern.is_off_beat(chart, day) { return :off_beat }
   match pattern.rule {
     :after(leader, lag) if chart.stitch(leader, day) == :present and day + lag > today => :leading
     else => :standing
