@@ -1,4 +1,6 @@
 // What the knitter brings up about a row.
+part breaks
+
 import ./chart { Chart }
 import ./dates { Day }
 import ./patterns { Pattern }
@@ -88,6 +90,10 @@ spec fn Topic.rests_on(self, row: Day, chart: Chart) -> Bool {
   }
 }
 
+spec fn Topic.is_true_of(self, row: Day, chart: Chart, until: Day) -> Bool {
+  @pattern.is_borne_out(chart) and @pattern.hides_nothing(chart, until) and @rests_on(row, chart)
+}
+
 // Returns every rhythm that the row breaks or gives a new range. If there are none, it's the one
 // pattern that has most to do with the row, and `turn` takes equals in rotation. `before` is the
 // chart just before the entry or mend.
@@ -122,189 +128,49 @@ pub fn choose(chart: Chart, before: Chart, day: Day, today: Day, turn: Int) -> L
   }
 
   // She only casts off a rhythm that was standing.
-  spec listed = rhythms.find(before, chart.horizon(today))
+  spec found_before = rhythms.find(before, chart.horizon(today))
   claim every topic in result {
-    if topic.occasion is :cast_off | :crowded_out | :unraveled { is_among(topic.pattern, listed) }
+    if topic.occasion is :cast_off | :crowded_out | :unraveled {
+      is_among(topic.pattern, found_before)
+    }
   }
 
   // At a row's first entry, she brings up every rhythm that it breaks. A late row can do that by
   // having the leader of a follower that didn't come.
   claim if not before.is_written(day) {
-    every expected in listed { tell_of_breaks(result, day, expected, chart) }
+    every rhythm in found_before { tell_of_breaks(result, day, rhythm, chart) }
   }
 
   // So she does at a later one, for each standing rhythm that would stand without the row too.
   claim if before.is_written(day) {
-    every expected in rhythms.find(chart.without(day), chart.horizon(today)) {
-      if is_among(expected, listed) { tell_of_breaks(result, day, expected, chart) }
+    every rhythm in rhythms.find(chart.without(day), chart.horizon(today)) {
+      if is_among(rhythm, found_before) { tell_of_breaks(result, day, rhythm, chart) }
     }
   }
 
   // While there's any rhythm, she has something to bring up.
   claim rhythms.find(chart, today).is_empty() or not result.is_empty()
 
-  standing = rhythms.find(chart, today)
-
   // The row is after today if the clock went back while its entry was open.
   until = chart.horizon(today)
-  stood = rhythms.find(before, until)
+  (before_entry, after_entry) = (rhythms.find(before, until), rhythms.find(chart, today))
+  row = Row { chart, day, until, after_entry }
   broken = if before.is_written(day) {
-    breaks_by_old_row(chart, standing, stood, day, until)
+    row.breaks_at_later_entry(before_entry)
   } else {
-    breaks(chart, standing, stood, day, until)
+    row.breaks_at_first_entry(before_entry)
   }
 
   if not broken.is_empty() { return broken }
 
-  topics =
-    standing.map(pattern => Topic { occasion: occasion_for(pattern, chart, day, today), pattern })
+  topics = after_entry.map(pattern => Topic {
+    occasion: occasion_for(pattern, chart, day, today),
+    pattern,
+  })
+
   urgency = topics.map(topic => Int(topic.occasion)).min() else return []
   equals = topics.filter(topic => Int(topic.occasion) == urgency)
   [equals[turn.floor_mod(equals.size)]]
-}
-
-// She tells of the whole row again, but only casts off a rhythm that `stood` before this entry.
-fn breaks_by_old_row(
-  chart: Chart,
-  standing: [Pattern],
-  stood: [Pattern],
-  day: Day,
-  until: Day,
-) -> List<Topic> {
-  proved require chart.horizon(until) == until
-  proved require every pattern in standing {
-    pattern.is_borne_out(chart) and pattern.hides_nothing(chart, until)
-  }
-
-  claim every topic in result { topic.is_true_of(day, chart, until) }
-  claim every topic in result {
-    if topic.casts_off() { is_among(topic.pattern, stood) }
-  }
-
-  claim every expected in rhythms.find(chart.without(day), until) {
-    if is_among(expected, stood) { tell_of_breaks(result, day, expected, chart) }
-  }
-
-  by_row = breaks(chart, standing, rhythms.find(chart.without(day), until), day, until)
-    .filter(topic => not topic.casts_off() or is_among(topic.pattern, stood))
-
-  // A rhythm may have stood only thanks to the row.
-  citable = stood.filter(rhythm => can_still_cite(rhythm, chart, standing, until))
-  by_entry = breaks(chart, standing, citable, day, until)
-    .filter(topic => not by_row.any(told => told.pattern.is_same_rhythm(topic.pattern)))
-  by_row + by_entry
-}
-
-// A mend may have taken one of the rhythm's dates away. She needs its first, and three in all.
-fn can_still_cite(rhythm: Pattern, chart: Chart, standing: [Pattern], until: Day) -> Bool {
-  now = patterns.gather(chart, rhythm.yarn, rhythm.rule, rhythm.kept[0], until) else return false
-  if now.kept[0] != rhythm.kept[0] { return false }
-  if rhythm.rule is not :loose(_) or is_among(rhythm, standing) { return true }
-
-  // A loose one isn't broken just by losing the date that showed it, or that set its range.
-  (now.dropped != rhythm.dropped or now.strays != rhythm.strays)
-    and own_rhythm(standing, rhythm.yarn)?.rule is not some(:loose(_))
-}
-
-spec fn Topic.is_true_of(self, row: Day, chart: Chart, until: Day) -> Bool {
-  @pattern.is_borne_out(chart) and @pattern.hides_nothing(chart, until) and @rests_on(row, chart)
-}
-
-// A row can break a rhythm so badly that it's no longer found, so this starts from
-// `standing_before`.
-fn breaks(
-  chart: Chart,
-  standing: [Pattern],
-  standing_before: [Pattern],
-  day: Day,
-  until: Day,
-) -> List<Topic> {
-  proved require chart.horizon(until) == until
-  proved require every pattern in standing {
-    pattern.is_borne_out(chart) and pattern.hides_nothing(chart, until)
-  }
-
-  claim every topic in result { topic.is_true_of(day, chart, until) }
-  claim every topic in result {
-    if topic.casts_off() { is_among(topic.pattern, standing_before) }
-  }
-
-  claim every expected in standing_before { tell_of_breaks(result, day, expected, chart) }
-
-  if not chart.is_written(day) { return [] }
-
-  var broken = List<Topic>()
-  for done, expected in standing_before {
-    // The prover can find these two by itself, but only by a long search.
-    invariant every topic in broken { topic.is_true_of(day, chart, until) }
-
-    // No rhythm that has been looked at is passed over.
-    invariant every earlier in standing_before[..done] {
-      tell_of_breaks(broken, day, earlier, chart)
-    }
-
-    // What the old range would have dropped no longer counts.
-    if with_new_range(chart, standing, expected, day) is some(topic) {
-      broken.push(topic)
-      continue
-    }
-
-    since = expected.kept[0]
-    pattern = patterns.gather(chart, expected.yarn, expected.rule, since, until)
-      else panic("a row takes none of a rhythm's dates away")
-    prove every date: Day {
-      if is_broken_on(date, expected, chart) { pattern.dropped.has(date) }
-    }
-
-    if pattern.dropped.any(date => is_settled_by(day, date, expected)) {
-      still_stands = is_among(pattern, standing)
-      broken.push(Topic { occasion: if still_stands { :dropped } else { :cast_off }, pattern })
-    } else if not standing.any(other => carries_on(other, pattern)) {
-      if pattern.is_off_beat(chart, day) {
-        broken.push(Topic { occasion: :crowded_out, pattern })
-      } else if pattern.rule is :loose(_)
-          and day > since
-          and own_rhythm(standing, pattern.yarn) is none {
-        broken.push(Topic { occasion: :unraveled, pattern })
-      }
-    }
-  }
-
-  broken
-}
-
-fn own_rhythm(standing: [Pattern], yarn: Int) -> read Pattern? {
-  standing.first_where(pattern => pattern.yarn == yarn and pattern.is_own())
-}
-
-// The loose rhythm as it now stands, if a row with its yarn has changed its range.
-fn with_new_range(chart: Chart, standing: [Pattern], expected: Pattern, day: Day) -> Topic? {
-  claim if result is some(topic) {
-    standing.has(topic.pattern) and topic.tells_of_new_range(day, expected, chart)
-  }
-
-  :loose(before) = expected.rule else return none
-  pattern = try own_rhythm(standing, expected.yarn)
-  :loose(now) = pattern.rule else return none
-  if chart.stitch(expected.yarn, day) != :present or now.range == before.range { return none }
-  if now.range.covers(before.range) { return Topic { occasion: :widened, pattern } }
-
-  // A late date counts as if it had come on time, when the gap that it parts would never have been.
-  showing = expected.showing_dates()
-  if showing.chunks(2).any(gap => gap[0] < day < gap[1]) {
-    return Topic { occasion: :recounted, pattern }
-  }
-
-  none
-}
-
-// The row has a part in the stitch that's dropped on this date. `expected` is from before it.
-fn is_settled_by(row: Day, date: Day, expected: Pattern) -> Bool {
-  date == row or match expected.rule {
-    :after(_, lag) => date == row + lag
-    :loose(_) => date > row and not expected.dropped.has(date)
-    :repeat(_, _) | :weekly(_) | :monthly(_) => false
-  }
 }
 
 // The later stitch that a loose rhythm drops when it's counted on from this row.
@@ -312,16 +178,6 @@ pub fn settled_date(pattern: Pattern, row: Day) -> Day? {
   if pattern.rule is not :loose(_) or pattern.dropped.has(row) { return none }
   date = try pattern.dropped.first_where(dropped => dropped > row)
   if (pattern.kept + pattern.strays).any(came => row < came < date) { none } else { date }
-}
-
-// It's the same rhythm, or one that takes its place without her casting it off.
-fn carries_on(later: Pattern, earlier: Pattern) -> Bool {
-  if later.is_same_rhythm(earlier) { return true }
-  later.yarn == earlier.yarn and match earlier.rule {
-    :after(_, _) => false
-    :loose(_) => later.rule is :monthly(_)
-    :repeat(_, _) | :weekly(_) | :monthly(_) => later.rule is :repeat(_, _) | :weekly(_)
-  }
 }
 
 fn occasion_for(pattern: Pattern, chart: Chart, day: Day, today: Day) -> Occasion {
