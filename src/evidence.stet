@@ -13,8 +13,8 @@ import ./trails
 // A rhythm still stands after this many dropped stitches in a row.
 const most_misses = 2
 
-// A yarn's recent dates are this many of its last. A repeat is only found if its own spacing is
-// among them, and `is_crowded_out` says how many have to keep to a rule.
+// Any yarn's recent dates are its last this many. A repeat is only found if they show its spacing,
+// and a rule is crowded out if fewer than two of them keep to it.
 pub const recent_dates = 14
 
 // It takes this many written dates to show that one rhythm has turned into another.
@@ -65,7 +65,7 @@ pub fn span_that_shows(chart: Chart, thread: Thread, rule: Rule) -> Evidence? {
   claim if result is some(span) { span.rule == rule }
   claim if is_steady_beat(rule, thread) { result is not none }
 
-  var walk = Walk(thread, rule), found: Evidence? = none
+  var walk = Walk(thread, rule), kept = List<Day>(), found: Evidence? = none
   spec seen = thread.seen
   spec days = thread.written
   for at, day in reverse thread.written {
@@ -73,6 +73,8 @@ pub fn span_that_shows(chart: Chart, thread: Thread, rule: Rule) -> Evidence? {
       and (walk.earlier_dates == 0 or (at > 0 and seen[walk.earlier_dates - 1] <= days[at - 1]))
       and (walk.earlier_dates == seen.size
         or (at < days.size and days[at] <= seen[walk.earlier_dates]))
+
+    invariant walk.is_over == walk.is_far_enough()
 
     // Until a steady beat is found, the walk has met just its latest dates, and no exception.
     invariant if is_steady_beat(rule, thread) and found is none and rule is :repeat(period, _) {
@@ -82,13 +84,14 @@ pub fn span_that_shows(chart: Chart, thread: Thread, rule: Rule) -> Evidence? {
         and walk.tally.clear >= 0
         and 0 <= walk.tally.kept < dates_needed(period, seen.size)
         and walk.earlier_dates == seen.size - walk.tally.kept
-        and walk.kept == seen[walk.earlier_dates..]
+        and kept == seen[walk.earlier_dates..]
     }
 
-    if walk.is_over() { break }
-    if walk.pass(day, chart, thread, rule)
-        and walk.is_convincing(rule, walk.tally)
-        and is_shown(rule, walk.kept)
+    if walk.is_over { break }
+    if not walk.pass(day, chart, thread, rule) { continue }
+    kept.insert(0, day)
+    if walk.is_convincing(rule, walk.tally)
+        and is_shown(rule, kept)
         and not (rule is :monthly(kind)
           and kind.is_part_of_weekly(thread.seen[walk.earlier_dates..])) {
       found = Evidence { rule, since: day, tally: walk.tally }
@@ -103,14 +106,13 @@ pub fn span_that_shows(chart: Chart, thread: Thread, rule: Rule) -> Evidence? {
 pub fn span_that_upholds(chart: Chart, thread: Thread, rule: Rule) -> Evidence? {
   claim if result is some(span) { span.rule == rule }
 
-  var walk = Walk(thread, rule), found: Evidence? = none
+  var walk = Walk(thread, rule), last_kept: Day? = none, found: Evidence? = none
   for day in reverse thread.written {
-    if walk.is_over() { break }
-    if walk.pass(day, chart, thread, rule)
-        and walk.is_convincing(
-          rule,
-          with_gaps_clear(walk.tally, rule, day, walk.kept[walk.kept.size - 1]),
-        ) {
+    if walk.is_over { break }
+    if not walk.pass(day, chart, thread, rule) { continue }
+    last = last_kept else day
+    last_kept = last
+    if walk.is_convincing(rule, with_gaps_clear(walk.tally, rule, day, last)) {
       found = Evidence { rule, since: day, tally: walk.tally }
     }
   }
@@ -176,15 +178,16 @@ type Walk {
   earlier_dates: Int,  // How many of the yarn's dates haven't been passed.
   misses: Int = 0,     // The stitches that were dropped since the rule last held.
   tally: Tally = Tally {},
-  kept: List<Day> = [],  // Oldest first.
+  is_over: Bool = false,  // What `is_far_enough` last said.
 }
 
 fn Walk.new(thread: Thread, rule: Rule) -> Walk {
-  Walk { standard: standard_for(rule), earlier_dates: thread.seen.size }
+  walk = Walk { standard: standard_for(rule), earlier_dates: thread.seen.size }
+  Walk { ..walk, is_over: walk.is_far_enough() }
 }
 
 // She looks no further back, or no longer span could be convincing.
-fn Walk.is_over(self) -> Bool {
+fn Walk.is_far_enough(self) -> Bool {
   @earlier_dates == 0
     or @misses > most_misses
     or @tally.dropped * (@standard.kept_per_drop + 1) > @standard.most_cited
@@ -195,28 +198,26 @@ fn Walk.is_over(self) -> Bool {
 // there.
 fn Walk.pass(edit self, day: Day, chart: Chart, thread: Thread, rule: Rule) -> Bool {
   came = thread.seen[@earlier_dates - 1] == day
-  @earlier_dates -= Int(came)
-  if not rule.is_due(chart, day) {
-    if @tally.kept == 0 { return false }
-    if not came {
-      @tally.clear += 1
-    } else if not rule.may_have_been_due(chart, day) {
-      @tally.strays += 1
-    }
-
+  is_due = rule.is_due(chart, day)
+  if not (came or is_due) {
+    if @tally.kept > 0 { @tally.clear += 1 }
     return false
   }
 
-  if came {
+  @earlier_dates -= Int(came)
+  if not is_due {
+    if @tally.kept > 0 and not rule.may_have_been_due(chart, day) { @tally.strays += 1 }
+  } else if came {
     @tally.kept += 1
-    @kept.insert(0, day)
   } else if @tally.kept == 0 {
     @misses += 1
   } else {
     @tally.dropped += 1
   }
 
-  came
+  // The other days can't change this, and they're most of a long walk.
+  @is_over = @is_far_enough()
+  came and is_due
 }
 
 // Whether the span that has been passed is enough for the rule, if it's counted as `tally`.
