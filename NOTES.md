@@ -1,4 +1,5 @@
 # Notes
+These are the rules that must always hold, and the others that SPEC.md and README.md don't give.
 
 ## Rules that must always hold
 1. Each date has exactly one row, however late or often I write about it.
@@ -14,6 +15,7 @@
    A loose rhythm may also become an exact one. And it's counted on from a due day that I skip, so a
    later date may go against it that wouldn't have if I had written that day.
 8. An entry under a date heading goes to that date or is refused, and never to another date.
+   README.md's known limits list the headings that she misreads, and those that don't wait.
 9. Nobody else can read a new diary, at any moment, unless I let them.
 10. She only drops a stitch in a loose rhythm when no skipped day could have kept it within its
     range.
@@ -25,38 +27,32 @@
     that entry or mend.
 
 ## Rows
-- A written day that doesn't mention a yarn is a day without it, today included.
-- A skipped date has a gray row, and a late entry reworks that same row.
+- Rows are numbered from the earliest written date, so an entry before that renumbers them.
+- A day whose last note is unpicked is unknown again.
 - With no pattern, her question comes from the row.
 
 ## Entries
 - An entry ends at an empty line, a command, a line with another date, or the end of the input.
-  A date on a line of its own waits for its first line, through any empty ones, even in an entry
-  that has that date already. So does one that's refused, and then that entry is refused too. She
-  says that "today:" starts afresh.
 - An entry with no date is for the local date on which its first line was typed.
-- A date is only read at the start of a line. "Yesterday I swam" is about today, and so are
-  "Friday!" and "Friday at last".
-- The colon in a time ends no date, so "June 4:30 piano" is about today.
-- A date like 2027-01-04 needs no colon, and nor does a month and day before a time like 10:30.
-- A time of day may end a heading, as in "Monday evening", with a colon or without. It's kept with
-  the text. If that heading is alone on its line, it waits as a date does, and the time is only
-  written, as a line of its own, when a line of that entry comes. In "Monday: evening" and
-  "Monday - evening", the word is the entry itself.
-- "Jan 4 pm:" and "June 6 pm:" are refused, since either may be a date or a person and a time.
-  "Jan 4 p.m.:" and "June at 6 pm:" are plain text.
-- "Monday - Jan 4" is refused unless Jan 4 is the latest Monday, or it would go to another week.
-  So is "Monday - Jan 4 evening". Alone on its line, either one waits for its entry.
-- A heading that only names a day, in a form that she can't read, such as "two days ago:", is refused.
-  "Tomorrow:", "Next Monday:" and "Last night:" aren't dates, and stay in the entry.
-- A weekday means the latest one, which may be today. "Last Monday" is never today.
-- A month with no year is last year's if it's more than one month ahead.
-- A future date, an impossible one, one like 1/4, or a line that isn't UTF-8 is refused, and so are
-  the lines that follow it in that entry.
-- Rows are numbered from the earliest written date, so an entry before that renumbers them.
-- A skipped day can't be mended or given an answer, and a day whose last note is unpicked is unknown.
+- A line that isn't UTF-8 is refused, and so is the rest of its entry.
 - A file that can't be read as a diary is never saved over. That, or a failed save, ends the program
   with exit code 1. A bad option or setting gives 2, and a refused line doesn't change the code.
+
+## Headings
+- A heading that's alone on its line waits even if it's refused, or if the open entry has its date
+  already. A heading with another date takes its place. The times of waiting headings for one date
+  are each written as a line of their own, when the entry comes.
+- In "Monday: evening" and "Monday - evening", the word is the entry itself.
+- The colon in a time ends no date, so "June 4:30 piano" is about today. But a month and day before
+  a time like 10:30 need no colon.
+- "Jan 4 pm:" and "June 6 pm:" are refused, since either may be a date or a person and a time.
+  "Jan 4 p.m.:" and "June at 6 pm:" are plain text.
+- "Monday - Jan 4" is one heading, and may end in a time. It's refused unless Jan 4 is the latest
+  Monday, or it would go to another week.
+- A heading that only names a day, in a form that she can't read, such as "two days ago:", is refused.
+  "Tomorrow:", "Next Monday:", "Last night:", "Friday!" and "Friday at last" are plain text.
+- A weekday means the latest one, which may be today. "Last Monday" is never today.
+- A month with no year is last year's if it's more than one month ahead.
 
 ## Yarns
 - A yarn is matched as whole words, in any case. One that's tracked in lower case, or ends in -ing,
@@ -71,9 +67,7 @@
 - There are twelve colors, and further yarns share them. A name can't have `,`, `=` or `?` in it.
 
 ## Stretches
-- A stretch is a run of written days without the yarn.
-- The present one ends today, or yesterday if today isn't written yet. If that day has the yarn or
-  was skipped, there's none. Of equally long stretches, the longest is the latest.
+- If the last day that she counts has the yarn or was skipped, there's no present stretch.
 - She adds how many days are unknown since the yarn's latest date, or if none of those are, since
   the diary's first date. If every day is written, she adds nothing.
 - If the clock has gone back, the yarn's latest row may be after today. She still gives it, and
@@ -84,13 +78,12 @@
   four, except where the next two sections differ, and for followers.
 - A rhythm takes three dates: four for every other day, five for daily, and three times the number
   of days for several days of the week. It takes one more if the yarn came three times before that.
-- A rhythm with exceptions has to be unlikely by chance, as any follower does (src/rhythms.stet).
+- A rhythm with exceptions has to be unlikely by chance, as any follower does (src/evidence.stet).
 - A yarn has at most one rhythm of its own, and follows each leader at one delay at most. While it
   has one of its own, it's only newly found to be a follower if it comes within three days of its
   leader, and at no other time. A follower that already stands stays, and she lists both.
-- A written date goes against a rhythm if the yarn was due and didn't come, which is a dropped
-  stitch, or came and wasn't due, which is off the beat. No date goes against a follower if its
-  leader's day was skipped. If the yarn came then, the date is listed under "also on", and isn't
+- A date goes against a rhythm if it's a dropped stitch or off the beat. If a follower comes when
+  its leader's day was skipped, that's neither. The date is listed under "also on", and isn't
   counted among the yarn's last fourteen.
 - To be found, a repeat has to show its own spacing among the yarn's last fourteen dates, a follower
   has to have two of them, and days of the week have to have come on each of those days.
@@ -98,14 +91,14 @@
   those, and goes back as far as it takes to show its spacing or each of its weekdays. A late entry
   from before those breaks nothing. Long lists of unknown or off-beat dates are summed up.
 - Past twenty knitted dates, she names the first three, those that show the rhythm and the latest
-  three, and sums up long stretches between them. Three or more days in a row count as one.
+  three, and sums up long runs between them. Three or more days in a row count as one.
 - She casts a rhythm off at its third dropped stitch in a row, or sooner if it had only three dates
   or too many exceptions, or if fewer than two of the yarn's last fourteen dates keep to it. An
   exception counts for no more because the days between the beats were skipped.
-- A better rhythm only takes its place on a date that goes against it, and has to fit three more of
-  the written dates. So six days a week are "nearly every day" until the first day off after their
-  third week. The better one has to be found afresh, so it doesn't inherit a weekday that has long
-  been skipped.
+- A better rhythm only takes another's place on a date that goes against that one, and has to fit
+  three more of the written dates. So six days a week are "nearly every day" until the first day off
+  after their third week. The better one has to be found afresh, so it doesn't inherit a weekday
+  that has long been skipped.
 - A reply mentions every rhythm that its row breaks, or else the one with most to do with the row.
   A row also breaks a rhythm by having the leader of a follower whose day is written without it,
   or by a date off the beat that ends it, unless it's the yarn's own and a repeat or days of the
@@ -113,18 +106,17 @@
 - She doesn't say when a rhythm is next due on a day when it's due.
 - When I add to a row, she tells of its dropped stitches again, but not of a rhythm that it has
   already ended. If a mend ends a rhythm by taking away its first date, or leaves it fewer than
-  three, she says nothing of it. Nor does she if a late entry or a mend undoes a follower without
-  going against it, by showing that the leader didn't come or that the yarn had its own rhythm first.
+  three, she says nothing of it.
 
 ## Monthly rhythms
-- One is on a date up to the 30th, on the last day, on the first to fourth of a weekday, or on the
-  last of a weekday. In February, the 29th and 30th fall back to its last day.
+- Its date may be any up to the 30th. In February, the 29th and 30th fall back to its last day.
 - It takes as many dates as "every ninth day" does, two of them in adjoining months. To be found, it
   has to have two of the yarn's last five dates. One that goes by a weekday isn't found or taken up
   if the yarn came on that weekday off the beat more than half as often as on it, so a ragged weekly
   habit isn't called monthly.
 - Where several rhythms fit the same dates, she prefers a spacing of up to 28 days, then a monthly
-  one in the order above, then a longer spacing.
+  one, then a longer spacing. Of monthly ones she prefers a date, then the last day, then the first
+  to fourth of a weekday, then the last of a weekday.
 - If a written date goes against her choice, and a monthly rhythm fits that date and every written
   date that her choice has fitted, she casts hers off and takes that one.
 
